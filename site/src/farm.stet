@@ -1,0 +1,55 @@
+// A family's farm, and which trials resemble it.
+import ./sites { Site, Soil }
+import ./trials { Archive, SowingDay, Trial }
+
+pub const least_rain = 450
+pub const most_rain = 950
+
+// Millimeters in a usual year. The range covers every trial site.
+pub type Rainfall = Int where least_rain <= it <= most_rain
+
+pub data Farm { soil: Soil, rain: Rainfall, sown: SowingDay }
+
+// How far a trial may be from the farm, in each of the three ways, and still count.
+pub table Likeness | label: Str | soil_steps: Int | rain_gap: Int | day_gap: Int {
+  close            | "Close"    | 0               | 75            | 10
+  similar          | "Similar"  | 0               | 125           | 15
+  broad            | "Broad"    | 1               | 175           | 20
+}
+
+// A site is matched by its usual rain, and not by the rain of one year. Otherwise a drought would
+// look unlike the farm, and the years that matter most would be left out.
+pub fn Farm.is_like_site(self, site: Site, likeness: Likeness) -> Bool {
+  (Int(site.soil) - Int(@soil)).abs() <= likeness.soil_steps
+    and (site.usual_rain - @rain).abs() <= likeness.rain_gap
+}
+
+pub fn Farm.is_like(self, trial: Trial, likeness: Likeness) -> Bool {
+  claim result
+    == (Int(@soil) - likeness.soil_steps <= Int(trial.site.soil) <= Int(@soil) + likeness.soil_steps
+      and @rain - likeness.rain_gap <= trial.site.usual_rain <= @rain + likeness.rain_gap
+      and @sown - likeness.day_gap <= trial.sown <= @sown + likeness.day_gap)
+
+  @is_like_site(trial.site, likeness) and (trial.sown - @sown).abs() <= likeness.day_gap
+}
+
+pub fn Farm.similar_trials(self, archive: Archive, likeness: Likeness) -> List<Trial> {
+  claim result == archive.trials.filter(trial => @is_like(trial, likeness))
+
+  archive.trials.filter(trial => @is_like(trial, likeness))
+}
+
+// Loosening the match never loses a trial.
+pub proof fn a_looser_match_keeps_every_trial(farm: Farm, trial: Trial) {
+  claim if farm.is_like(trial, :close) { farm.is_like(trial, :similar) }
+  claim if farm.is_like(trial, :similar) { farm.is_like(trial, :broad) }
+}
+
+// A trial is never picked or dropped for how its year turned out.
+pub proof fn the_harvest_has_no_say(farm: Farm, likeness: Likeness, one: Trial, other: Trial) {
+  claim if one.site == other.site and one.sown == other.sown {
+    farm.is_like(one, likeness) == farm.is_like(other, likeness)
+  }
+}
+
+claim every site: Site { least_rain <= site.usual_rain <= most_rain }
