@@ -8,7 +8,7 @@ pub const most_finalists = 3
 
 // The first visit starts from an example farm, so that there's something to see.
 pub type Choices {
-  pub farm: Farm = Farm { soil: :loam, rain: 620, sown: 25 },
+  pub farm: Farm = Farm { soil: :loam, rain: 600, sown: 25 },
   pub likeness: Likeness = :similar,
   pub needs: Needs = Needs {},
   pub readonly current: Variety = :bellwether,

@@ -1,0 +1,22 @@
+.farm { display: grid; gap: 1.25rem; }
+fieldset { display: grid; gap: 0.5rem; }
+legend { font-size: inherit; font-weight: 500; }
+input[type="range"], select { width: 100%; }
+
+.reading { display: flex; justify-content: space-between; }
+.reading b { color: var(--primary-text); font-variant-numeric: tabular-nums; }
+
+.soils { display: grid; grid-template-columns: repeat(4, minmax(0, 1fr)); gap: 0.4rem; }
+.soils button { display: grid; grid-template-columns: 100%; gap: 0.35rem; padding: 0; background: none; font-size: 0.8rem; text-align: center; white-space: nowrap; }
+.soils button[aria-pressed="true"] { font-weight: 700; }
+.soils button[aria-pressed="true"] .swatch { outline: 2px solid var(--foreground); outline-offset: 1px; }
+
+/* Each swatch is a patch of plowed ground. */
+.swatch {
+  height: 2.6rem;
+  border-radius: 0.5rem;
+  background: repeating-linear-gradient(115deg, transparent 0 7px, #0002 7px 9px), var(--soil);
+}
+
+.segmented { display: flex; width: 100%; }
+.segmented button { flex: 1; }

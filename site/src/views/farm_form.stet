@@ -1,0 +1,82 @@
+import ../farm { Farm, Likeness, least_rain, most_rain }
+import ../finder
+import ../sites { Soil }
+import ../trials { last_sowing_day }
+import ../varieties { Variety }
+import ../wording { sowing_date }
+
+pub view FarmForm() {
+  live ours = finder.chosen.farm
+
+  <section class="panel farm" aria-labelledby="farm-title">
+    <h2 id="farm-title">"Your farm"</h2>
+    <fieldset>
+      <legend>"Soil"</legend>
+      <div class="soils">
+        for soil in Soil.all {
+          <button
+            class="plain soil-{soil.name}"
+            aria-pressed={soil == @ours.soil}
+            on.click={finder.describe(Farm { ..@ours, soil })}
+          >
+            <span class="swatch"></span>
+            {soil.label}
+          </button>
+        }
+      </div>
+    </fieldset>
+    <label>
+      <span class="reading">"Rain in a usual year" <b>"{@ours.rain} mm"</b></span>
+      <input
+        type="range"
+        aria-label="Rain in a usual year"
+        aria-valuetext="{@ours.rain} mm"
+        min={least_rain}
+        max={most_rain}
+        step="10"
+        value={@ours.rain}
+        on.input={finder.describe(Farm { ..@ours, rain: value })}
+      />
+    </label>
+    <label>
+      <span class="reading">"Sowing time" <b>{sowing_date(@ours.sown)}</b></span>
+      <input
+        type="range"
+        aria-label="Sowing time"
+        aria-valuetext={sowing_date(@ours.sown)}
+        min="0"
+        max={last_sowing_day}
+        value={@ours.sown}
+        on.input={finder.describe(Farm { ..@ours, sown: value })}
+      />
+    </label>
+    <label>
+      "The wheat you grow now"
+      <select value={finder.chosen.current} on.change={finder.grow(value)}>
+        for variety in Variety.all {
+          <option value={variety.name}>{variety.label}</option>
+        }
+      </select>
+    </label>
+    <LikenessChoice/>
+  </section>
+}
+
+view LikenessChoice() {
+  live chosen = finder.chosen.likeness
+  live soils = if @chosen.soil_steps == 0 { "Your soil" } else { "Your soil or the next" }
+
+  <fieldset>
+    <legend>"How alike must a trial be?"</legend>
+    <div class="segmented">
+      for likeness in Likeness.all {
+        <button aria-pressed={likeness == @chosen} on.click={finder.match_by(likeness)}>
+          {likeness.label}
+        </button>
+      }
+    </div>
+    <small class="muted match-rule">
+      "{@soils}, within {@chosen.rain_gap} mm of your rain, and sown within {@chosen.day_gap} days of you."
+    </small>
+  </fieldset>
+}

@@ -1,0 +1,121 @@
+import fields
+import extra/data_table
+import ../finder
+import ../ranking { Standing, fewest_to_rank }
+import ../varieties { Variety }
+import ./marks { Gain, GainStrip, Tally, reach_of }
+
+// What a table sorts by. Its cells draw more than this.
+data Row {
+  variety: Variety,
+  rank: Int?,
+  gain: Int?,
+  percent_won: Int?,
+  shared: Int,
+  dry_gain: Int?,
+}
+
+Row is fields.Fields
+
+fn row_for(standing: Standing) -> Row {
+  shared = standing.comparison.shared()
+  Row {
+    variety: standing.variety,
+    rank: standing.rank,
+    gain: standing.comparison.average_gain(),
+    percent_won: if shared > 0 { 100 * standing.comparison.wins / shared } else { none },
+    shared,
+    dry_gain: finder.found.dry_gain(standing.variety),
+  }
+}
+
+// Both tables draw their dots to the same scale.
+live reach = reach_of(finder.found.standings.map(it => it.comparison))
+
+pub view RankingTables() {
+  live ranked = finder.found.ranked()
+  live unranked = finder.found.unranked()
+  live current = finder.found.current.label
+
+  if not @ranked.is_empty() {
+    <section class="panel stack ranked">
+      <hgroup>
+        <h2>"Ranked against {@current}"</h2>
+        <p>
+          "Each dot is a trial that grew both. Dots to the right of the thin line out-yielded {@current}, and the thick mark is the average."
+        </p>
+      </hgroup>
+      <StandingsTable standings={@ranked} label="Ranked varieties"/>
+    </section>
+  }
+  if not @unranked.is_empty() {
+    <section class="panel stack unranked">
+      <hgroup>
+        <h2>"Too few trials to rank"</h2>
+        <p>
+          "These grew beside {@current} in fewer than {fewest_to_rank} trials like yours, so their figures may be luck."
+        </p>
+      </hgroup>
+      <StandingsTable standings={@unranked} label="Varieties without a rank"/>
+    </section>
+  }
+}
+
+view StandingsTable(standings: [Standing], label: Str) {
+  live columns = [
+    data_table.column("rank", "Rank", cell_class: "card-top"),
+    data_table.column("variety", "Variety", cell_class: "card-top"),
+    data_table.column("gain", "Average gain, t/ha"),
+    data_table.column("percent_won", "Won–tied–lost"),
+    data_table.column("shared", "Trials"),
+    data_table.column("dry_gain", "Driest years"),
+  ]
+  live table = data_table.table(standings.map(row_for), row => row.variety.name, @columns)
+
+  <data_table.Table table={@table} label={label}>
+    view cell(row, field) { <Cell row={row} field={field}/> }
+  </data_table.Table>
+}
+
+view Cell(row: Row, field: Str) {
+  live overall = finder.found.overall(row.variety)
+
+  match field {
+    "rank" => if row.rank is some(rank) { <span class="rank" class.first={rank == 1}>{rank}</span> }
+    "variety" => <Name variety={row.variety}/>
+    "gain" => if row.gain is some(gain) {
+      <span class="spread">
+        <GainStrip comparison={@overall} reach={@reach}/><Gain gain={gain}/>
+      </span>
+    } else {
+      <span class="muted">"Never grown together"</span>
+    }
+    "percent_won" => <Tally comparison={@overall}/>
+    "shared" => <span class="shared">{row.shared}</span>
+    else => <DryGain row={row}/>
+  }
+}
+
+view Name(variety: Variety) {
+  <span class="variety">
+    <b class="name">{variety.label}</b>
+    <small class="muted traits">
+      "{variety.height} cm · {variety.ripening.label} · Rust {variety.rust} · Sept. {variety.septoria} · Fus. {variety.fusarium}"
+    </small>
+  </span>
+}
+
+view DryGain(row: Row) {
+  live shared = finder.found.in_dry_years(row.variety).shared()
+
+  <span class="dry">
+    if row.dry_gain is some(gain) {
+      <Gain gain={gain}/>
+      <small class="muted">" in {@shared} trials"</small>
+    } else if @shared == 0 {
+      <span class="muted">"No trials"</span>
+    } else {
+      <span class="muted">"Only {@shared.with_noun("trial", "trials")}"</span>
+    }
+  </span>
+}
