@@ -1,3 +1,5 @@
+import widgets/tooltips
+import ./views/trial_map { TrialMap }
 import ./views/farm_form { FarmForm }
 import ./views/ranking_tables { RankingTables }
 
@@ -11,10 +13,12 @@ view Page() {
   <div class="workspace">
     <aside><FarmForm/></aside>
     <main class="stack">
+      <TrialMap/>
       <RankingTables/>
     </main>
   </div>
   <footer class="colophon muted">
     "Every variety, site and yield here is made up, so please don't order seed by it."
   </footer>
+  <tooltips.Tooltips/>
 }

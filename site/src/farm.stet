@@ -17,11 +17,14 @@ pub table Likeness | label: Str | soil_steps: Int | rain_gap: Int | day_gap: Int
   broad            | "Broad"    | 1               | 175           | 20
 }
 
+pub fn Farm.is_like_soil(self, soil: Soil, likeness: Likeness) -> Bool {
+  (Int(soil) - Int(@soil)).abs() <= likeness.soil_steps
+}
+
 // A site is matched by its usual rain, and not by the rain of one year. Otherwise a drought would
 // look unlike the farm, and the years that matter most would be left out.
 pub fn Farm.is_like_site(self, site: Site, likeness: Likeness) -> Bool {
-  (Int(site.soil) - Int(@soil)).abs() <= likeness.soil_steps
-    and (site.usual_rain - @rain).abs() <= likeness.rain_gap
+  @is_like_soil(site.soil, likeness) and (site.usual_rain - @rain).abs() <= likeness.rain_gap
 }
 
 pub fn Farm.is_like(self, trial: Trial, likeness: Likeness) -> Bool {

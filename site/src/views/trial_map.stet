@@ -1,0 +1,99 @@
+// The trial sites, laid out by soil and rainfall, with the trials that count picked out.
+import icons { Icon }
+import ../farm { Farm, Rainfall, least_rain, most_rain }
+import ../finder
+import ../sites { Site, Soil }
+import ../trials { Year }
+import ../wording { joined }
+
+// The map reaches a little past the driest and wettest farms, so that nothing sits on its edge.
+const map_margin = 20
+const map_span = most_rain - least_rain + 2 * map_margin
+
+fn percent_across(rain: Int) -> F64 {
+  (100.0 * F64(rain - least_rain + map_margin) / F64(map_span)).clamp(0.0, 100.0)
+}
+
+// To the nearest 10 mm, which is the slider's step.
+fn rain_at(fraction: F64) -> Rainfall {
+  rain = F64(least_rain - map_margin) + fraction * F64(map_span)
+  Rainfall(10 * (rain / 10.0).round().to_int_clamped(least_rain / 10, most_rain / 10))
+}
+
+pub view TrialMap() {
+  live matched = finder.found.trials
+  live site_count = Site.all.count(site => @matched.any(trial => trial.site == site))
+
+  <section class="panel atlas">
+    <hgroup>
+      <h2>"{@matched.size} of {finder.archive.trials.size} trials resemble your farm"</h2>
+      <p>
+        "They're the green slices, at {@site_count.with_noun("site", "sites")}. Each wheel is a site and each slice a year. Click the ground to move your farm."
+      </p>
+    </hgroup>
+    <div class="map" role="img" aria-label="The trial sites, by soil and usual rainfall">
+      for soil in Soil.all {
+        <span class="soil-name">{soil.label}</span>
+        <Band soil={soil}/>
+      }
+      <div class="axis">
+        for rain in 500..=900 by 100 {
+          <span style.left="{percent_across(rain)}%">"{rain} mm"</span>
+        }
+      </div>
+    </div>
+  </section>
+}
+
+view Band(soil: Soil) {
+  live ours = finder.chosen.farm
+  live likeness = finder.chosen.likeness
+
+  <div
+    class="band soil-{soil.name}"
+    on.click={finder.describe(Farm { ..@ours, soil, rain: rain_at(event.x / event.width) })}
+  >
+    if @ours.is_like_soil(soil, @likeness) {
+      <span
+        class="window"
+        style.left="{percent_across(@ours.rain - @likeness.rain_gap)}%"
+        style.right="{100.0 - percent_across(@ours.rain + @likeness.rain_gap)}%"
+      ></span>
+    }
+    for site in Site.all if site.soil == soil { <Wheel site={site}/> }
+    if soil == @ours.soil {
+      <span class="home" style.left="{percent_across(@ours.rain)}%">
+        <Icon name={icons.house}/>
+      </span>
+    }
+  </div>
+}
+
+view Wheel(site: Site) {
+  live matched: List<Year> = finder.found.trials.filter(it => it.site == site).map(it => it.year)
+  live counted = if @matched.is_empty() {
+    "None of its trials count"
+  } else {
+    "Counted in {joined(@matched.map(year => "{year}"))}"
+  }
+
+  <span
+    class="wheel"
+    class.near={finder.chosen.farm.is_like_site(site, finder.chosen.likeness)}
+    style.left="{percent_across(site.usual_rain)}%"
+    data-tip="{site.label}, {site.usual_rain} mm. {@counted}."
+  >
+    <svg viewBox="-10 -10 20 20">
+      // The years run clockwise from the top. Each slice is a dash of a thick circle.
+      for i, season in finder.years key i {
+        <circle
+          class.counted={@matched.has(season.year)}
+          r="6.5"
+          pathLength={finder.years.size}
+          stroke-dasharray="0.84 {finder.years.size}"
+          transform="rotate({360 * i / finder.years.size - 88})"
+        />
+      }
+    </svg>
+  </span>
+}

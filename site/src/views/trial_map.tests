@@ -1,0 +1,37 @@
+import test_tabs { css, open_tab }
+
+with test_tabs
+
+test "the map has a green slice for each trial that counts" {
+  tab = open_tab("/")
+  expect tab.is_visible("32 of 480 trials resemble your farm")
+  expect tab.has_text(css(".atlas p"), "at 6 sites")
+  expect tab.count(css(".soil-loam .counted")) == 32 and tab.count(css(".counted")) == 32
+  expect tab.count(css(".window")) == 1
+
+  tab.click("Broad")
+  expect tab.count(css(".counted")) == 160
+  expect tab.count(css(".window")) == 3
+}
+
+test "a site's tip names the years that count" {
+  tab = open_tab("/")
+  expect tab.attribute(css(`[data-tip^="Millfield"]`), "data-tip")
+    == "Millfield, 675 mm. Counted in 2016, 2020, 2023, 2024 and 2025."
+  expect tab.attribute(css(`[data-tip^="Whin Moor"]`), "data-tip")
+    == "Whin Moor, 925 mm. None of its trials count."
+}
+
+test "a click on the ground moves the farm there, and keeps its sowing time" {
+  tab = open_tab("/")
+  clay = css(".band.soil-clay")
+  width = tab.bounding_box(clay).width
+  for (fraction, rain) in [(0.5, "700"), (0.01, "450"), (0.99, "950")] {
+    tab.point_at(clay, width * fraction, 20.0)
+    tab.pointer_down()
+    tab.pointer_up()
+    expect tab.value("Rain in a usual year") == rain
+  }
+
+  expect tab.attribute("Clay", "aria-pressed") == "true" and tab.value("Sowing time") == "25"
+}
