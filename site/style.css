@@ -38,12 +38,14 @@ h2 { font-size: 1.45rem; }
 .panel :is(th, td) { padding-inline: 0.45rem; }
 
 .masthead, .workspace, .colophon { max-width: 86rem; margin-inline: auto; padding-inline: 1.25rem; }
-.masthead { padding-block: 1.5rem; }
-.masthead h1 { font-size: clamp(1.8rem, 4vw, 2.6rem); }
 .colophon { padding-block: 2rem; text-align: center; }
 
 .workspace { display: grid; grid-template-columns: 18.5rem minmax(0, 1fr); gap: 1.25rem; align-items: start; }
-.workspace > main { padding: 0; }
+.workspace > main { padding: 0; --gap: 1.25rem; }
+
+.overview { display: flex; flex-wrap: wrap; gap: 1.25rem; }
+.overview > :first-child { flex: 2 1 20rem; }
+.overview > :last-child { flex: 3 1 32rem; }
 
 @media screen and (min-width: 60.01rem) and (min-height: 42rem) {
   .workspace > aside { position: sticky; top: 1rem; }

@@ -1,19 +1,19 @@
 import widgets/tooltips
-import ./views/trial_map { TrialMap }
 import ./views/farm_form { FarmForm }
+import ./views/masthead { Masthead }
 import ./views/ranking_tables { RankingTables }
+import ./views/trial_map { TrialMap }
+import ./views/verdict_card { VerdictCard }
 
 view Page() {
-  <header class="masthead">
-    <h1>"Wheat for Fields Like Ours"</h1>
-    <p>
-      "Find a better wheat from only the trials that resemble your farm, compared where they grew side by side."
-    </p>
-  </header>
+  <Masthead/>
   <div class="workspace">
     <aside><FarmForm/></aside>
     <main class="stack">
-      <TrialMap/>
+      <div class="overview">
+        <VerdictCard/>
+        <TrialMap/>
+      </div>
       <RankingTables/>
     </main>
   </div>

@@ -40,6 +40,11 @@ pub fn Report.ranked(self) -> List<Standing> { @standings.filter(it => it.rank i
 
 pub fn Report.unranked(self) -> List<Standing> { @standings.filter(it => it.rank is none) }
 
+pub fn Report.rank_of(self, variety: Variety) -> Int? {
+  standing = try @standings.first_where(it => it.variety == variety)
+  standing.rank
+}
+
 pub fn Report.overall(self, variety: Variety) -> Comparison { compare(@trials, variety, @current) }
 
 pub fn Report.in_dry_years(self, variety: Variety) -> Comparison {

@@ -1,0 +1,84 @@
+import icons { Icon }
+import ../comparison { tie_margin }
+import ../finder
+import ../ranking { Standing, fewest_to_rank }
+import ../verdict { best_in_dry_years, verdict_of }
+import ../wording { joined, signed_tonnes, tonnes }
+
+live current = finder.found.current.label
+
+pub view VerdictCard() {
+  <section class="panel verdict">
+    <p class="eyebrow">"On fields like yours"</p>
+    <div class="answer" role="status">
+      match verdict_of(finder.found.standings) {
+        :change(leader, gain) => <Leader leader={leader} gain={gain}/>
+        :stay => {
+          <h2>"Stay with {@current}"</h2>
+          <p>"No ranked variety beats it by more than {tonnes(tie_margin)} t/ha on average."</p>
+        }
+        :too_few_trials => <TooFewTrials/>
+        :no_candidates => {
+          <h2>"Nothing fits"</h2>
+          <p>"No other variety passes all of your filters."</p>
+        }
+      }
+    </div>
+    <Caveats/>
+  </section>
+}
+
+view Leader(leader: Standing, gain: Int) {
+  live record = leader.comparison
+  live equals = finder.found.standings.filter(it => it.rank == 1 and it.variety != leader.variety)
+
+  <h2>"{leader.variety.label} leads"</h2>
+  <p><b class="figure">"{signed_tonnes(gain)} t/ha"</b>" over {@current}"</p>
+  <p>
+    "That's the average of {@record.shared()} trials side by side. It won {@record.wins}, tied {@record.ties} and lost {@record.losses}."
+    if not @equals.is_empty() {
+      " It shares first place with {joined(@equals.map(it => copy it.variety.label))}."
+    }
+    if finder.found.dry_gain(leader.variety) is some(dry_gain) {
+      if dry_gain < -tie_margin {
+        " But it fell {tonnes(dry_gain)} t/ha behind in the driest years."
+      }
+    } else {
+      " But too few were in dry years to say how it takes a drought."
+    }
+  </p>
+}
+
+view TooFewTrials() {
+  <h2>"Too few trials to say"</h2>
+  <p>
+    "None of the listed varieties grew beside {@current} in {fewest_to_rank} trials like yours."
+  </p>
+  if finder.chosen.likeness != :broad {
+    <button on.click={finder.match_by(:broad)}>"Try a broad match"</button>
+  }
+}
+
+view Caveats() {
+  <ul>
+    if best_in_dry_years(finder.found) is some((variety, gain)) {
+      <li>
+        <Icon name={icons.sun}/>
+        <span>
+          "In the driest years, "
+          <b>{variety.label}</b>
+          " gained the most: {signed_tonnes(gain)} t/ha."
+        </span>
+      </li>
+    }
+    if finder.listings.first() is some(top) and finder.found.rank_of(top.variety) is some(rank) {
+      <li>
+        <Icon name={icons.newspaper}/>
+        <span>
+          <b>{top.variety.label}</b>
+          " tops the published averages. Here it ranks {rank} of {finder.found.ranked().size}."
+        </span>
+      </li>
+    }
+  </ul>
+}

@@ -1,0 +1,45 @@
+import test_tabs { css, open_tab }
+import ./steps { open_farm }
+
+with test_tabs
+
+test "the verdict names the leader, and says what isn't known about it" {
+  tab = open_tab("/")
+  expect tab.texts(css(".answer > *")) == [
+    "Goldspur leads",
+    "+0.54 t/ha over Bellwether",
+    "That's the average of 10 trials side by side. It won 9, tied 1 and lost 0. But too few were in dry years to say how it takes a drought.",
+  ]
+  expect tab.texts(css(".verdict li")) == [
+    "In the driest years, Drover gained the most: +0.53 t/ha.",
+    "Sunspire tops the published averages. Here it ranks 8 of 16.",
+  ]
+}
+
+test "a leader gets a warning if it lost in the dry years, and none if it won" {
+  tab = open_farm("Clay", 600, 25, "Fieldfare")
+  expect tab.has_text(
+    css(".answer"),
+    "won 7, tied 1 and lost 4. But it fell 0.12 t/ha behind in the driest years.",
+  )
+  other = open_farm("Sand", 450, 0, "Bellwether")
+  expect other.is_visible("Drover leads") and not other.has_text(css(".answer"), "But")
+}
+
+test "a shared first place is mentioned" {
+  tab = open_farm("Sand", 500, 60, "Bellwether")
+  expect tab.is_visible("Candlemas leads")
+  expect tab.has_text(css(".answer"), "It shares first place with Larkrise.")
+}
+
+test "a family that already grows the best wheat is told to keep it" {
+  expect open_farm("Sand", 450, 25, "Fieldfare").is_visible("Stay with Fieldfare")
+}
+
+test "with too few trials, nothing is ranked and a broad match is offered" {
+  tab = open_farm("Sand", 450, 0, "Nightjar")
+  expect tab.is_visible("Too few trials to say")
+  expect tab.count(css(".rank")) == 0 and tab.count(css(".unranked .name")) == 17
+  tab.click("Try a broad match")
+  expect tab.attribute("Broad", "aria-pressed") == "true"
+}
