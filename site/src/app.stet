@@ -1,5 +1,6 @@
 import widgets/tooltips
 import ./views/farm_form { FarmForm }
+import ./views/filters { Filters }
 import ./views/masthead { Masthead }
 import ./views/ranking_tables { RankingTables }
 import ./views/trial_map { TrialMap }
@@ -14,6 +15,7 @@ view Page() {
         <VerdictCard/>
         <TrialMap/>
       </div>
+      <Filters/>
       <RankingTables/>
     </main>
   </div>

@@ -7,7 +7,7 @@ test "the first visit ranks the varieties for an example farm" {
   tab = open_tab("/")
   expect tab.texts(css(".ranked .name"))[..3] == ["Goldspur", "Fieldfare", "Drover"]
   expect tab.texts(css(".ranked .spread"))[..3] == ["+0.54", "+0.43", "+0.28"]
-  expect tab.texts(css(".ranked .traits"))[0] == "80 cm · Late · Rust 4 · Sept. 6 · Fus. 5"
+  expect tab.texts(css(".ranked .traits"))[0] == "80 cm · Late · Rust 4 · Septoria 6 · Fusarium 5"
   expect tab.texts(css(".unranked .name")) == ["Nightjar"]
 }
 

@@ -4,6 +4,7 @@ import storage
 import ./choices { Choices }
 import ./farm { Farm, Likeness }
 import ./made_up { made_up_archive }
+import ./needs { Needs }
 import ./published { published_table }
 import ./report { Report }
 import ./seasons { driest, seasons_of }
@@ -22,5 +23,7 @@ pub live found = Report(@archive, @dry_years, @chosen)
 pub fn describe(described: Farm) { @saved.change(it => it.farm = described) }
 
 pub fn match_by(likeness: Likeness) { @saved.change(it => it.likeness = likeness) }
+
+pub fn ask_for(wanted: Needs) { @saved.change(it => it.needs = wanted) }
 
 pub fn grow(variety: Variety) { @saved.change(it => it.grow(variety)) }

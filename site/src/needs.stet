@@ -11,11 +11,19 @@ pub data Needs {
   ripening: Ripening? = none,
 }
 
-pub fn Needs.least_resistance(self, disease: Disease) -> edit Resistance? {
+pub fn Needs.least_resistance(self, disease: Disease) -> Resistance? {
   match disease {
     :rust => @rust
     :septoria => @septoria
     :fusarium => @fusarium
+  }
+}
+
+pub fn Needs.with_resistance(self, disease: Disease, least: Resistance?) -> Needs {
+  match disease {
+    :rust => Needs { ..self, rust: least }
+    :septoria => Needs { ..self, septoria: least }
+    :fusarium => Needs { ..self, fusarium: least }
   }
 }
 

@@ -11,7 +11,7 @@ pub table Disease | label: Str {
 
 pub table Ripening | label: Str {
   early            | "Early"
-  mid              | "Mid-season"
+  mid              | "Mid"
   late             | "Late"
 }
 

@@ -100,7 +100,7 @@ view Name(variety: Variety) {
   <span class="variety">
     <b class="name">{variety.label}</b>
     <small class="muted traits">
-      "{variety.height} cm · {variety.ripening.label} · Rust {variety.rust} · Sept. {variety.septoria} · Fus. {variety.fusarium}"
+      "{variety.height} cm · {variety.ripening.label} · Rust {variety.rust} · Septoria {variety.septoria} · Fusarium {variety.fusarium}"
     </small>
   </span>
 }

@@ -1,6 +1,7 @@
 import icons { Icon }
 import ../comparison { tie_margin }
 import ../finder
+import ../needs { Needs }
 import ../ranking { Standing, fewest_to_rank }
 import ../verdict { best_in_dry_years, verdict_of }
 import ../wording { joined, signed_tonnes, tonnes }
@@ -9,7 +10,10 @@ live current = finder.found.current.label
 
 pub view VerdictCard() {
   <section class="panel verdict">
-    <p class="eyebrow">"On fields like yours"</p>
+    <p class="eyebrow">
+      "On fields like yours"
+      if finder.chosen.needs != Needs {} { ", with filters" }
+    </p>
     <div class="answer" role="status">
       match verdict_of(finder.found.standings) {
         :change(leader, gain) => <Leader leader={leader} gain={gain}/>

@@ -1,0 +1,38 @@
+import test_tabs { css, open_tab }
+
+with test_tabs
+
+test "each filter keeps just the varieties that meet it" {
+  tab = open_tab("/")
+  (label, choice, kept): (Str, Str, List<Text>) = each(
+    ("Yellow rust", "9 only", ["Larkrise", "Dunnock", "Nightjar"]),
+    ("Septoria", "8 or better", ["Brackwater", "Redshank", "Nightjar"]),
+    ("Fusarium", "8 or better", ["Marlpit", "Quern"]),
+    ("Height", "Up to 80 cm", ["Goldspur", "Dunnock", "Sunspire"]),
+    ("Ripening", "Early", ["Drover", "Larkrise", "Corncrake", "Thistledown", "Candlemas"]),
+  )
+  tab.type(label, choice)
+  expect tab.texts(css("td .name")) == kept
+  tab.type(label, "Any")
+  expect tab.count(css("td .name")) == 17
+}
+
+test "filters combine, and the ranks and the verdict follow them" {
+  tab = open_tab("/")
+  expect not tab.has_text(css(".eyebrow"), "filters")
+  tab.type("Yellow rust", "8 or better")
+  tab.type("Ripening", "Early")
+  expect tab.texts(css("td .name")) == ["Larkrise", "Corncrake"]
+  expect tab.texts(css("td .rank")) == ["1", "2"]
+  expect tab.is_visible("Larkrise leads") and tab.has_text(css(".eyebrow"), "filters")
+  expect tab.texts(css(".hidden-count")) == ["Your filters hide 15 varieties."]
+}
+
+test "filters that nothing passes can be cleared" {
+  tab = open_tab("/")
+  tab.type("Yellow rust", "9 only")
+  tab.type("Fusarium", "9 only")
+  expect tab.is_visible("Nothing fits") and tab.count(css("table")) == 0
+  tab.click("Clear filters")
+  expect tab.is_visible("Goldspur leads") and tab.value("Fusarium") == ""
+}
