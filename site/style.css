@@ -7,6 +7,7 @@
   --font-heading: "Iowan Old Style", "Palatino Linotype", Palatino, Georgia, "Liberation Serif", serif;
   --paper: light-dark(#f7f2e6, #171612);
   --straw: #e6b94d;
+  --drought: light-dark(#fbeecb, #3d3218);
   --win: light-dark(#1f7050, #6fcf9f);
   --tie: light-dark(#a29a88, #8b8576);
   --loss: light-dark(#b5481c, #f09468);
@@ -34,8 +35,8 @@ h2 { font-size: 1.45rem; }
   background: var(--card);
 }
 
-.panel table { --row-background: transparent; }
-.panel :is(th, td) { padding-inline: 0.45rem; }
+table { --row-background: transparent; }
+th, td { padding-inline: 0.45rem; }
 
 .masthead, .workspace, .colophon { max-width: 86rem; margin-inline: auto; padding-inline: 1.25rem; }
 .colophon { padding-block: 2rem; text-align: center; }

@@ -1,4 +1,5 @@
 import widgets/tooltips
+import ./views/evidence { EvidenceDialog }
 import ./views/farm_form { FarmForm }
 import ./views/filters { Filters }
 import ./views/masthead { Masthead }
@@ -22,5 +23,6 @@ view Page() {
   <footer class="colophon muted">
     "Every variety, site and yield here is made up, so please don't order seed by it."
   </footer>
+  <EvidenceDialog/>
   <tooltips.Tooltips/>
 }

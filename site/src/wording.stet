@@ -1,5 +1,5 @@
 // How numbers, dates and lists are written on the page.
-import ./trials { SowingDay }
+import ./trials { SowingDay, Year }
 
 pub fn tonnes(hundredths: Int) -> Text {
   "{hundredths.abs() / 100}.{(hundredths.abs() % 100).zero_pad(2)}"
@@ -17,6 +17,8 @@ pub fn sowing_date(day: SowingDay) -> Text {
     else => "Nov {day - 41}"
   }
 }
+
+pub fn short_year(year: Year) -> Text { "’{(year % 100).zero_pad(2)}" }
 
 pub fn joined(words: [Text], conjunction: Str = "and") -> Text {
   if words.size < 2 { return words.join("") }

@@ -1,9 +1,9 @@
 // The small drawings of a comparison that several parts of the page share.
-import ../comparison { Comparison }
+import ../comparison { Comparison, tie_margin }
 import ../wording { signed_tonnes }
 
 pub view Gain(gain: Int) {
-  <b class="gain" class.up={gain > 0} class.down={gain < 0}>{signed_tonnes(gain)}</b>
+  <b class="gain" class.up={gain > tie_margin} class.down={gain < -tie_margin}>{signed_tonnes(gain)}</b>
 }
 
 // The largest gain or loss that a drawing of these comparisons needs room for. It moves in steps

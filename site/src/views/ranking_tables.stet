@@ -3,6 +3,7 @@ import extra/data_table
 import ../finder
 import ../ranking { Standing, fewest_to_rank }
 import ../varieties { Variety }
+import ./evidence { show_evidence }
 import ./marks { Gain, GainStrip, Tally, reach_of }
 
 // What a table sorts by. Its cells draw more than this.
@@ -42,7 +43,7 @@ pub view RankingTables() {
       <hgroup>
         <h2>"Ranked against {@current}"</h2>
         <p>
-          "Each dot is a trial that grew both. Dots to the right of the thin line out-yielded {@current}, and the thick mark is the average."
+          "Each dot is a trial that grew both. Dots to the right of the thin line out-yielded {@current}, and the thick mark is the average. Click a name to see its trials."
         </p>
       </hgroup>
       <StandingsTable standings={@ranked} label="Ranked varieties"/>
@@ -98,7 +99,7 @@ view Cell(row: Row, field: Str) {
 
 view Name(variety: Variety) {
   <span class="variety">
-    <b class="name">{variety.label}</b>
+    <button class="link name" on.click={show_evidence(variety)}>{variety.label}</button>
     <small class="muted traits">
       "{variety.height} cm · {variety.ripening.label} · Rust {variety.rust} · Septoria {variety.septoria} · Fusarium {variety.fusarium}"
     </small>

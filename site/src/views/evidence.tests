@@ -1,0 +1,49 @@
+import test_tabs { css, open_tab }
+import ./steps { open_farm }
+
+with test_tabs
+
+test "a variety's name opens the trials behind its figures" {
+  tab = open_tab("/")
+  tab.click("Thistledown")
+  expect tab.has_text(
+    css(".summary"),
+    "−0.01 t/ha on average in 6 shared trials: 1 won, 1 tied and 4 lost.",
+  )
+  expect tab.texts(css("dialog th"))[3..5] == ["Thistledown", "Bellwether"]
+  expect tab.texts(css("dialog tbody tr:has(.gain)")) == [
+    "2015 Long Acre 545 mm 8.21 8.38 −0.17 Loss",
+    "2015 Home Farm 812 mm 9.05 9.19 −0.14 Loss",
+    "2016 Abbots Grange 655 mm 8.04 7.35 +0.69 Win",
+    "2016 Millfield 803 mm 8.28 8.38 −0.10 Tie",
+    "2017 Orchard Leys 573 mm 8.11 8.27 −0.16 Loss",
+    "2018 Long Acre 379 mm 7.14 7.34 −0.20 Loss",
+  ]
+  expect tab.texts(css("dialog .dry-year")) == ["2018"]
+  tab.press("escape")
+  expect not tab.is_visible(css("dialog")) and tab.is_focused("Thistledown")
+}
+
+test "the chart puts a trial over its year, at the height of its gain" {
+  tab = open_tab("/")
+  tab.click("Thistledown")
+  expect tab.texts(css(".year-chart .year"))[..3] == ["’18", "’22", "’20"]
+  expect tab.texts(css(".scale text")) == ["+1.00", "0.00", "−1.00"]
+  expect tab.count(css(".year-chart circle")) == 6
+
+  // Zero is at 88 pixels and a tonne is 64, so a loss of 0.20 is at 100.8.
+  in_drought = css(`circle.loss[data-tip$="2018: −0.20 t/ha"]`)
+  expect tab.attribute(in_drought, "cy") == "100.8"
+  (dot, label) = (tab.bounding_box(in_drought), tab.bounding_box(css(".year", text: "’18")))
+  expect (dot.x + dot.width / 2.0 - label.x - label.width / 2.0).abs() < 15.0
+  expect dot.overlaps(tab.bounding_box(css(".drought")))
+}
+
+test "two varieties that never met have nothing to show" {
+  tab = open_farm("Loam", 600, 25, "Thistledown")
+  expect tab.is_visible("Never grown together")
+  tab.click("Sunspire")
+  expect tab.is_visible("These two never grew side by side in a trial like yours.")
+  tab.click("Close dialog")
+  expect not tab.is_visible(css("dialog"))
+}
