@@ -7,6 +7,9 @@
   --font-heading: "Iowan Old Style", "Palatino Linotype", Palatino, Georgia, "Liberation Serif", serif;
   --paper: light-dark(#f7f2e6, #171612);
   --straw: #e6b94d;
+  --on-straw: #33260a;
+  --forest: #24402b;
+  --cream: #f4efdd;
   --drought: light-dark(#fbeecb, #3d3218);
   --win: light-dark(#1f7050, #6fcf9f);
   --tie: light-dark(#a29a88, #8b8576);
@@ -17,6 +20,8 @@ body { background: var(--paper); }
 h1, h2, h3, p { margin: 0; }
 h2, h3 { font-family: var(--font-heading); }
 h2 { font-size: 1.45rem; }
+
+button.straw { border: none; background: var(--straw); color: var(--on-straw); font-weight: 600; }
 
 .win { --outcome: var(--win); }
 .tie { --outcome: var(--tie); }
@@ -35,8 +40,8 @@ h2 { font-size: 1.45rem; }
   background: var(--card);
 }
 
-table { --row-background: transparent; }
-th, td { padding-inline: 0.45rem; }
+:is(.panel, .evidence) table { --row-background: transparent; }
+:is(.panel, .evidence) :is(th, td) { padding-inline: 0.45rem; }
 
 .masthead, .workspace, .colophon { max-width: 86rem; margin-inline: auto; padding-inline: 1.25rem; }
 .colophon { padding-block: 2rem; text-align: center; }

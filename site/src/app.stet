@@ -1,9 +1,8 @@
 import widgets/tooltips
 import ./views/evidence { EvidenceDialog }
 import ./views/farm_form { FarmForm }
-import ./views/filters { Filters }
 import ./views/masthead { Masthead }
-import ./views/ranking_tables { RankingTables }
+import ./views/sections { Sections }
 import ./views/trial_map { TrialMap }
 import ./views/verdict_card { VerdictCard }
 
@@ -16,8 +15,7 @@ view Page() {
         <VerdictCard/>
         <TrialMap/>
       </div>
-      <Filters/>
-      <RankingTables/>
+      <Sections/>
     </main>
   </div>
   <footer class="colophon muted">

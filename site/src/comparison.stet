@@ -55,6 +55,10 @@ pub fn Comparison.average_gain(self) -> Int? {
   if @pairs.is_empty() { none } else { rounded_average(@total_gain, @pairs.size) }
 }
 
+pub fn Comparison.percent_won(self) -> Int? {
+  if @pairs.is_empty() { none } else { rounded_average(100 * @wins, @pairs.size) }
+}
+
 // A half rounds away from zero, so that one variety's gain is exactly the other's loss.
 pub fn rounded_average(total: Int, count: Int) -> Int {
   require count > 0

@@ -27,3 +27,13 @@ pub fn match_by(likeness: Likeness) { @saved.change(it => it.likeness = likeness
 pub fn ask_for(wanted: Needs) { @saved.change(it => it.needs = wanted) }
 
 pub fn grow(variety: Variety) { @saved.change(it => it.grow(variety)) }
+
+pub fn set_finalist(variety: Variety, is_picked: Bool) {
+  @saved.change(it => if is_picked { it.add_finalist(variety) } else { it.drop_finalist(variety) })
+}
+
+// Fills the free places with the best of the ranked varieties.
+pub fn pick_leaders() {
+  ranked = @found.ranked()
+  @saved.change(it => for standing in ranked { it.add_finalist(standing.variety) })
+}

@@ -1,9 +1,13 @@
 // The small drawings of a comparison that several parts of the page share.
 import ../comparison { Comparison, tie_margin }
+import ../finder
+import ../varieties { Variety }
 import ../wording { signed_tonnes }
 
 pub view Gain(gain: Int) {
-  <b class="gain" class.up={gain > tie_margin} class.down={gain < -tie_margin}>{signed_tonnes(gain)}</b>
+  <b class="gain" class.up={gain > tie_margin} class.down={gain < -tie_margin}>
+    {signed_tonnes(gain)}
+  </b>
 }
 
 // The largest gain or loss that a drawing of these comparisons needs room for. It moves in steps
@@ -42,5 +46,20 @@ pub view Tally(comparison: Comparison) {
       <i class="tie" style.flex-grow={comparison.ties}></i>
       <i class="loss" style.flex-grow={comparison.losses}></i>
     </span>
+  </span>
+}
+
+pub view DryGain(variety: Variety) {
+  live shared = finder.found.in_dry_years(variety).shared()
+
+  <span class="dry">
+    if finder.found.dry_gain(variety) is some(gain) {
+      <Gain gain={gain}/>
+      <small class="muted">" in {@shared} trials"</small>
+    } else if @shared == 0 {
+      <span class="muted">"No trials"</span>
+    } else {
+      <span class="muted">"Only {@shared.with_noun("trial", "trials")}"</span>
+    }
   </span>
 }

@@ -7,9 +7,9 @@
   background: var(--secondary);
   font-weight: 600;
 }
-.rank.first { background: var(--straw); color: #33260a; }
+.rank.first { background: var(--straw); color: var(--on-straw); }
 
-.variety, .dry { display: inline-grid; line-height: 1.3; }
+.variety { display: inline-grid; line-height: 1.3; }
 .name { justify-self: start; color: inherit; font-size: 1rem; font-weight: 600; text-decoration: underline dotted var(--input); }
 .traits { font-size: 0.75rem; font-weight: 400; }
 .spread { display: inline-flex; align-items: center; gap: 0.75rem; }

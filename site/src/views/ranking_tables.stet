@@ -1,10 +1,11 @@
 import fields
 import extra/data_table
+import ../choices { most_finalists }
 import ../finder
 import ../ranking { Standing, fewest_to_rank }
 import ../varieties { Variety }
 import ./evidence { show_evidence }
-import ./marks { Gain, GainStrip, Tally, reach_of }
+import ./marks { DryGain, Gain, GainStrip, Tally, reach_of }
 
 // What a table sorts by. Its cells draw more than this.
 data Row {
@@ -19,13 +20,12 @@ data Row {
 Row is fields.Fields
 
 fn row_for(standing: Standing) -> Row {
-  shared = standing.comparison.shared()
   Row {
     variety: standing.variety,
     rank: standing.rank,
     gain: standing.comparison.average_gain(),
-    percent_won: if shared > 0 { 100 * standing.comparison.wins / shared } else { none },
-    shared,
+    percent_won: standing.comparison.percent_won(),
+    shared: standing.comparison.shared(),
     dry_gain: finder.found.dry_gain(standing.variety),
   }
 }
@@ -43,7 +43,7 @@ pub view RankingTables() {
       <hgroup>
         <h2>"Ranked against {@current}"</h2>
         <p>
-          "Each dot is a trial that grew both. Dots to the right of the thin line out-yielded {@current}, and the thick mark is the average. Click a name to see its trials."
+          "Each dot is a trial that grew both, and those right of the thin line out-yielded {@current}. Click a name to see its trials."
         </p>
       </hgroup>
       <StandingsTable standings={@ranked} label="Ranked varieties"/>
@@ -70,6 +70,7 @@ view StandingsTable(standings: [Standing], label: Str) {
     data_table.column("percent_won", "Won–tied–lost"),
     data_table.column("shared", "Trials"),
     data_table.column("dry_gain", "Driest years"),
+    data_table.column("finalist", "Finalist", numeric: true, has_data: false),
   ]
   live table = data_table.table(standings.map(row_for), row => row.variety.name, @columns)
 
@@ -93,7 +94,8 @@ view Cell(row: Row, field: Str) {
     }
     "percent_won" => <Tally comparison={@overall}/>
     "shared" => <span class="shared">{row.shared}</span>
-    else => <DryGain row={row}/>
+    "dry_gain" => <DryGain variety={row.variety}/>
+    else => <FinalistBox variety={row.variety}/>
   }
 }
 
@@ -106,17 +108,14 @@ view Name(variety: Variety) {
   </span>
 }
 
-view DryGain(row: Row) {
-  live shared = finder.found.in_dry_years(row.variety).shared()
+view FinalistBox(variety: Variety) {
+  live is_picked = finder.chosen.finalists.has(variety)
 
-  <span class="dry">
-    if row.dry_gain is some(gain) {
-      <Gain gain={gain}/>
-      <small class="muted">" in {@shared} trials"</small>
-    } else if @shared == 0 {
-      <span class="muted">"No trials"</span>
-    } else {
-      <span class="muted">"Only {@shared.with_noun("trial", "trials")}"</span>
-    }
-  </span>
+  <input
+    type="checkbox"
+    aria-label="Make {variety.label} a finalist"
+    checked={@is_picked}
+    disabled={not @is_picked and finder.chosen.finalists.size == most_finalists}
+    on.change={finder.set_finalist(variety, checked)}
+  />
 }

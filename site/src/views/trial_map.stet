@@ -45,12 +45,14 @@ pub view TrialMap() {
   </section>
 }
 
+// Clicking a band is a shortcut. The form does the same from a keyboard.
 view Band(soil: Soil) {
   live ours = finder.chosen.farm
   live likeness = finder.chosen.likeness
 
   <div
     class="band soil-{soil.name}"
+    role="presentation"
     on.click={finder.describe(Farm { ..@ours, soil, rain: rain_at(event.x / event.width) })}
   >
     if @ours.is_like_soil(soil, @likeness) {

@@ -59,7 +59,7 @@ view TooFewTrials() {
     "None of the listed varieties grew beside {@current} in {fewest_to_rank} trials like yours."
   </p>
   if finder.chosen.likeness != :broad {
-    <button on.click={finder.match_by(:broad)}>"Try a broad match"</button>
+    <button class="straw" on.click={finder.match_by(:broad)}>"Try a broad match"</button>
   }
 }
 

@@ -22,17 +22,26 @@ pub view YearChart(comparison: Comparison, reach: Int, label: Str) {
 
   <div class="year-chart">
     <svg class="scale" width="36" height="176" aria-hidden="true">
-      for gain in [reach, 0, -reach] { <text x="32" y={down(gain) + 3.0}>{signed_tonnes(gain)}</text> }
+      for gain in [reach, 0, -reach] {
+        <text x="32" y={down(gain) + 3.0}>{signed_tonnes(gain)}</text>
+      }
     </svg>
     <svg class="plot" height="176" role="img" aria-label={label}>
-      <rect class="drought" width="{@column_width * F64(finder.dry_years.size)}%" height="176" rx="6"/>
+      <rect
+        class="drought"
+        width="{@column_width * F64(finder.dry_years.size)}%"
+        height="176"
+        rx="6"
+      />
       <text class="caption" x="5" y="13">"Driest"</text>
       <text class="caption last" x="100%" y="13">"Wettest"</text>
       for gain in [reach, 0, -reach] {
         <line class.zero={gain == 0} x2="100%" y1={down(gain)} y2={down(gain)}/>
       }
       for column, year in @years_by_rain key year {
-        <text class="year" x="{@column_width * (F64(column) + 0.5)}%" y="170">{short_year(year)}</text>
+        <text class="year" x="{@column_width * (F64(column) + 0.5)}%" y="170">
+          {short_year(year)}
+        </text>
         for pair in comparison.pairs if pair.year == year key pair.site {
           <circle
             class={pair.outcome().name}

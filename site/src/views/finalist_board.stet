@@ -1,0 +1,70 @@
+import ../choices { most_finalists }
+import ../comparison { compare }
+import ../finalists { matchups }
+import ../finder
+import ../ranking { ranking_gain }
+import ../varieties { Variety }
+import ../wording { joined, tonnes }
+import ./finalist_card { FinalistCard }
+import ./marks { reach_of }
+
+live picked = finder.chosen.finalists
+
+pub view FinalistBoard() {
+  live reach = reach_of(@picked.map(variety => finder.found.overall(variety)))
+  live dry_years = joined(finder.dry_years.map(year => "{year}"))
+
+  if @picked.is_empty() {
+    <NoFinalists/>
+  } else {
+    <p class="muted legend">
+      "Gains are in t/ha over {finder.found.current.label}, which is the gray stalk. The driest years were {@dry_years}."
+    </p>
+    <div class="cards">
+      for variety in @picked { <FinalistCard variety={variety} reach={@reach}/> }
+    </div>
+    if @picked.size > 1 { <HeadToHead/> }
+  }
+}
+
+view NoFinalists() {
+  <section class="panel invitation">
+    <h2>"No finalists yet"</h2>
+    <p class="muted">
+      "Check up to {most_finalists} varieties in the ranking to see them side by side."
+    </p>
+    if not finder.found.ranked().is_empty() {
+      <button class="primary" on.click={finder.pick_leaders()}>"Compare the leaders"</button>
+    }
+  </section>
+}
+
+view HeadToHead() {
+  <section class="panel stack">
+    <hgroup>
+      <h2>"Head to head"</h2>
+      <p>
+        "Each finalist met {finder.found.current.label} in different trials. Here's how they did in the ones that they shared with each other."
+      </p>
+    </hgroup>
+    <ul class="matchups">
+      for (one, other) in matchups(@picked) key (one, other) { <li>{matchup_text(one, other)}</li> }
+    </ul>
+  </section>
+}
+
+fn matchup_text(one: Variety, other: Variety) -> Text {
+  met = compare(finder.found.trials, one, other)
+  trials = met.shared().with_noun("trial", "trials")
+  gain = ranking_gain(met)
+    else return "{one.label} and {other.label} shared {trials}, which is too few to say."
+  margin = if gain == 0 {
+    "the same as"
+  } else if gain > 0 {
+    "{tonnes(gain)} t/ha more than"
+  } else {
+    "{tonnes(gain)} t/ha less than"
+  }
+
+  "{one.label} averaged {margin} {other.label} in {trials}. It won {met.wins}, tied {met.ties} and lost {met.losses}."
+}

@@ -1,0 +1,77 @@
+import test_tabs { BrowserTab, css, open_tab, role }
+
+with test_tabs
+
+fn open_finalists(names: [Str]) -> BrowserTab {
+  tab = open_tab("/")
+  for name in names { tab.click("Make {name} a finalist") }
+  tab.click("Compare finalists")
+  tab
+}
+
+fn card(tab: BrowserTab, variety: Str, part: Str) -> List<Text> {
+  tab.texts(css("[data-variety={variety}] {part}"))
+}
+
+test "each finalist's card has its figures, and the best of each is marked" {
+  tab = open_finalists(["Goldspur", "Fieldfare", "Drover"])
+  expect tab.is_focused("Finalists (3)")
+  expect tab.texts(css(".place")) == ["Rank 1 of 16", "Rank 2 of 16", "Rank 3 of 16"]
+  expect card(tab, "goldspur", ".figures dd") == ["+0.54", "9–1–0", "No trials", "+0.03"]
+  expect card(tab, "fieldfare", ".figures dd") == ["+0.43", "16–3–1", "+0.25 in 3 trials", "−0.37"]
+  expect card(tab, "drover", ".figures dd") == ["+0.28", "14–6–3", "+0.53 in 6 trials", "−0.28"]
+  expect card(tab, "goldspur", "dt:has(.best)") == ["Average gain Best", "Won–tied–lost Best"]
+  expect card(tab, "fieldfare", ".best").is_empty()
+  expect card(tab, "drover", "dt:has(.best)") == ["Driest years Best"]
+  expect card(tab, "drover", ".resistances dd") == ["7 (yours 5)", "5 (yours 5)", "6 (yours 6)"]
+  expect tab.count(css("[data-variety=drover] .filled")) == 18
+  expect tab.count(css("[data-variety=drover] .plot circle")) == 23
+  expect tab.has_text(css(".legend"), "The driest years were 2018, 2020 and 2022.")
+}
+
+test "finalists meet each other in the trials that they shared" {
+  tab = open_finalists(["Goldspur", "Drover", "Fieldfare"])
+  expect tab.texts(css(".matchups li")) == [
+    "Goldspur averaged 0.06 t/ha more than Drover in 5 trials. It won 3, tied 1 and lost 1.",
+    "Goldspur averaged the same as Fieldfare in 9 trials. It won 4, tied 1 and lost 4.",
+    "Drover averaged 0.08 t/ha less than Fieldfare in 13 trials. It won 5, tied 2 and lost 6.",
+  ]
+}
+
+test "a finalist with too few trials has no rank, and can't be the best" {
+  tab = open_finalists(["Nightjar", "Drover", "Quern"])
+  expect card(tab, "nightjar", ".place") == ["Too few trials to rank"]
+  expect card(tab, "nightjar", ".best").is_empty() and card(tab, "drover", ".best").size == 3
+  expect tab.texts(css(".matchups li"))[0]
+    == "Nightjar and Drover shared 0 trials, which is too few to say."
+}
+
+test "a fourth finalist has to wait for a free place" {
+  tab = open_finalists(["Goldspur", "Fieldfare", "Drover"])
+  tab.click("Ranking")
+  expect tab.is_disabled("Make Quern a finalist")
+  tab.click("Make Drover a finalist")
+  tab.click("Make Quern a finalist")
+  tab.reload()
+  expect tab.texts(css(".tray b")) == ["Goldspur, Fieldfare and Quern"]
+}
+
+test "a finalist stays when a filter hides it, and goes when it becomes the current wheat" {
+  tab = open_finalists(["Goldspur", "Drover"])
+  tab.click("Ranking")
+  tab.type("Ripening", "Early")
+  tab.click("Compare finalists")
+  expect tab.texts(css(".place")) == ["Fails your filters", "Rank 1 of 5"]
+  tab.type("The wheat you grow now", "Drover")
+  expect tab.texts(css(".finalist h3")) == ["Goldspur"]
+  expect card(tab, "goldspur", ".large") == ["+0.06"]
+}
+
+test "with no finalists, the leaders are offered" {
+  tab = open_finalists(["Quern"])
+  tab.click("Remove Quern")
+  tab.click("Compare the leaders")
+  expect tab.texts(css(".finalist h3")) == ["Goldspur", "Fieldfare", "Drover"]
+  tab.click("See Drover's trials")
+  expect tab.is_visible(role(:dialog, "Drover beside Bellwether"))
+}
