@@ -5,9 +5,10 @@ import ../finder
 import ../wording { joined }
 import ./filters { Filters }
 import ./finalist_board { FinalistBoard }
+import ./published_chart { PublishedChart }
 import ./ranking_tables { RankingTables }
 
-type Section = ranking | finalists
+type Section = ranking | finalists | published
 
 var open = Section.ranking
 
@@ -27,6 +28,7 @@ pub view Sections() {
         match section {
           :ranking => "Ranking"
           :finalists => if @picked.is_empty() { "Finalists" } else { "Finalists ({@picked.size})" }
+          :published => "Why averages mislead"
         }
       }
     </tabs.Tabs>
@@ -39,6 +41,7 @@ pub view Sections() {
         if not @picked.is_empty() { <Tray/> }
       }
       :finalists => <FinalistBoard/>
+      :published => <PublishedChart/>
     }
   </tabs.Panel>
 }
