@@ -1,16 +1,19 @@
+import widgets/toasts
 import widgets/tooltips
 import ./views/evidence { EvidenceDialog }
 import ./views/farm_form { FarmForm }
 import ./views/masthead { Masthead }
 import ./views/sections { Sections }
+import ./views/sharing { LinkNotice, ShareButton }
 import ./views/trial_map { TrialMap }
 import ./views/verdict_card { VerdictCard }
 
 view Page() {
   <Masthead/>
   <div class="workspace">
-    <aside><FarmForm/></aside>
+    <aside><FarmForm/><ShareButton/></aside>
     <main class="stack">
+      <LinkNotice/>
       <div class="overview">
         <VerdictCard/>
         <TrialMap/>
@@ -22,5 +25,6 @@ view Page() {
     "Every variety, site and yield here is made up, so please don't order seed by it."
   </footer>
   <EvidenceDialog/>
+  <toasts.ToastList/>
   <tooltips.Tooltips/>
 }

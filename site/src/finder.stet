@@ -1,5 +1,7 @@
 // The page's state: the family's choices, which are saved in the browser, and what follows from
 // them.
+import json
+import router
 import storage
 import ./choices { Choices }
 import ./farm { Farm, Likeness }
@@ -17,23 +19,45 @@ pub live listings = published_table(@archive)
 
 live saved = storage.slot("choices", Choices())
 
-pub live chosen = @saved.value
+// A farm from someone's link is kept apart, so that opening one never overwrites the family's own.
+var visited: Choices? = linked_choices()
+
+pub live is_visiting = @visited is not none
+pub live is_link_broken = router.query("farm") is not none and linked_choices() is none
+
+pub live chosen = @visited else @saved.value
 pub live found = Report(@archive, @dry_years, @chosen)
 
-pub fn describe(described: Farm) { @saved.change(it => it.farm = described) }
+fn linked_choices() -> Choices? { json.try_decode<Choices>(try router.query("farm")) }
 
-pub fn match_by(likeness: Likeness) { @saved.change(it => it.likeness = likeness) }
+pub fn go_home() {
+  @visited = none
+  router.replace("/")
+}
 
-pub fn ask_for(wanted: Needs) { @saved.change(it => it.needs = wanted) }
+pub fn keep_visited_farm() {
+  @saved.set(@chosen)
+  go_home()
+}
 
-pub fn grow(variety: Variety) { @saved.change(it => it.grow(variety)) }
+fn change(make_change: pure fn(edit Choices)) {
+  if edit @visited is some(theirs) { make_change(edit theirs) } else { @saved.change(make_change) }
+}
+
+pub fn describe(described: Farm) { change(it => it.farm = described) }
+
+pub fn match_by(likeness: Likeness) { change(it => it.likeness = likeness) }
+
+pub fn ask_for(wanted: Needs) { change(it => it.needs = wanted) }
+
+pub fn grow(variety: Variety) { change(it => it.grow(variety)) }
 
 pub fn set_finalist(variety: Variety, is_picked: Bool) {
-  @saved.change(it => if is_picked { it.add_finalist(variety) } else { it.drop_finalist(variety) })
+  change(it => if is_picked { it.add_finalist(variety) } else { it.drop_finalist(variety) })
 }
 
 // Fills the free places with the best of the ranked varieties.
 pub fn pick_leaders() {
   ranked = @found.ranked()
-  @saved.change(it => for standing in ranked { it.add_finalist(standing.variety) })
+  change(it => for standing in ranked { it.add_finalist(standing.variety) })
 }

@@ -1,0 +1,38 @@
+// Sends a farm to someone else as a link, and says when the page is showing one.
+import browser { window }
+import icons { Icon }
+import json
+import widgets/toasts
+import ../finder
+
+pub view ShareButton() {
+  action copy_link() {
+    skip if running
+
+    path: Href = "/?farm={json.encode(finder.chosen)}"
+    if await Clipboard.write("{window.origin}{path}") {
+      toasts.show("Copied a link to this farm, with its filters and finalists.", kind: :success)
+    } else {
+      toasts.show("This browser wouldn't copy the link.", kind: :error)
+    }
+  }
+
+  <button class="ghost share" on.click={copy_link()}>
+    <Icon name={icons.link}/>"Copy a link to this farm"
+  </button>
+}
+
+pub view LinkNotice() {
+  if finder.is_visiting {
+    <div class="panel notice">
+      <p>"This farm came from a link. Your own hasn't been changed."</p>
+      <button class="small" on.click={finder.keep_visited_farm()}>"Save it as mine"</button>
+      <button class="small" on.click={finder.go_home()}>"Back to mine"</button>
+    </div>
+  } else if finder.is_link_broken {
+    <div class="panel notice">
+      <p>"That link couldn't be read, so this isn't the farm that was sent."</p>
+      <button class="small" on.click={finder.go_home()}>"Dismiss"</button>
+    </div>
+  }
+}

@@ -1,0 +1,47 @@
+import test_tabs { css, open_tab }
+import ./steps { open_farm }
+
+with test_tabs
+
+// The path and query of a link to a sandy farm that grows Drover, and has Quern as a finalist.
+fn sandy_link() -> Text {
+  tab = open_farm("Sand", 520, 40, "Drover")
+  tab.click("Make Quern a finalist")
+  tab.click("Copy a link to this farm")
+  link = tab.copied() else panic("nothing was copied")
+  (_, query) = link.cut('?')
+  "/?{query else panic("the link has no query")}"
+}
+
+test "a link shows the sender's farm, and trying things there leaves the visitor's own alone" {
+  link = sandy_link()
+  friend = open_tab("/", browser: "friend")
+  friend.click("Clay")
+  friend.visit(link)
+  expect friend.is_visible("Ranked against Drover") and friend.is_visible("Finalists (1)")
+  expect friend.value("Rain in a usual year") == "520" and friend.is_visible("Oct 30")
+
+  friend.click("Loam")
+  expect friend.attribute("Loam", "aria-pressed") == "true"
+  friend.click("Back to mine")
+  expect friend.attribute("Clay", "aria-pressed") == "true" and friend.address() == "/"
+  expect friend.is_visible("Ranked against Bellwether")
+}
+
+test "a visitor can keep the farm, with their changes" {
+  friend = open_tab(sandy_link(), browser: "friend")
+  friend.type("Sowing time", "0")
+  expect friend.is_visible(css(".notice"))
+  friend.click("Save it as mine")
+  friend.reload()
+  expect friend.is_visible("Ranked against Drover") and friend.is_visible("Sep 20")
+  expect not friend.is_visible(css(".notice"))
+}
+
+test "a link that was cut short says so" {
+  friend = open_tab(sandy_link()[..40], browser: "friend")
+  expect friend.has_text(css(".notice"), "That link couldn't be read")
+  expect friend.is_visible("Goldspur leads")
+  friend.click("Dismiss")
+  expect not friend.is_visible(css(".notice"))
+}
