@@ -50,8 +50,8 @@ button.straw { border: none; background: var(--straw); color: var(--on-straw); f
 .workspace > main { padding: 0; --gap: 1.25rem; }
 
 .overview { display: flex; flex-wrap: wrap; gap: 1.25rem; }
-.overview > :first-child { flex: 2 1 20rem; }
-.overview > :last-child { flex: 3 1 32rem; }
+.overview > :first-child { flex: 2 1 18rem; }
+.overview > :last-child { flex: 3 1 27rem; }
 
 @media screen and (min-width: 60.01rem) and (min-height: 42rem) {
   .workspace > aside { position: sticky; top: 1rem; }

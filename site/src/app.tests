@@ -34,3 +34,24 @@ test "saved choices that can't be read give way to the example" {
   tab.reload()
   expect tab.is_visible("Ranked against Bellwether")
 }
+
+test "every tab fits a phone, a tablet and a laptop" {
+  set_time_limit(120s)
+  tab = open_tab("/")
+  tab.click("Finalists")
+  tab.click("Compare the leaders")
+  for width in [340, 390, 700, 820, 1024, 1140, 1200, 1280] {
+    tab.resize(width, 800)
+    for section in ["Finalists (3)", "Why averages mislead", "Ranking"] {
+      tab.click(section)
+      expect not tab.overflows_horizontally(css("html"))
+    }
+
+    expect not tab.overflows_horizontally(css(".standings"))
+  }
+}
+
+test "random use never breaks the page" {
+  set_time_limit(120s)
+  open_tab("/").run_random_steps(80)
+}

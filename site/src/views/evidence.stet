@@ -66,13 +66,13 @@ view Evidence(variety: Variety) {
 
 view PairTable(variety: Variety, pairs: [Pair]) {
   live columns = [
-    data_table.column("year", "Year", width: 72),
-    data_table.column("site", "Site", width: 136),
-    data_table.column("rain", "Rain", width: 84),
+    data_table.column("year", "Year", width: 64),
+    data_table.column("site", "Site", width: 128),
+    data_table.column("gain", "Gain, t/ha", width: 100),
     data_table.column("theirs", variety.label, width: 108),
     data_table.column("ours", finder.found.current.label, width: 108),
-    data_table.column("gain", "Gain, t/ha", width: 100),
     data_table.column("outcome", "Result", width: 80),
+    data_table.column("rain", "Rain", width: 84),
   ]
   live table =
     data_table.table(pairs.map(row_for), row => "{row.site} {row.year}", @columns, is_paged: false)

@@ -12,12 +12,12 @@ test "a variety's name opens the trials behind its figures" {
   )
   expect tab.texts(css("dialog th"))[3..5] == ["Thistledown", "Bellwether"]
   expect tab.texts(css("dialog tbody tr:has(.gain)")) == [
-    "2015 Long Acre 545 mm 8.21 8.38 −0.17 Loss",
-    "2015 Home Farm 812 mm 9.05 9.19 −0.14 Loss",
-    "2016 Abbots Grange 655 mm 8.04 7.35 +0.69 Win",
-    "2016 Millfield 803 mm 8.28 8.38 −0.10 Tie",
-    "2017 Orchard Leys 573 mm 8.11 8.27 −0.16 Loss",
-    "2018 Long Acre 379 mm 7.14 7.34 −0.20 Loss",
+    "2015 Long Acre −0.17 8.21 8.38 Loss 545 mm",
+    "2015 Home Farm −0.14 9.05 9.19 Loss 812 mm",
+    "2016 Abbots Grange +0.69 8.04 7.35 Win 655 mm",
+    "2016 Millfield −0.10 8.28 8.38 Tie 803 mm",
+    "2017 Orchard Leys −0.16 8.11 8.27 Loss 573 mm",
+    "2018 Long Acre −0.20 7.14 7.34 Loss 379 mm",
   ]
   expect tab.texts(css("dialog .dry-year")) == ["2018"]
   tab.press("escape")

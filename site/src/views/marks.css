@@ -4,7 +4,7 @@
 
 .dry { display: inline-grid; line-height: 1.3; }
 
-.strip { width: 150px; flex: none; overflow: visible; }
+.strip { width: var(--strip-width, 150px); flex: none; overflow: visible; }
 .zero { stroke: var(--input); }
 .dot { fill: var(--outcome); opacity: 0.6; }
 .average { stroke: var(--foreground); stroke-width: 2.5; stroke-linecap: round; }

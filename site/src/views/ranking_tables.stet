@@ -64,8 +64,8 @@ pub view RankingTables() {
 
 view StandingsTable(standings: [Standing], label: Str) {
   live columns = [
-    data_table.column("rank", "Rank", cell_class: "card-top"),
-    data_table.column("variety", "Variety", cell_class: "card-top"),
+    data_table.column("rank", "Rank"),
+    data_table.column("variety", "Variety"),
     data_table.column("gain", "Average gain, t/ha"),
     data_table.column("percent_won", "Won–tied–lost"),
     data_table.column("shared", "Trials"),
@@ -74,7 +74,7 @@ view StandingsTable(standings: [Standing], label: Str) {
   ]
   live table = data_table.table(standings.map(row_for), row => row.variety.name, @columns)
 
-  <data_table.Table table={@table} label={label}>
+  <data_table.Table table={@table} label={label} class="in-pane standings">
     view cell(row, field) { <Cell row={row} field={field}/> }
   </data_table.Table>
 }

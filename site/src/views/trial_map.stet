@@ -28,7 +28,7 @@ pub view TrialMap() {
     <hgroup>
       <h2>"{@matched.size} of {finder.archive.trials.size} trials resemble your farm"</h2>
       <p>
-        "They're the green slices, at {@site_count.with_noun("site", "sites")}. Each wheel is a site and each slice a year. Click the ground to move your farm."
+        "Each wheel is a site, and each slice a year. The green ones, at {@site_count.with_noun("site", "sites")}, match your soil, rain and sowing time. Click the ground to move your farm."
       </p>
     </hgroup>
     <div class="map" role="img" aria-label="The trial sites, by soil and usual rainfall">
