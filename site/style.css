@@ -43,8 +43,7 @@ button.straw { border: none; background: var(--straw); color: var(--on-straw); f
 :is(.panel, .evidence) table { --row-background: transparent; }
 :is(.panel, .evidence) :is(th, td) { padding-inline: 0.45rem; }
 
-.masthead, .workspace, .colophon { max-width: 86rem; margin-inline: auto; padding-inline: 1.25rem; }
-.colophon { padding-block: 2rem; text-align: center; }
+.masthead, .workspace { max-width: 86rem; margin-inline: auto; padding-inline: 1.25rem; }
 
 .workspace { display: grid; grid-template-columns: 18.5rem minmax(0, 1fr); gap: 1.25rem; align-items: start; }
 .workspace > main { padding: 0; --gap: 1.25rem; }

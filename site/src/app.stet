@@ -3,6 +3,7 @@ import widgets/tooltips
 import ./views/evidence { EvidenceDialog }
 import ./views/farm_form { FarmForm }
 import ./views/masthead { Masthead }
+import ./views/method { Method }
 import ./views/sections { Sections }
 import ./views/sharing { LinkNotice, ShareButton }
 import ./views/trial_map { TrialMap }
@@ -19,11 +20,9 @@ view Page() {
         <TrialMap/>
       </div>
       <Sections/>
+      <Method/>
     </main>
   </div>
-  <footer class="colophon muted">
-    "Every variety, site and yield here is made up, so please don't order seed by it."
-  </footer>
   <EvidenceDialog/>
   <toasts.ToastList/>
   <tooltips.Tooltips/>

@@ -55,3 +55,20 @@ test "random use never breaks the page" {
   set_time_limit(120s)
   open_tab("/").run_random_steps(80)
 }
+
+test "the page describes the current wheat, and states its rules" {
+  tab = open_tab("/")
+  tab.type("The wheat you grow now", "Quern")
+  expect tab.texts(css(".current-traits")) == ["108 cm · Late · Rust 7 · Septoria 7 · Fusarium 8"]
+  expect tab.has_text(css(".method"), "a gap of up to 0.10 is a tie")
+  expect tab.has_text(css(".method"), "A rank takes 5 shared trials")
+}
+
+// Nightjar's two trials gained 0.45 and 0.97. The strip has zero at 90, and 1.50 t/ha is 85 more.
+test "a strip has a dot at each trial's gain, and a mark at their average" {
+  tab = open_tab("/")
+  expect tab.count(css(".unranked .dot.win")) == 2
+  expect tab.count(css(`.unranked .dot[cx="115.5"]`)) == 1
+  expect tab.count(css(`.unranked .dot[cx^="144.9"]`)) == 1
+  expect tab.count(css(`.unranked .average[x1^="130.2"]`)) == 1
+}

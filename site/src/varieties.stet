@@ -46,4 +46,8 @@ pub fn Variety.resistance(self, disease: Disease) -> Resistance {
   }
 }
 
+pub fn Variety.description(self) -> Text {
+  "{@height} cm · {@ripening.label} · Rust {@rust} · Septoria {@septoria} · Fusarium {@fusarium}"
+}
+
 expect Disease.all.map(disease => Variety.dunnock.resistance(disease)) == [9, 7, 4]

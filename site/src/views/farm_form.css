@@ -18,5 +18,7 @@ input[type="range"], select { width: 100%; }
   background: repeating-linear-gradient(115deg, transparent 0 7px, #0002 7px 9px), var(--soil);
 }
 
+.current-traits { font-size: 0.72rem; }
+
 .segmented { display: flex; width: 100%; }
 .segmented button { flex: 1; }

@@ -52,11 +52,16 @@ pub view FarmForm() {
     </label>
     <label>
       "The wheat you grow now"
-      <select value={finder.chosen.current} on.change={finder.grow(value)}>
+      <select
+        aria-label="The wheat you grow now"
+        value={finder.chosen.current}
+        on.change={finder.grow(value)}
+      >
         for variety in Variety.all {
           <option value={variety.name}>{variety.label}</option>
         }
       </select>
+      <small class="current-traits">{finder.chosen.current.description()}</small>
     </label>
     <LikenessChoice/>
   </section>

@@ -43,7 +43,7 @@ pub view RankingTables() {
       <hgroup>
         <h2>"Ranked against {@current}"</h2>
         <p>
-          "Each dot is a trial that grew both, and those right of the thin line out-yielded {@current}. Click a name to see its trials."
+          "Each dot is a trial that grew both, and those right of the thin line out-yielded {@current}. The thick mark is the average. Click a name to see its trials."
         </p>
       </hgroup>
       <StandingsTable standings={@ranked} label="Ranked varieties"/>
@@ -102,9 +102,7 @@ view Cell(row: Row, field: Str) {
 view Name(variety: Variety) {
   <span class="variety">
     <button class="link name" on.click={show_evidence(variety)}>{variety.label}</button>
-    <small class="muted traits">
-      "{variety.height} cm · {variety.ripening.label} · Rust {variety.rust} · Septoria {variety.septoria} · Fusarium {variety.fusarium}"
-    </small>
+    <small class="muted traits">{variety.description()}</small>
   </span>
 }
 

@@ -26,7 +26,7 @@ pub view TrialMap() {
 
   <section class="panel atlas">
     <hgroup>
-      <h2>"{@matched.size} of {finder.archive.trials.size} trials resemble your farm"</h2>
+      <h2>"Your farm resembles {@matched.size} of {finder.archive.trials.size} trials"</h2>
       <p>
         "Each wheel is a site, and each slice a year. The green ones, at {@site_count.with_noun("site", "sites")}, match your soil, rain and sowing time. Click the ground to move your farm."
       </p>

@@ -4,7 +4,7 @@ with test_tabs
 
 test "the map has a green slice for each trial that counts" {
   tab = open_tab("/")
-  expect tab.is_visible("32 of 480 trials resemble your farm")
+  expect tab.is_visible("Your farm resembles 32 of 480 trials")
   expect tab.has_text(css(".atlas p"), "at 6 sites")
   expect tab.count(css(".soil-loam .counted")) == 32 and tab.count(css(".counted")) == 32
   expect tab.count(css(".window")) == 1
