@@ -9,6 +9,7 @@ test "the first visit ranks the varieties for an example farm" {
   expect tab.texts(css(".ranked .spread"))[..3] == ["+0.54", "+0.43", "+0.28"]
   expect tab.texts(css(".ranked .traits"))[0] == "80 cm · Late · Rust 4 · Septoria 6 · Fusarium 5"
   expect tab.texts(css(".unranked .name")) == ["Nightjar"]
+  expect tab.texts(in_row("Nightjar", css(".no-rank"))) == ["None"]
 }
 
 test "sorting by another column leaves each variety its rank" {

@@ -86,15 +86,29 @@ fn expect_modeled_ranking(tab: BrowserTab, farm: Farm, likeness: Likeness, curre
   expect tab.count(css(".unranked .name")) == listed.size - ranked.size
 }
 
-// This tries every soil with every match, and every variety as the current one. The farms include
-// the far corners, where there are few trials.
-test "every figure in the ranking matches the model" with test_tabs {
-  set_time_limit(120s)
+// Between them, the three tests try every soil with every match, and every variety as the current
+// one. The farms include the far corners, where there are few trials.
+fn try_eight_farms(likeness: Likeness) {
   climates: List<(Rainfall, SowingDay)> = [(450, 0), (600, 25), (950, 60), (740, 42), (860, 10)]
   tab = open_tab("/")
-  for i in 0..24 {
+  for i in Int(likeness)..24 by 3 {
     (rain, sown) = climates[i % 5]
     farm = Farm { soil: Soil.all[i % 4], rain, sown }
-    expect_modeled_ranking(tab, farm, Likeness.all[i % 3], Variety.all[i % 18])
+    expect_modeled_ranking(tab, farm, likeness, Variety.all[i % 18])
   }
+}
+
+test "with a close match, every figure in the ranking agrees with the model" with test_tabs {
+  set_time_limit(120s)
+  try_eight_farms(:close)
+}
+
+test "with a similar match, every figure in the ranking agrees with the model" with test_tabs {
+  set_time_limit(120s)
+  try_eight_farms(:similar)
+}
+
+test "with a broad match, every figure in the ranking agrees with the model" with test_tabs {
+  set_time_limit(120s)
+  try_eight_farms(:broad)
 }

@@ -5,6 +5,7 @@ import extra/data_table
 import widgets/dialog
 import ../comparison { Outcome, Pair, tie_margin }
 import ../finder
+import ../ranking { fewest_to_rank }
 import ../varieties { Variety }
 import ../wording { signed_tonnes, tonnes }
 import ./marks { Gain, reach_of }
@@ -53,6 +54,9 @@ view Evidence(variety: Variety) {
       " on average in {@overall.shared().with_noun("shared trial", "shared trials")}: {@overall.wins} won, {@overall.ties} tied and {@overall.losses} lost. "
       <span class="muted">"A gap of up to {tonnes(tie_margin)} t/ha is a tie."</span>
     </p>
+    if @overall.shared() < fewest_to_rank {
+      <p class="summary warning">"That's too few trials for a rank, so it may be luck."</p>
+    }
     <YearChart
       comparison={@overall}
       reach={reach_of([@overall])}

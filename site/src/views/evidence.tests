@@ -41,7 +41,7 @@ test "the chart puts a trial over its year, at the height of its gain" {
 
 test "two varieties that never met have nothing to show" {
   tab = open_farm("Loam", 600, 25, "Thistledown")
-  expect tab.is_visible("Never grown together")
+  expect tab.is_visible("No shared trials")
   tab.click("Sunspire")
   expect tab.is_visible("These two never grew side by side in a trial like yours.")
   tab.click("Close dialog")

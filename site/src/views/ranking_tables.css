@@ -9,13 +9,16 @@
 }
 .rank.first { background: var(--straw); color: var(--on-straw); }
 
+.no-rank { font-size: 0.75rem; }
+
 .variety { display: inline-grid; line-height: 1.3; }
 .name { justify-self: start; color: inherit; font-size: 1rem; font-weight: 600; text-decoration: underline dotted var(--input); }
 .traits { font-size: 0.75rem; font-weight: 400; }
 .spread { display: inline-flex; align-items: center; gap: 0.75rem; }
 
 /* A figure that may be luck isn't given the colors of a result. */
-.unranked { border-style: dashed; background: none; --win: var(--muted-foreground); --loss: var(--muted-foreground); }
+.unranked { border: 1px dashed var(--tie); background: none; }
+.unranked :global(.gain) { --win: var(--muted-foreground); --loss: var(--muted-foreground); }
 
 /* Where the table is tight, it gives up some room so that it needn't scroll. */
 @container (width < 55rem) {

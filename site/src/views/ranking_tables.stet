@@ -43,7 +43,7 @@ pub view RankingTables() {
       <hgroup>
         <h2>"Ranked against {@current}"</h2>
         <p>
-          "Each dot is a trial that grew both, and those right of the thin line out-yielded {@current}. The thick mark is the average. Click a name to see its trials."
+          "Each dot is a trial that grew both. The thin line is {@current}, and the thick one is the average gain. Click a name to see its trials."
         </p>
       </hgroup>
       <StandingsTable standings={@ranked} label="Ranked varieties"/>
@@ -83,14 +83,14 @@ view Cell(row: Row, field: Str) {
   live overall = finder.found.overall(row.variety)
 
   match field {
-    "rank" => if row.rank is some(rank) { <span class="rank" class.first={rank == 1}>{rank}</span> }
+    "rank" => if row.rank is some(rank) { <span class="rank" class.first={rank == 1}>{rank}</span> } else { <span class="no-rank muted">"None"</span> }
     "variety" => <Name variety={row.variety}/>
     "gain" => if row.gain is some(gain) {
       <span class="spread">
         <GainStrip comparison={@overall} reach={@reach}/><Gain gain={gain}/>
       </span>
     } else {
-      <span class="muted">"Never grown together"</span>
+      <span class="muted">"No shared trials"</span>
     }
     "percent_won" => <Tally comparison={@overall}/>
     "shared" => <span class="shared">{row.shared}</span>

@@ -6,6 +6,9 @@ import ../ranking { Standing, fewest_to_rank }
 import ../verdict { best_in_dry_years, verdict_of }
 import ../wording { joined, signed_tonnes, tonnes }
 
+// A newcomer or two is always unranked, which isn't worth a warning.
+const many_unranked = 3
+
 live current = finder.found.current.label
 
 pub view VerdictCard() {
@@ -64,6 +67,8 @@ view TooFewTrials() {
 }
 
 view Caveats() {
+  live unranked = finder.found.unranked().size
+
   <ul>
     if best_in_dry_years(finder.found) is some((variety, gain)) {
       <li>
@@ -81,6 +86,14 @@ view Caveats() {
         <span>
           <b>{top.variety.label}</b>
           " tops the published averages. Here it ranks {rank} of {finder.found.ranked().size}."
+        </span>
+      </li>
+    }
+    if @unranked >= many_unranked and not finder.found.ranked().is_empty() {
+      <li>
+        <Icon name={icons.hourglass}/>
+        <span>
+          "{@unranked} more varieties have too few trials to rank, and one of those could be better."
         </span>
       </li>
     }

@@ -43,3 +43,14 @@ test "with too few trials, nothing is ranked and a broad match is offered" {
   tab.click("Try a broad match")
   expect tab.attribute("Broad", "aria-pressed") == "true"
 }
+
+test "a verdict that rests on only some of the varieties says so" {
+  tab = open_farm("Sand", 480, 25, "Bellwether")
+  tab.click("Close")
+  tab.type("Yellow rust", "7 or better")
+  expect tab.is_visible("Corncrake leads")
+  expect tab.texts(css(".verdict li"))
+    == ["5 more varieties have too few trials to rank, and one of those could be better."]
+  tab.click("Drover")
+  expect tab.is_visible("That's too few trials for a rank, so it may be luck.")
+}
