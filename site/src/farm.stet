@@ -37,8 +37,6 @@ pub fn Farm.is_like(self, trial: Trial, likeness: Likeness) -> Bool {
 }
 
 pub fn Farm.similar_trials(self, archive: Archive, likeness: Likeness) -> List<Trial> {
-  claim result == archive.trials.filter(trial => @is_like(trial, likeness))
-
   archive.trials.filter(trial => @is_like(trial, likeness))
 }
 

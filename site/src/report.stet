@@ -27,6 +27,13 @@ pub fn Report.new(archive: Archive, dry_years: [Year], choices: Choices) -> Repo
     it.comparison == compare(result.trials, it.variety, choices.current)
   }
 
+  // A variety is listed if it passes the filters, however few trials it has.
+  claim is_permutation(
+    result.standings.map(it => it.variety),
+    choices.needs.candidates(choices.current),
+  )
+  claim every it in result.standings { (it.rank is none) == (it.comparison.shared() < 5) }
+
   trials = choices.farm.similar_trials(archive, choices.likeness)
   Report {
     current: choices.current,

@@ -15,6 +15,13 @@ pub fn verdict_of(standings: [Standing]) -> Verdict {
       and gain > tie_margin
   }
 
+  // It's only told to stay if the leader gains no more than that.
+  claim if result == :stay {
+    any it in standings {
+      it.rank == 1 and it.comparison.average_gain() is some(gain) and gain <= tie_margin
+    }
+  }
+
   if standings.is_empty() { return :no_candidates }
   leader = standings.first_where(it => it.rank == 1) else return :too_few_trials
   gain = leader.comparison.average_gain() else panic("a ranked variety has shared trials")

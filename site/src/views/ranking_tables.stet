@@ -83,7 +83,11 @@ view Cell(row: Row, field: Str) {
   live overall = finder.found.overall(row.variety)
 
   match field {
-    "rank" => if row.rank is some(rank) { <span class="rank" class.first={rank == 1}>{rank}</span> } else { <span class="no-rank muted">"None"</span> }
+    "rank" => if row.rank is some(rank) {
+      <span class="rank" class.first={rank == 1}>{rank}</span>
+    } else {
+      <span class="no-rank muted">"None"</span>
+    }
     "variety" => <Name variety={row.variety}/>
     "gain" => if row.gain is some(gain) {
       <span class="spread">
