@@ -73,3 +73,21 @@ test "a strip has a dot at each trial's gain, and a mark at their average" {
   expect tab.count(css(`.unranked .dot[cx^="144.9"]`)) == 1
   expect tab.count(css(`.unranked .average[x1^="130.2"]`)) == 1
 }
+
+test "each column sorts by its own figure" {
+  tab = open_tab("/")
+  (column, lowest): (Str, List<Text>) = each(
+    ("Average gain, t/ha", ["Quern", "Redshank"]),
+    ("Won–tied–lost", ["Quern", "Tollgate"]),
+    ("Trials", ["Thistledown", "Sunspire"]),
+    ("Driest years", ["Brackwater", "Redshank"]),
+  )
+  tab.click(css(".ranked th button", text: column))
+  expect tab.texts(css(".ranked .name"))[..2] == lowest
+}
+
+test "a bar is divided as the wins, ties and losses are" {
+  tab = open_tab("/")
+  widths = tab.bounding_boxes(in_row("Drover", css(".bar i"))).map(box => box.width)
+  expect widths.map(width => (23.0 * width / widths.sum()).round()) == [14.0, 6.0, 3.0]
+}

@@ -75,3 +75,9 @@ test "with no finalists, the leaders are offered" {
   tab.click("See Drover's trials")
   expect tab.is_visible(role(:dialog, "Drover beside Bellwether"))
 }
+
+test "the stalks are drawn to the two varieties' heights" {
+  tab = open_finalists(["Quern"])
+  heights = tab.bounding_boxes(css(".finalist .stalk")).map(box => box.height)
+  expect (heights[1] / heights[0] - 108.0 / 92.0).abs() < 0.02
+}

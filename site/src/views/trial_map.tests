@@ -1,4 +1,4 @@
-import test_tabs { css, open_tab }
+import test_tabs { BrowserTab, css, open_tab }
 
 with test_tabs
 
@@ -34,4 +34,19 @@ test "a click on the ground moves the farm there, and keeps its sowing time" {
   }
 
   expect tab.attribute("Clay", "aria-pressed") == "true" and tab.value("Sowing time") == "25"
+}
+
+fn middle(tab: BrowserTab, target: Str) -> F64 {
+  box = tab.bounding_box(target)
+  box.x + box.width / 2.0
+}
+
+test "the sites, the farm and its window all line up with the scale" {
+  tab = open_tab("/")
+  at_600 = middle(tab, css(".axis span", text: "600 mm"))
+  pixels_per_mm = (middle(tab, css(".axis span", text: "700 mm")) - at_600) / 100.0
+  expect (middle(tab, css(`[data-tip^="Millfield"]`)) - at_600 - 75.0 * pixels_per_mm).abs() < 1.0
+  expect (middle(tab, css(".home")) - at_600).abs() < 1.0
+  expect (middle(tab, css(".window")) - at_600).abs() < 1.0
+  expect (tab.bounding_box(css(".window")).width - 250.0 * pixels_per_mm).abs() < 1.0
 }
