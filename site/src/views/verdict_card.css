@@ -6,5 +6,5 @@ h2 { font-size: 2rem; line-height: 1.1; }
 
 ul { display: grid; gap: 0.5rem; margin: 0.5rem 0 0; padding: 0.75rem 0 0; border-top: 1px solid #ffffff2e; }
 ul:empty { display: none; }
-li { display: flex; gap: 0.6rem; margin: 0; }
+li { display: flex; gap: 0.6rem; margin: 0; text-wrap: pretty; }
 li :global(svg) { flex: none; margin-top: 0.2rem; color: var(--straw); }

@@ -74,9 +74,9 @@ view Caveats() {
       <li>
         <Icon name={icons.sun}/>
         <span>
-          "In the driest years, "
+          "Of those ranked, "
           <b>{variety.label}</b>
-          " gained the most: {signed_tonnes(gain)} t/ha."
+          " gained the most in the driest years: {signed_tonnes(gain)} t/ha."
         </span>
       </li>
     }
