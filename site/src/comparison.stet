@@ -1,5 +1,8 @@
 // Compares a challenger with the variety that's grown now, where the two grew side by side.
 // Every yield difference on the page comes from this file.
+//
+// Claims, here and in the other rules, spell out the limits that README.md gives, and don't use the
+// code's constants. So a slip in a constant fails a proof.
 import ./sites { Site }
 import ./trials { Trial, Year, Yield }
 import ./varieties { Variety }
@@ -22,11 +25,15 @@ pub type Pair {
   pub readonly current: Yield,
 }
 
-pub fn Pair.gain(self) -> Int { Int(@challenger) - Int(@current) }
+pub fn Pair.gain(self) -> Int {
+  claim @current + result == @challenger
+
+  Int(@challenger) - Int(@current)
+}
 
 pub fn Pair.outcome(self) -> Outcome {
-  claim (result == :win) == (@challenger > @current + tie_margin)
-  claim (result == :loss) == (@current > @challenger + tie_margin)
+  claim (result == :win) == (@challenger > @current + 10)
+  claim (result == :loss) == (@current > @challenger + 10)
 
   if @gain().abs() <= tie_margin { :tie } else if @gain() > 0 { :win } else { :loss }
 }
@@ -48,14 +55,15 @@ pub fn Comparison.shared(self) -> Size { @pairs.size }
 // The average gain to the nearest hundredth of a tonne, or none if no trial was shared.
 pub fn Comparison.average_gain(self) -> Int? {
   claim (result is none) == @pairs.is_empty()
-  claim if result is some(average) {
-    2 * (average * @pairs.size - @total_gain).abs() <= @pairs.size
-  }
+  claim if result is some(average) { average == nearest(@total_gain, @pairs.size) }
 
   if @pairs.is_empty() { none } else { rounded_average(@total_gain, @pairs.size) }
 }
 
 pub fn Comparison.percent_won(self) -> Int? {
+  claim (result is none) == @pairs.is_empty()
+  claim if result is some(percent) { percent == nearest(100 * @wins, @pairs.size) }
+
   if @pairs.is_empty() { none } else { rounded_average(100 * @wins, @pairs.size) }
 }
 
@@ -63,9 +71,24 @@ pub fn Comparison.percent_won(self) -> Int? {
 pub fn rounded_average(total: Int, count: Int) -> Int {
   require count > 0
   claim 2 * (result * count - total).abs() <= count
+  claim result == nearest(total, count)
 
   size = (2 * total.abs() + count) / (2 * count)
   if total < 0 { -size } else { size }
+}
+
+// The whole number nearest to total / count, for claims to use. Of two, it's the further from zero.
+pub spec fn nearest(total: Int, count: Int) -> Int {
+  if count <= 0 { return 0 }
+  whole = total / count
+  left_over = total - whole * count
+  if 2 * left_over >= count {
+    whole + 1
+  } else if 2 * left_over <= -count {
+    whole - 1
+  } else {
+    whole
+  }
 }
 
 fn Comparison.add(edit self, pair: Pair) {
@@ -99,18 +122,52 @@ pub spec fn is_from(pair: Pair, trial: Trial, challenger: Variety, current: Vari
     and trial.yields.get(current) == pair.current
 }
 
+pub spec fn shared_count(trials: [Trial], one: Variety, other: Variety) -> Int {
+  trials.count(trial => grew_both(trial, one, other))
+}
+
+pub spec fn win_count(trials: [Trial], challenger: Variety, current: Variety) -> Int {
+  trials.count(trial => gain_in(trial, challenger, current) > 10)
+}
+
+pub spec fn loss_count(trials: [Trial], challenger: Variety, current: Variety) -> Int {
+  trials.count(trial => gain_in(trial, challenger, current) < -10)
+}
+
+pub spec fn summed_gain(trials: [Trial], challenger: Variety, current: Variety) -> Int {
+  trials.sum(trial => gain_in(trial, challenger, current))
+}
+
+pub spec fn mean_gain(trials: [Trial], challenger: Variety, current: Variety) -> Int {
+  nearest(summed_gain(trials, challenger, current), shared_count(trials, challenger, current))
+}
+
+// All that a comparison holds, in terms of the trials that it's drawn from.
+pub spec fn is_drawn_from(
+  comparison: Comparison,
+  trials: [Trial],
+  challenger: Variety,
+  current: Variety,
+) -> Bool {
+  shared = trials.filter(trial => grew_both(trial, challenger, current))
+
+  // Each shared trial is listed once, with its own two yields, and no other trial is.
+  comparison.pairs.size == shared.size
+    and (every i in 0..shared.size { is_from(comparison.pairs[i], shared[i], challenger, current) })
+    and comparison.wins + comparison.ties + comparison.losses
+      == shared_count(trials, challenger, current)
+    and comparison.wins == win_count(trials, challenger, current)
+    and comparison.losses == loss_count(trials, challenger, current)
+    and comparison.total_gain == summed_gain(trials, challenger, current)
+}
+
 pub fn compare(trials: [Trial], challenger: Variety, current: Variety) -> Comparison {
+  claim is_drawn_from(result, trials, challenger, current)
+
   // Both yields of a pair come from the same site in the same year.
   claim every pair in result.pairs {
     any trial in trials { is_from(pair, trial, challenger, current) }
   }
-
-  // Every shared trial is counted once, and no other trial is.
-  claim result.wins + result.ties + result.losses
-    == trials.count(trial => grew_both(trial, challenger, current))
-  claim result.wins == trials.count(trial => gain_in(trial, challenger, current) > tie_margin)
-  claim result.losses == trials.count(trial => gain_in(trial, challenger, current) < -tie_margin)
-  claim result.total_gain == trials.sum(trial => gain_in(trial, challenger, current))
 
   var comparison = Comparison {}
   for at, trial in trials {
@@ -162,4 +219,15 @@ pub proof fn a_comparison_reads_the_same_from_both_sides(
   spec backward = compare(trials, other, one)
   claim forward.wins == backward.losses and forward.ties == backward.ties
   claim forward.total_gain == -backward.total_gain
+  claim mean_gain(trials, one, other) == -mean_gain(trials, other, one)
+
+  prove shared_count(trials, one, other) == shared_count(trials, other, one)
+  prove summed_gain(trials, one, other) == -summed_gain(trials, other, one)
+  prove win_count(trials, one, other) == loss_count(trials, other, one)
+  prove loss_count(trials, one, other) == win_count(trials, other, one)
+  rounding_favors_neither_side(summed_gain(trials, other, one), shared_count(trials, one, other))
+}
+
+proof fn rounding_favors_neither_side(total: Int, count: Int) {
+  claim nearest(-total, count) == -nearest(total, count)
 }
