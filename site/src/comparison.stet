@@ -79,6 +79,7 @@ pub fn rounded_average(total: Int, count: Int) -> Int {
 
 // The whole number nearest to total / count, for claims to use. Of two, it's the further from zero.
 pub spec fn nearest(total: Int, count: Int) -> Int {
+  opaque
   if count <= 0 { return 0 }
   whole = total / count
   left_over = total - whole * count

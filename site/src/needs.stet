@@ -45,6 +45,10 @@ pub fn Needs.candidates(self, current: Variety) -> List<Variety> {
         and (if @ripening is some(wanted) { variety.ripening == wanted }))
   }
 
+  claim every later in 0..result.size {
+    every earlier in 0..later { result[earlier] != result[later] }
+  }
+
   Variety.all.filter(variety => variety != current and @allow(variety))
 }
 
