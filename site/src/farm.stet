@@ -17,6 +17,14 @@ pub table Likeness | label: Str | soil_steps: Int | rain_gap: Int | day_gap: Int
   broad            | "Broad"    | 1               | 175           | 20
 }
 
+claim every it: Likeness {
+  (it.soil_steps, it.rain_gap, it.day_gap) == match it {
+    :close => (0, 75, 10)
+    :similar => (0, 125, 15)
+    :broad => (1, 175, 20)
+  }
+}
+
 pub fn Farm.is_like_soil(self, soil: Soil, likeness: Likeness) -> Bool {
   (Int(soil) - Int(@soil)).abs() <= likeness.soil_steps
 }

@@ -1,7 +1,7 @@
 // Puts the rules together, to go from a family's choices to the figures that the page shows.
 import ./choices { Choices }
-import ./comparison { Comparison, compare }
-import ./ranking { Standing, standings }
+import ./comparison { Comparison, compare, is_drawn_from, mean_gain, shared_count }
+import ./ranking { Standing, has_enough, has_right_ranks, is_in_order, standings }
 import ./seasons { in_years }
 import ./trials { Archive, Trial, Year }
 import ./varieties { Variety }
@@ -15,6 +15,13 @@ pub type Report {
   pub readonly dry_trials: List<Trial>,
   pub readonly standings: List<Standing>,
 }
+  // Whatever is given a report can rely on its ranking.
+  claim every it in @standings { is_drawn_from(it.comparison, @trials, it.variety, @current) }
+  claim has_right_ranks(@standings)
+  claim is_in_order(@standings)
+  claim every later in 0..@standings.size {
+    every earlier in 0..later { @standings[earlier].variety != @standings[later].variety }
+  }
 
 pub fn Report.new(archive: Archive, dry_years: [Year], choices: Choices) -> Report {
   claim result.current == choices.current
@@ -32,7 +39,6 @@ pub fn Report.new(archive: Archive, dry_years: [Year], choices: Choices) -> Repo
     result.standings.map(it => it.variety),
     choices.needs.candidates(choices.current),
   )
-  claim every it in result.standings { (it.rank is none) == (it.comparison.shared() < 5) }
 
   trials = choices.farm.similar_trials(archive, choices.likeness)
   Report {
@@ -43,23 +49,63 @@ pub fn Report.new(archive: Archive, dry_years: [Year], choices: Choices) -> Repo
   }
 }
 
-pub fn Report.ranked(self) -> List<Standing> { @standings.filter(it => it.rank is not none) }
+pub fn Report.ranked(self) -> List<Standing> {
+  claim result == @standings.filter(it => has_enough(it.comparison))
 
-pub fn Report.unranked(self) -> List<Standing> { @standings.filter(it => it.rank is none) }
+  @standings.filter(it => it.rank is not none)
+}
 
+pub fn Report.unranked(self) -> List<Standing> {
+  claim result == @standings.filter(it => not has_enough(it.comparison))
+
+  @standings.filter(it => it.rank is none)
+}
+
+// This is none for a variety that isn't listed, as well as for one with too few trials.
 pub fn Report.rank_of(self, variety: Variety) -> Int? {
+  claim every it in @standings {
+    if it.variety == variety { result == it.rank }
+  }
+
+  claim result is none or any it in @standings { it.variety == variety }
+
   standing = try @standings.first_where(it => it.variety == variety)
   standing.rank
 }
 
-pub fn Report.overall(self, variety: Variety) -> Comparison { compare(@trials, variety, @current) }
+// A finalist has figures even when a filter keeps it out of the standings.
+pub fn Report.overall(self, variety: Variety) -> Comparison {
+  claim is_drawn_from(result, @trials, variety, @current)
+
+  compare(@trials, variety, @current)
+}
 
 pub fn Report.in_dry_years(self, variety: Variety) -> Comparison {
+  claim is_drawn_from(result, @dry_trials, variety, @current)
+
   compare(@dry_trials, variety, @current)
+}
+
+pub spec fn Report.has_dry_figure(self, variety: Variety) -> Bool {
+  shared_count(@dry_trials, variety, @current) >= 3
 }
 
 // The average gain in the dry years, if there are enough trials to say.
 pub fn Report.dry_gain(self, variety: Variety) -> Int? {
+  claim (result is not none) == @has_dry_figure(variety)
+  claim if result is some(gain) { gain == mean_gain(@dry_trials, variety, @current) }
+
   dry = @in_dry_years(variety)
   if dry.shared() < fewest_dry_trials { none } else { dry.average_gain() }
+}
+
+// A family that goes by the ranks is never led to a wheat that did worse beside their own.
+pub proof fn a_better_rank_means_a_better_gain(report: Report, one: Standing, other: Standing) {
+  require report.standings.has(one) and report.standings.has(other)
+
+  spec gain = mean_gain(report.trials, one.variety, report.current)
+  spec other_gain = mean_gain(report.trials, other.variety, report.current)
+  claim if one.rank is some(rank) and other.rank is some(other_rank) {
+    (rank < other_rank) == (gain > other_gain)
+  }
 }
