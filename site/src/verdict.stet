@@ -1,35 +1,74 @@
 // The short answer that the page leads with.
-import ./comparison { tie_margin }
+import ./comparison { mean_gain, shared_count, tie_margin }
 import ./ranking { Standing }
 import ./report { Report }
 import ./varieties { Variety }
 
 pub type Verdict = no_candidates | too_few_trials | stay | change(leader: Standing, gain: Int)
 
-pub fn verdict_of(standings: [Standing]) -> Verdict {
-  // A family is never told to change on thin evidence, or for a gain that would count as a tie.
-  claim if result is :change(leader, gain) {
-    standings.has(leader)
-      and leader.rank == 1
-      and leader.comparison.average_gain() == gain
-      and gain > tie_margin
-  }
+spec fn has_met_often(report: Report, variety: Variety) -> Bool {
+  shared_count(report.trials, variety, report.current) >= 5
+}
 
-  // It's only told to stay if the leader gains no more than that.
-  claim if result == :stay {
-    any it in standings {
-      it.rank == 1 and it.comparison.average_gain() is some(gain) and gain <= tie_margin
+spec fn none_gains_more_than(report: Report, limit: Int) -> Bool {
+  every it in report.standings {
+    if has_met_often(report, it.variety) {
+      mean_gain(report.trials, it.variety, report.current) <= limit
     }
   }
+}
 
-  if standings.is_empty() { return :no_candidates }
-  leader = standings.first_where(it => it.rank == 1) else return :too_few_trials
+pub fn verdict_of(report: Report) -> Verdict {
+  // A family is only refused an answer when there isn't one to give.
+  spec has_evidence = any it in report.standings { has_met_often(report, it.variety) }
+  claim (result == :no_candidates) == report.standings.is_empty()
+  claim (result == :too_few_trials) == (not report.standings.is_empty() and not has_evidence)
+
+  // It's never told to stay when a well-tried variety gains more than a tie.
+  claim (result == :stay) == (has_evidence and none_gains_more_than(report, 10))
+
+  // It's never told to change on thin evidence, for a gain that would count as a tie, or to a
+  // variety that another beats.
+  claim if result is :change(leader, gain) {
+    report.standings.has(leader)
+      and leader.rank == 1
+      and has_met_often(report, leader.variety)
+      and gain == mean_gain(report.trials, leader.variety, report.current)
+      and gain > 10
+      and none_gains_more_than(report, gain)
+  }
+
+  // If any variety is ranked, the one at the top of the list is ranked first.
+  prove if has_evidence { report.standings[0].rank == 1 }
+
+  if report.standings.is_empty() { return :no_candidates }
+  leader = report.standings.first_where(it => it.rank == 1) else return :too_few_trials
   gain = leader.comparison.average_gain() else panic("a ranked variety has shared trials")
   if gain > tie_margin { :change(leader, gain) } else { :stay }
 }
 
+spec fn is_dry_contender(report: Report, standing: Standing) -> Bool {
+  standing.rank is not none
+    and report.has_dry_figure(standing.variety)
+    and mean_gain(report.dry_trials, standing.variety, report.current) > 10
+}
+
 // The ranked variety that gained the most in the driest years, if any did better than a tie.
 pub fn best_in_dry_years(report: Report) -> (Variety, Int)? {
+  claim (result is not none) == any it in report.standings { is_dry_contender(report, it) }
+  claim if result is some((variety, gain)) {
+    gain == mean_gain(report.dry_trials, variety, report.current)
+      and any it in report.standings { it.variety == variety and is_dry_contender(report, it) }
+  }
+
+  claim if result is some((_, gain)) {
+    every it in report.standings {
+      if is_dry_contender(report, it) {
+        mean_gain(report.dry_trials, it.variety, report.current) <= gain
+      }
+    }
+  }
+
   gains =
     report.ranked().filter_map(it => report.dry_gain(it.variety).map(gain => (it.variety, gain)))
   gains.filter(it => it.1 > tie_margin).max_by(it => it.1)

@@ -1,11 +1,11 @@
-import ./ranking { standings }
-import ./samples { trial }
+import ./choices { Choices }
+import ./needs { Needs }
+import ./samples { report_on, trials_in }
 import ./trials { Yield }
 
 fn verdict_when_drover_yields(harvest: Yield, count: u16) -> Verdict {
-  trials =
-    List.filled_by(count, i => trial(:millfield, u16(i), [(:bellwether, 800), (:drover, harvest)]))
-  verdict_of(standings(trials, [:quern, :drover], :bellwether))
+  years = List.filled_by(count, i => u16(i))
+  verdict_of(report_on(trials_in(years, [(:bellwether, 800), (:drover, harvest)])))
 }
 
 test "a change takes enough trials, and more than a tie" {
@@ -13,5 +13,27 @@ test "a change takes enough trials, and more than a tie" {
   expect verdict_when_drover_yields(810, 5) == :stay
   expect verdict_when_drover_yields(700, 5) == :stay
   expect verdict_when_drover_yields(1100, 4) == :too_few_trials
-  expect verdict_of([]) == :no_candidates
+}
+
+test "nothing fits only if the filters leave no variety" {
+  var choices = Choices()
+  expect verdict_of(report_on([], choices)) == :too_few_trials
+  choices.needs = Needs { fusarium: 9 }
+  expect verdict_of(report_on([], choices)) == :no_candidates
+}
+
+// Quern has no rank and Marlpit has only two dry trials, though both gained more there than Drover.
+fn dry_leader_when_drover_yields(harvest: Yield) -> (Variety, Int)? {
+  best_in_dry_years(
+    report_on(
+      trials_in([1, 2], [(:bellwether, 600), (:drover, harvest), (:quern, 900), (:marlpit, 900)])
+        + trials_in([3], [(:bellwether, 600), (:drover, harvest), (:quern, 900)])
+        + trials_in([4, 5, 6], [(:bellwether, 900), (:drover, 700), (:marlpit, 950)])
+    )
+  )
+}
+
+test "the best in dry years takes a rank, three dry trials and more than a tie" {
+  expect dry_leader_when_drover_yields(611) == (Variety.drover, 11)
+  expect dry_leader_when_drover_yields(610) is none
 }

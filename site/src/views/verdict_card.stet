@@ -18,7 +18,7 @@ pub view VerdictCard() {
       if finder.chosen.needs != Needs {} { ", with filters" }
     </p>
     <div class="answer" role="status">
-      match verdict_of(finder.found.standings) {
+      match verdict_of(finder.found) {
         :change(leader, gain) => <Leader leader={leader} gain={gain}/>
         :stay => {
           <h2>"Stay with {@current}"</h2>
