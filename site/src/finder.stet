@@ -9,12 +9,12 @@ import ./made_up { made_up_archive }
 import ./needs { Needs }
 import ./published { published_table }
 import ./report { Report }
-import ./seasons { driest, seasons_of }
+import ./seasons { driest_years, seasons_of }
 import ./varieties { Variety }
 
 pub live archive = made_up_archive()
 pub live years = seasons_of(@archive)
-pub live dry_years = driest(@years).map(season => season.year).sorted()
+pub live dry_years = driest_years(@archive)
 pub live listings = published_table(@archive)
 
 live saved = storage.slot("choices", Choices())

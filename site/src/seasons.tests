@@ -15,3 +15,16 @@ test "a year is dry by what's usual at its sites, and not by millimeters" {
 }
 
 test "an empty archive has no dry years" { expect driest(seasons_of(Archive())).is_empty() }
+
+test "a year with several dry trials is one dry year, and of two equally dry the earlier counts" {
+  archive = archive_of([
+    trial(:millfield, 2022, rain: 600),
+    trial(:millfield, 2021, rain: 300),
+    trial(:long_acre, 2021, rain: 300),
+    trial(:gorse_hill, 2021, rain: 300),
+    trial(:millfield, 2020, rain: 600),
+    trial(:millfield, 2019, rain: 500),
+  ])
+  expect driest_years(archive) == [2019, 2020, 2021]
+  expect driest_years(archive_of(archive.trials[..4])) == [2021, 2022]
+}
