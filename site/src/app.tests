@@ -86,6 +86,16 @@ test "each column sorts by its own figure" {
   expect tab.texts(css(".ranked .name"))[..2] == lowest
 }
 
+// Corncrake won 11 of 21, and Amberley 12 of 23.
+test "wins sort by their exact share, in either direction" {
+  tab = open_tab("/")
+  orders: List<List<Text>> = [["Amberley", "Corncrake"], ["Corncrake", "Amberley"]]
+  for order in orders {
+    tab.click(css(".ranked th button", text: "Won–tied–lost"))
+    expect tab.texts(css(".ranked .name")).filter(name => name is "Amberley" | "Corncrake") == order
+  }
+}
+
 test "a bar is divided as the wins, ties and losses are" {
   tab = open_tab("/")
   widths = tab.bounding_boxes(in_row("Drover", css(".bar i"))).map(box => box.width)

@@ -60,11 +60,9 @@ pub fn Comparison.average_gain(self) -> Int? {
   if @pairs.is_empty() { none } else { rounded_average(@total_gain, @pairs.size) }
 }
 
-pub fn Comparison.percent_won(self) -> Int? {
-  claim (result is none) == @pairs.is_empty()
-  claim if result is some(percent) { percent == nearest(100 * @wins, @pairs.size) }
-
-  if @pairs.is_empty() { none } else { rounded_average(100 * @wins, @pairs.size) }
+// From 0 to 1, for sorting by. It isn't rounded, so 11 wins in 21 comes above 12 in 23.
+pub fn Comparison.share_won(self) -> F64? {
+  if @pairs.is_empty() { none } else { F64(@wins) / F64(@pairs.size) }
 }
 
 // A half rounds away from zero, so that one variety's gain is exactly the other's loss.

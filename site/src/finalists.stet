@@ -5,14 +5,19 @@ import ./varieties { Variety }
 
 pub type Measure = average_gain | share_won | dry_gain
 
+// A fraction, so that two shares aren't taken as equal just because they round to the same percent.
+data Score { variety: Variety, amount: Int, out_of: Int = 1 }
+
+fn Score.beats(self, other: Score) -> Bool { @amount * other.out_of > other.amount * @out_of }
+
 // A variety has no score where it has too few trials, so luck can't make it the best.
-fn score(report: Report, variety: Variety, measure: Measure) -> Int? {
+fn score(report: Report, variety: Variety, measure: Measure) -> Score? {
   overall = report.overall(variety)
   gain = try ranking_gain(overall)
   match measure {
-    :average_gain => gain
-    :share_won => overall.percent_won()
-    :dry_gain => report.dry_gain(variety)
+    :average_gain => Score { variety, amount: gain }
+    :share_won => Score { variety, amount: overall.wins, out_of: overall.shared() }
+    :dry_gain => Score { variety, amount: try report.dry_gain(variety) }
   }
 }
 
@@ -20,7 +25,7 @@ fn score(report: Report, variety: Variety, measure: Measure) -> Int? {
 pub fn best_at(measure: Measure, report: Report, finalists: [Variety]) -> List<Variety> {
   scores = finalists.filter_map(variety => score(report, variety, measure))
   if scores.size < 2 { return [] }
-  finalists.filter(variety => score(report, variety, measure) == scores.max())
+  scores.filter(it => not scores.any(other => other.beats(it))).map(it => it.variety)
 }
 
 // Each two of the finalists, once.
