@@ -1,9 +1,29 @@
 // Sets the finalists against one another.
+import ./comparison { mean_gain, shared_count, win_count }
 import ./ranking { ranking_gain }
 import ./report { Report }
 import ./varieties { Variety }
 
 pub type Measure = average_gain | share_won | dry_gain
+
+spec fn can_be_judged(measure: Measure, report: Report, variety: Variety) -> Bool {
+  shared_count(report.trials, variety, report.current) >= 5
+    and if measure == :dry_gain { report.has_dry_figure(variety) }
+}
+
+// What a variety is judged by, as a numerator and a denominator.
+spec fn figure(measure: Measure, report: Report, variety: Variety) -> (Int, Int) {
+  match measure {
+    :average_gain => (mean_gain(report.trials, variety, report.current), 1)
+    :share_won => (
+      win_count(report.trials, variety, report.current),
+      shared_count(report.trials, variety, report.current),
+    )
+    :dry_gain => (mean_gain(report.dry_trials, variety, report.current), 1)
+  }
+}
+
+spec fn is_greater(one: (Int, Int), other: (Int, Int)) -> Bool { one.0 * other.1 > other.0 * one.1 }
 
 // A fraction, so that two shares aren't taken as equal just because they round to the same percent.
 data Score { variety: Variety, amount: Int, out_of: Int = 1 }
@@ -12,6 +32,11 @@ fn Score.beats(self, other: Score) -> Bool { @amount * other.out_of > other.amou
 
 // A variety has no score where it has too few trials, so luck can't make it the best.
 fn score(report: Report, variety: Variety, measure: Measure) -> Score? {
+  claim (result is not none) == can_be_judged(measure, report, variety)
+  claim if result is some(it) {
+    it.variety == variety and (it.amount, it.out_of) == figure(measure, report, variety)
+  }
+
   overall = report.overall(variety)
   gain = try ranking_gain(overall)
   match measure {
@@ -23,7 +48,24 @@ fn score(report: Report, variety: Variety, measure: Measure) -> Score? {
 
 // The finalists with the best score, which is none of them unless two can be compared.
 pub fn best_at(measure: Measure, report: Report, finalists: [Variety]) -> List<Variety> {
+  spec judged = finalists.filter(variety => can_be_judged(measure, report, variety))
+  claim every variety: Variety {
+    result.has(variety)
+      == (judged.size >= 2 and judged.has(variety) and every other in judged {
+        not is_greater(figure(measure, report, other), figure(measure, report, variety))
+      })
+  }
+
   scores = finalists.filter_map(variety => score(report, variety, measure))
+  prove scores.size == judged.size
+  prove every it in scores {
+    judged.has(it.variety) and (it.amount, it.out_of) == figure(measure, report, it.variety)
+  }
+
+  prove every variety in judged {
+    any it in scores { it.variety == variety }
+  }
+
   if scores.size < 2 { return [] }
   scores.filter(it => not scores.any(other => other.beats(it))).map(it => it.variety)
 }
