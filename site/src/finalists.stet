@@ -1,5 +1,5 @@
 // Sets the finalists against one another.
-import ./comparison { mean_gain, shared_count, win_count }
+import ./comparison { Comparison, compare, is_drawn_from, mean_gain, shared_count, win_count }
 import ./ranking { ranking_gain }
 import ./report { Report }
 import ./varieties { Variety }
@@ -72,10 +72,36 @@ pub fn best_at(measure: Measure, report: Report, finalists: [Variety]) -> List<V
 
 // Each two of the finalists, once.
 pub fn matchups(finalists: [Variety]) -> List<(Variety, Variety)> {
+  claim 2 * result.size == finalists.size * (finalists.size - 1)
+  claim every later in 0..finalists.size {
+    every earlier in 0..later { result.has((finalists[earlier], finalists[later])) }
+  }
+
   var found = List<(Variety, Variety)>()
   for i, one in finalists {
-    for other in finalists[i + 1..] { found.push((one, other)) }
+    invariant 2 * found.size == i * (2 * finalists.size - i - 1)
+    invariant every earlier in 0..i {
+      every later in earlier + 1..finalists.size {
+        found.has((finalists[earlier], finalists[later]))
+      }
+    }
+
+    found.append(finalists[i + 1..].map(other => (one, other)))
   }
 
   found
+}
+
+// How one finalist did against another. `gain` is none if they met too seldom to say.
+pub data Meeting { record: Comparison, gain: Int? }
+
+// This isn't the difference between their gains over the current variety, since those may come
+// from different trials.
+pub fn head_to_head(report: Report, one: Variety, other: Variety) -> Meeting {
+  claim is_drawn_from(result.record, report.trials, one, other)
+  claim (result.gain is none) == (shared_count(report.trials, one, other) < 5)
+  claim if result.gain is some(gain) { gain == mean_gain(report.trials, one, other) }
+
+  record = compare(report.trials, one, other)
+  Meeting { gain: ranking_gain(record), record }
 }

@@ -1,8 +1,6 @@
 import ../choices { most_finalists }
-import ../comparison { compare }
-import ../finalists { matchups }
+import ../finalists { head_to_head, matchups }
 import ../finder
-import ../ranking { ranking_gain }
 import ../varieties { Variety }
 import ../wording { joined, tonnes }
 import ./finalist_card { FinalistCard }
@@ -54,9 +52,10 @@ view HeadToHead() {
 }
 
 fn matchup_text(one: Variety, other: Variety) -> Text {
-  met = compare(finder.found.trials, one, other)
+  meeting = head_to_head(finder.found, one, other)
+  met = meeting.record
   trials = met.shared().with_noun("trial", "trials")
-  gain = ranking_gain(met)
+  gain = meeting.gain
     else return "{one.label} and {other.label} shared {trials}, which is too few to say."
   margin = if gain == 0 {
     "the same as"
