@@ -15,3 +15,12 @@ test "saved choices that break the rules aren't loaded" {
   expect json.try_decode<Choices>(`{"finalists":["bellwether"]}`) is none
   expect json.try_decode<Choices>(`{"farm":{"soil":"loam","rain":9000,"sown":25}}`) is none
 }
+
+test "saved choices can't hold a fourth finalist" {
+  expect json.try_decode<Choices>(`{"finalists":["quern","drover","marlpit"]}`) is not none
+  expect json.try_decode<Choices>(`{"finalists":["quern","drover","marlpit","dunnock"]}`) is none
+}
+
+test "any choices come back the same from being saved or sent in a link" (choices: Choices) {
+  expect json.try_decode<Choices>(json.encode(choices)) == choices
+}
