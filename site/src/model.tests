@@ -1,10 +1,11 @@
-// Checks the ranking on the page against a slow, plain model, which shares no code with it.
+// Checks the figures on the page against a slow, plain model, which shares no code with it.
 import test_tabs { BrowserTab, css, open_tab }
 import ./farm { Farm, Likeness, Rainfall }
 import ./made_up { made_up_archive }
+import ./needs { Needs }
 import ./sites { Site, Soil }
 import ./trials { SowingDay }
-import ./varieties { Variety }
+import ./varieties { Resistance, Variety }
 
 data Plot { site: Site, year: Int, variety: Variety, harvest: Int }
 
@@ -44,14 +45,20 @@ fn gaps(plots: [Plot], variety: Variety, current: Variety) -> List<Int> {
 
 fn mean(numbers: [Int]) -> F64 { (F64(numbers.sum()) / F64(numbers.size)).round() }
 
+fn unsigned(hundredths: F64) -> Text { (hundredths.abs() / 100.0).to_fixed(2) }
+
 fn shown(hundredths: F64) -> Text {
   sign = if hundredths > 0.0 { "+" } else if hundredths < 0.0 { "−" } else { "" }
-  "{sign}{(hundredths.abs() / 100.0).to_fixed(2)}"
+  "{sign}{unsigned(hundredths)}"
 }
 
-fn record(all: [Int]) -> Text {
-  "{all.count(gap => gap > 10)}–{all.count(gap => gap.abs() <= 10)}–{all.count(gap => gap < -10)}"
-}
+fn wins(all: [Int]) -> Int { all.count(gap => gap > 10) }
+
+fn ties(all: [Int]) -> Int { all.count(gap => gap.abs() <= 10) }
+
+fn losses(all: [Int]) -> Int { all.count(gap => gap < -10) }
+
+fn record(all: [Int]) -> Text { "{wins(all)}–{ties(all)}–{losses(all)}" }
 
 fn dry_figure(dry: [Int]) -> Text {
   match dry.size {
@@ -62,53 +69,197 @@ fn dry_figure(dry: [Int]) -> Text {
   }
 }
 
-fn expect_modeled_ranking(tab: BrowserTab, farm: Farm, likeness: Likeness, current: Variety) {
-  tab.click(farm.soil.label)
-  tab.type("Rain in a usual year", "{farm.rain}")
-  tab.type("Sowing time", "{farm.sown}")
-  tab.type("The wheat you grow now", current.label)
-  tab.click(likeness.label)
-
-  plots = plots_like(farm, likeness)
-  dry_plots = plots.filter(plot => plot.year is 2018 | 2020 | 2022)
-  others = Variety.all.filter(it => it != current).map(it => (it, gaps(plots, it, current)))
-  ranked = others.filter(it => it.1.size >= 5).sorted_by(it => -mean(it.1))
-  listed = ranked + others.filter(it => it.1.size < 5).sorted_by(it => -it.1.size)
-
-  expect tab.texts(css("td .name")) == listed.map(it => copy it.0.label)
-  expect tab.texts(css("td .rank"))
-    == ranked.map(it => "{1 + ranked.count(other => mean(other.1) > mean(it.1))}")
-  expect tab.texts(css("td .spread .gain"))
-    == listed.filter(it => it.1.size > 0).map(it => shown(mean(it.1)))
-  expect tab.texts(css("td .tally")) == listed.map(it => record(it.1))
-  expect tab.texts(css("td .shared")) == listed.map(it => "{it.1.size}")
-  expect tab.texts(css("td .dry")) == listed.map(it => dry_figure(gaps(dry_plots, it.0, current)))
-  expect tab.count(css(".unranked .name")) == listed.size - ranked.size
+fn passes(variety: Variety, needs: Needs) -> Bool {
+  if needs.rust is some(least) and variety.rust < least { return false }
+  if needs.septoria is some(least) and variety.septoria < least { return false }
+  if needs.fusarium is some(least) and variety.fusarium < least { return false }
+  if needs.tallest is some(most) and variety.height > most { return false }
+  needs.ripening is none or needs.ripening == variety.ripening
 }
 
-// Between them, the three tests try every soil with every match, and every variety as the current
-// one. The farms include the far corners, where there are few trials.
-fn try_eight_farms(likeness: Likeness) {
-  climates: List<(Rainfall, SowingDay)> = [(450, 0), (600, 25), (950, 60), (740, 42), (860, 10)]
-  tab = open_tab("/")
-  for i in Int(likeness)..24 by 3 {
-    (rain, sown) = climates[i % 5]
-    farm = Farm { soil: Soil.all[i % 4], rain, sown }
-    expect_modeled_ranking(tab, farm, likeness, Variety.all[i % 18])
+data Setup { farm: Farm, likeness: Likeness, current: Variety, needs: Needs = Needs {} }
+
+// A variety's gaps over the current one, in all the trials and in the dry ones.
+data Tried { variety: Variety, all: List<Int>, dry: List<Int> }
+
+data Model { setup: Setup, plots: List<Plot>, ranked: List<Tried>, unranked: List<Tried> }
+
+fn tried(plots: [Plot], variety: Variety, current: Variety) -> Tried {
+  dry_plots = plots.filter(plot => plot.year is 2018 | 2020 | 2022)
+  Tried { variety, all: gaps(plots, variety, current), dry: gaps(dry_plots, variety, current) }
+}
+
+fn model_of(setup: Setup) -> Model {
+  plots = plots_like(setup.farm, setup.likeness)
+  others = Variety.all
+    .filter(it => it != setup.current and passes(it, setup.needs))
+    .map(it => tried(plots, it, setup.current))
+  Model {
+    setup,
+    plots,
+    ranked: others.filter(it => it.all.size >= 5).sorted_by(it => -mean(it.all)),
+    unranked: others.filter(it => it.all.size < 5).sorted_by(it => -it.all.size),
   }
 }
 
-test "with a close match, every figure in the ranking agrees with the model" with test_tabs {
+fn Model.rank(self, one: Tried) -> Int {
+  1 + @ranked.count(other => mean(other.all) > mean(one.all))
+}
+
+fn describe_farm(tab: BrowserTab, setup: Setup) {
+  tab.click(setup.farm.soil.label)
+  tab.type("Rain in a usual year", "{setup.farm.rain}")
+  tab.type("Sowing time", "{setup.farm.sown}")
+  tab.type("The wheat you grow now", setup.current.label)
+  tab.click(setup.likeness.label)
+}
+
+fn set_filters(tab: BrowserTab, needs: Needs) {
+  diseases: List<(Str, Resistance?)> = [
+    ("Yellow rust", needs.rust),
+    ("Septoria", needs.septoria),
+    ("Fusarium", needs.fusarium),
+  ]
+  for (disease, least) in diseases {
+    if least is some(score) {
+      tab.type(disease, if score == 9 { "9 only" } else { "{score} or better" })
+    }
+  }
+
+  if needs.tallest is some(height) { tab.type("Height", "Up to {height} cm") }
+  if needs.ripening is some(ripening) { tab.type("Ripening", ripening.label) }
+}
+
+fn expect_modeled_ranking(tab: BrowserTab, model: Model) {
+  listed = model.ranked + model.unranked
+  expect tab.texts(css("td .name")) == listed.map(it => copy it.variety.label)
+  expect tab.texts(css("td .rank")) == model.ranked.map(it => "{model.rank(it)}")
+  expect tab.texts(css("td .spread .gain"))
+    == listed.filter(it => it.all.size > 0).map(it => shown(mean(it.all)))
+  expect tab.texts(css("td .tally")) == listed.map(it => record(it.all))
+  expect tab.texts(css("td .shared")) == listed.map(it => "{it.all.size}")
+  expect tab.texts(css("td .dry")) == listed.map(it => dry_figure(it.dry))
+  expect tab.count(css(".unranked .name")) == model.unranked.size
+}
+
+fn Model.headline(self) -> Text {
+  if @ranked.is_empty() and @unranked.is_empty() { return "Nothing fits" }
+  if @ranked.is_empty() { return "Too few trials to say" }
+  if mean(@ranked[0].all) <= 10.0 { return "Stay with {@setup.current.label}" }
+  "{@ranked[0].variety.label} leads"
+}
+
+fn Model.about_leader(self) -> Text {
+  (all, dry) = (@ranked[0].all, @ranked[0].dry)
+  var text = "That's the average of {all.size} trials side by side."
+  text.add(" It won {wins(all)}, tied {ties(all)} and lost {losses(all)}.")
+  equals = @ranked[1..].filter(it => @rank(it) == 1).map(it => copy it.variety.label)
+  if not equals.is_empty() {
+    text.add(" It shares first place with {equals.join(" and ")}.")
+  }
+
+  if dry.size < 3 {
+    text.add(" But too few were in dry years to say how it takes a drought.")
+  } else if mean(dry) < -10.0 {
+    text.add(" But it fell {unsigned(mean(dry))} t/ha behind in the driest years.")
+  }
+
+  text
+}
+
+fn Model.caveats(self) -> List<Text> {
+  var lines = List<Text>()
+  hardy = @ranked.filter(it => it.dry.size >= 3).sorted_by(it => -mean(it.dry))
+  if hardy.first() is some(it) and mean(it.dry) > 10.0 {
+    lines.push(
+      "Of those ranked, {it.variety.label} gained the most in the driest years: {shown(mean(it.dry))} t/ha."
+    )
+  }
+
+  if @ranked.first_where(it => it.variety == :sunspire) is some(it) {
+    lines.push("Sunspire tops the published averages. Here it ranks {@rank(it)} of {@ranked.size}.")
+  }
+
+  if @unranked.size >= 3 and not @ranked.is_empty() {
+    lines.push(
+      "{@unranked.size} more varieties have too few trials to rank, and one of those could be better."
+    )
+  }
+
+  lines
+}
+
+fn expect_modeled_verdict(tab: BrowserTab, model: Model) {
+  answer = tab.texts(css(".answer > *"))
+  expect answer[0] == model.headline()
+  if model.headline().ends_with("leads") {
+    expect answer[1] == "{shown(mean(model.ranked[0].all))} t/ha over {model.setup.current.label}"
+    expect answer[2] == model.about_leader()
+  }
+
+  expect tab.texts(css(".verdict li")) == model.caveats()
+}
+
+const filter_sets = [
+  Needs { rust: 7 },
+  Needs { septoria: 7, tallest: 90 },
+  Needs { fusarium: 7 },
+  Needs { ripening: :late },
+  Needs { rust: 9, ripening: :mid },
+  Needs { tallest: 85 },
+  Needs { rust: 5, septoria: 5, fusarium: 6, tallest: 100, ripening: :early },
+  Needs { septoria: 8, fusarium: 8 },
+  Needs { rust: 6, septoria: 6, fusarium: 6 },
+  Needs { fusarium: 5, tallest: 80 },
+  Needs { septoria: 6, ripening: :mid },
+]
+
+// Between them, these have every soil with every match, and every variety as the current one. They
+// include the far corners, where there are few trials.
+fn farms() -> List<Setup> {
+  climates: List<(Rainfall, SowingDay)> = [(450, 0), (600, 25), (950, 60), (740, 42), (860, 10)]
+  List.filled_by(24, i => Setup {
+    farm: Farm { soil: Soil.all[i % 4], rain: climates[i % 5].0, sown: climates[i % 5].1 },
+    likeness: Likeness.all[i % 3],
+    current: Variety.all[i % 18],
+    needs: filter_sets[i % filter_sets.size],
+  })
+}
+
+test "the filtered farms reach every verdict" {
+  headlines = farms().map(setup => model_of(setup).headline())
+  for words in ["leads", "Stay", "Too few", "Nothing"] {
+    expect headlines.count(it => it.contains(words)) >= 2
+  }
+}
+
+// Each farm is checked without its filters, and then with them.
+fn try_eight_farms(likeness: Likeness) {
+  tab = open_tab("/")
+  for setup in farms().filter(it => it.likeness == likeness) {
+    describe_farm(tab, setup)
+    for needs in [Needs {}, setup.needs] {
+      set_filters(tab, needs)
+      model = model_of(Setup { ..setup, needs })
+      expect_modeled_ranking(tab, model)
+      expect_modeled_verdict(tab, model)
+    }
+
+    tab.click("Clear filters")
+  }
+}
+
+test "with a close match, the ranking and the verdict agree with the model" with test_tabs {
   set_time_limit(120s)
   try_eight_farms(:close)
 }
 
-test "with a similar match, every figure in the ranking agrees with the model" with test_tabs {
+test "with a similar match, the ranking and the verdict agree with the model" with test_tabs {
   set_time_limit(120s)
   try_eight_farms(:similar)
 }
 
-test "with a broad match, every figure in the ranking agrees with the model" with test_tabs {
+test "with a broad match, the ranking and the verdict agree with the model" with test_tabs {
   set_time_limit(120s)
   try_eight_farms(:broad)
 }
