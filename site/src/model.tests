@@ -7,7 +7,7 @@ import ./sites { Site, Soil }
 import ./trials { SowingDay }
 import ./varieties { Resistance, Variety }
 
-data Plot { site: Site, year: Int, variety: Variety, harvest: Int }
+data Plot { site: Site, year: Int, rain: Int, variety: Variety, harvest: Int }
 
 fn plots_like(farm: Farm, likeness: Likeness) -> List<Plot> {
   (steps, millimeters, days) = match likeness {
@@ -22,7 +22,7 @@ fn plots_like(farm: Farm, likeness: Likeness) -> List<Plot> {
     if (trial.site.usual_rain - farm.rain).abs() > millimeters { continue }
     if (trial.sown - farm.sown).abs() > days { continue }
     for variety, harvest in trial.yields {
-      plots.push(Plot { site: trial.site, year: trial.year, variety, harvest })
+      plots.push(Plot { site: trial.site, year: trial.year, rain: trial.rain, variety, harvest })
     }
   }
 
@@ -262,4 +262,147 @@ test "with a similar match, the ranking and the verdict agree with the model" wi
 test "with a broad match, the ranking and the verdict agree with the model" with test_tabs {
   set_time_limit(120s)
   try_eight_farms(:broad)
+}
+
+// Three varieties that differ from farm to farm, whatever their ranks, and whatever the filters.
+fn finalists_for(setup: Setup) -> List<Variety> {
+  [Int(4), 13, 7].map(step => Variety.all[(Int(setup.current) + step) % 18])
+}
+
+fn Model.place(self, one: Tried) -> Text {
+  if one.all.size < 5 { return "Too few trials to rank" }
+  if not passes(one.variety, @setup.needs) { return "Fails your filters" }
+  "Rank {@rank(one)} of {@ranked.size}"
+}
+
+fn card_figures(one: Tried) -> List<Text> {
+  worst = one.all.min() else return ["No trials", "0–0–0", "No trials"]
+  [shown(mean(one.all)), record(one.all), dry_figure(one.dry), shown(F64(worst))]
+}
+
+fn card_score(one: Tried, label: Str) -> F64? {
+  if one.all.size < 5 { return none }
+  if label == "Average gain" { return mean(one.all) }
+  if label == "Won–tied–lost" { return F64(wins(one.all)) / F64(one.all.size) }
+  if one.dry.size < 3 { none } else { mean(one.dry) }
+}
+
+fn best_marks(one: Tried, finalists: [Tried]) -> List<Text> {
+  var marks = List<Text>()
+  for label in ["Average gain", "Won–tied–lost", "Driest years"] {
+    own = card_score(one, label) else continue
+    rivals =
+      finalists.filter(it => it.variety != one.variety).filter_map(it => card_score(it, label))
+    if not rivals.is_empty() and rivals.all(rival => own >= rival) { marks.push("{label} Best") }
+  }
+
+  marks
+}
+
+fn Model.meeting(self, one: Variety, other: Variety) -> Text {
+  met = gaps(@plots, one, other)
+  trials = if met.size == 1 { "1 trial" } else { "{met.size} trials" }
+  if met.size < 5 {
+    return "{one.label} and {other.label} shared {trials}, which is too few to say."
+  }
+
+  direction = if mean(met) > 0.0 { "more" } else { "less" }
+  margin = if mean(met) == 0.0 {
+    "the same as"
+  } else {
+    "{unsigned(mean(met))} t/ha {direction} than"
+  }
+
+  "{one.label} averaged {margin} {other.label} in {trials}. It won {wins(met)}, tied {ties(met)} and lost {losses(met)}."
+}
+
+fn Model.trial_lines(self, variety: Variety) -> List<Text> {
+  var lines = List<Text>()
+  for theirs in @plots.filter(plot => plot.variety == variety) {
+    for ours in @plots.filter(plot => plot.variety == @setup.current) {
+      if ours.site != theirs.site or ours.year != theirs.year { continue }
+      gap = theirs.harvest - ours.harvest
+      outcome = if gap > 10 { "Win" } else if gap < -10 { "Loss" } else { "Tie" }
+      yields = "{unsigned(F64(theirs.harvest))} {unsigned(F64(ours.harvest))}"
+      lines.push(
+        "{ours.year} {ours.site.label} {shown(F64(gap))} {yields} {outcome} {ours.rain} mm"
+      )
+    }
+  }
+
+  lines
+}
+
+fn expect_modeled_finalists(tab: BrowserTab, model: Model, picked: [Variety]) {
+  finalists = picked.map(it => tried(model.plots, it, model.setup.current))
+  expect tab.texts(css(".finalist h3")) == picked.map(it => copy it.label)
+  expect tab.texts(css(".place")) == finalists.map(it => model.place(it))
+  for it in finalists {
+    card = "[data-variety={it.variety.name}]"
+    expect tab.texts(css("{card} .figures dd")) == card_figures(it)
+    expect tab.texts(css("{card} dt:has(.best)")) == best_marks(it, finalists)
+    expect tab.count(css("{card} .plot circle")) == it.all.size
+  }
+
+  expect tab.texts(css(".matchups li")) == [
+    model.meeting(picked[0], picked[1]),
+    model.meeting(picked[0], picked[2]),
+    model.meeting(picked[1], picked[2]),
+  ]
+}
+
+fn expect_modeled_trials(tab: BrowserTab, model: Model, variety: Variety) {
+  tab.click("See {variety.label}'s trials")
+  expect tab.texts(css("dialog tbody tr:has(.gain)")) == model.trial_lines(variety)
+  tab.click("Close dialog")
+}
+
+test "the farms' finalists reach every kind of place, mark and meeting" {
+  var seen = List<Text>()
+  for setup in farms() {
+    (model, picked) = (model_of(setup), finalists_for(setup))
+    finalists = picked.map(it => tried(model.plots, it, setup.current))
+    seen.append(finalists.map(it => model.place(it)))
+    seen.append(finalists.flat_map(it => best_marks(it, finalists)))
+    seen.push(model.meeting(picked[0], picked[1]))
+  }
+
+  for words in [
+    "Rank ", "to rank", "Fails", "gain Best", "lost Best", "years Best", "more than", "less than",
+    "too few to say",
+  ] {
+    expect seen.count(it => it.contains(words)) >= 3
+  }
+}
+
+fn try_finalists_of_eight_farms(likeness: Likeness) {
+  tab = open_tab("/")
+  for setup in farms().filter(it => it.likeness == likeness) {
+    (model, picked) = (model_of(setup), finalists_for(setup))
+    describe_farm(tab, setup)
+    for variety in picked { tab.click("Make {variety.label} a finalist") }
+    set_filters(tab, setup.needs)
+    tab.click("Compare finalists")
+    expect_modeled_finalists(tab, model, picked)
+    expect_modeled_trials(tab, model, picked[0])
+
+    for variety in picked { tab.click("Remove {variety.label}") }
+    tab.click("Ranking")
+    tab.click("Clear filters")
+  }
+}
+
+test "with a close match, the finalists and their trials agree with the model" with test_tabs {
+  set_time_limit(120s)
+  try_finalists_of_eight_farms(:close)
+}
+
+test "with a similar match, the finalists and their trials agree with the model" with test_tabs {
+  set_time_limit(120s)
+  try_finalists_of_eight_farms(:similar)
+}
+
+test "with a broad match, the finalists and their trials agree with the model" with test_tabs {
+  set_time_limit(120s)
+  try_finalists_of_eight_farms(:broad)
 }
