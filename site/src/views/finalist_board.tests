@@ -81,3 +81,29 @@ test "the stalks are drawn to the two varieties' heights" {
   heights = tab.bounding_boxes(css(".finalist .stalk")).map(box => box.height)
   expect (heights[1] / heights[0] - 108.0 / 92.0).abs() < 0.02
 }
+
+test "the leaders are only those that are ranked and pass the filters" {
+  tab = open_tab("/")
+  tab.type("Yellow rust", "9 only")
+  expect tab.texts(css(".unranked .name")) == ["Nightjar"]
+  tab.click("Finalists")
+  tab.click("Compare the leaders")
+  expect tab.texts(css(".finalist h3")) == ["Larkrise", "Dunnock"]
+}
+
+test "tabs that change the finalists together keep one another's picks" {
+  tabs = [open_tab("/"), open_tab("/"), open_tab("/")]
+  for i, name in ["Quern", "Drover", "Marlpit"] { tabs[i].click("Make {name} a finalist") }
+  expect tabs.all(tab => tab.is_disabled("Make Dunnock a finalist"))
+
+  tabs[0].type("The wheat you grow now", "Drover")
+  tabs[1].click("Make Dunnock a finalist")
+  tabs[2].click("Make Quern a finalist")
+  tabs[0].click("Clay")
+  tabs[1].type("Ripening", "Early")
+  tabs[2].reload()
+  for tab in tabs {
+    expect tab.texts(css(".tray b")) == ["Marlpit and Dunnock"]
+    expect tab.value("The wheat you grow now") == "drover" and tab.value("Ripening") == "early"
+  }
+}

@@ -45,3 +45,34 @@ test "a link that was cut short says so" {
   friend.click("Dismiss")
   expect not friend.is_visible(css(".notice"))
 }
+
+test "no kind of change to a linked farm reaches what the visitor has saved" {
+  link = sandy_link()
+  friend = open_tab("/", browser: "friend")
+  friend.click("Make Marlpit a finalist")
+  own = friend.stored(:local, "choices")
+  expect own is not none
+
+  friend.visit(link)
+  friend.type("Rain in a usual year", "700")
+  friend.click("Broad")
+  friend.type("Ripening", "Early")
+  friend.type("The wheat you grow now", "Amberley")
+  friend.click("Finalists (1)")
+  friend.click("Remove Quern")
+  friend.click("Compare the leaders")
+  expect friend.is_visible("Finalists (3)") and friend.stored(:local, "choices") == own
+}
+
+test "a link whose choices break the rules is refused" {
+  choices = each(
+    `{"finalists":["quern","drover","marlpit","dunnock"]}`,
+    `{"current":"quern","finalists":["quern"]}`,
+    `{"farm":{"soil":"loam","rain":600,"sown":61}}`,
+    `{"needs":{"rust":10}}`,
+  )
+  link: Href = "/?farm={choices}"
+  friend = open_tab(link)
+  expect friend.has_text(css(".notice"), "That link couldn't be read")
+  expect friend.is_visible("Goldspur leads") and friend.is_visible("Finalists")
+}
