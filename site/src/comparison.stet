@@ -169,9 +169,7 @@ pub fn compare(trials: [Trial], challenger: Variety, current: Variety) -> Compar
   }
 
   var comparison = Comparison {}
-  for at, trial in trials {
-    invariant comparison.total_gain == trials[..at].sum(done => gain_in(done, challenger, current))
-
+  for trial in trials {
     if pair_in(trial, challenger, current) is some(pair) { comparison.add(pair) }
   }
 

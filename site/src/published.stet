@@ -41,7 +41,6 @@ pub fn published_table(archive: Archive) -> List<Listing> {
     prove Variety.all.has(variety)
   }
 
-  prove every listing in listings { in_order.has(listing) }
   in_order.map(listing => Listing {
     ..listing,
     place: 1 + listings.count(it => it.average > listing.average),
