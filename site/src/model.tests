@@ -134,8 +134,10 @@ fn expect_modeled_ranking(tab: BrowserTab, model: Model) {
   listed = model.ranked + model.unranked
   expect tab.texts(css("td .name")) == listed.map(it => copy it.variety.label)
   expect tab.texts(css("td .rank")) == model.ranked.map(it => "{model.rank(it)}")
-  expect tab.texts(css("td .spread .gain"))
-    == listed.filter(it => it.all.size > 0).map(it => shown(mean(it.all)))
+  gains = listed.filter(it => it.all.size > 0).map(it => mean(it.all))
+  expect tab.texts(css("td .spread .gain")) == gains.map(shown)
+  expect tab.texts(css("td .spread .up")) == gains.filter(gain => gain > 10.0).map(shown)
+  expect tab.texts(css("td .spread .down")) == gains.filter(gain => gain < -10.0).map(shown)
   expect tab.texts(css("td .tally")) == listed.map(it => record(it.all))
   expect tab.texts(css("td .shared")) == listed.map(it => "{it.all.size}")
   expect tab.texts(css("td .dry")) == listed.map(it => dry_figure(it.dry))

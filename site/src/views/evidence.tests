@@ -47,3 +47,21 @@ test "two varieties that never met have nothing to show" {
   tab.click("Close dialog")
   expect not tab.is_visible(css("dialog"))
 }
+
+test "five shared trials bring no warning, and two do" {
+  warning = "That's too few trials for a rank, so it may be luck."
+  tab = open_farm("Loam", 600, 25, "Goldspur")
+  tab.click("Drover")
+  expect tab.has_text(css(".summary"), "in 5 shared trials") and not tab.is_visible(warning)
+  tab.click("Close dialog")
+  tab.type("The wheat you grow now", "Bellwether")
+  tab.click("Nightjar")
+  expect tab.is_visible(warning)
+}
+
+// Quern lost all six of its trials beside Goldspur, the worst by 1.67 t/ha.
+test "the chart's scale has room for the worst loss" {
+  tab = open_farm("Loam", 600, 25, "Goldspur")
+  tab.click("Quern")
+  expect tab.texts(css(".scale text")) == ["+2.00", "0.00", "−2.00"]
+}

@@ -30,3 +30,13 @@ test "a line runs from a variety's published place to its rank" {
   tab.type("The wheat you grow now", "Sunspire")
   expect tab.count(css("g.favorite")) == 0
 }
+
+test "a phone shows each variety's rank beside its published average" {
+  tab = open_tab("/")
+  tab.resize(390, 800)
+  tab.click("Why averages mislead")
+  ranks = css(".listing .narrow-only")
+  expect tab.texts(ranks)[..3] == ["8", "–", "2"]
+  tab.type("The wheat you grow now", "Sunspire")
+  expect tab.texts(ranks)[0] == "yours"
+}

@@ -54,3 +54,11 @@ test "a verdict that rests on only some of the varieties says so" {
   tab.click("Drover")
   expect tab.is_visible("That's too few trials for a rank, so it may be luck.")
 }
+
+// Marlpit averaged −0.10 t/ha in the driest years on the first farm, and −0.11 on the second.
+test "a leader that only tied in the dry years gets no warning" {
+  tab = open_farm("Clay", 700, 30, "Fieldfare")
+  expect tab.is_visible("Marlpit leads") and not tab.has_text(css(".answer"), "But")
+  tab.type("Rain in a usual year", "650")
+  expect tab.has_text(css(".answer"), "But it fell 0.11 t/ha behind in the driest years.")
+}
