@@ -29,30 +29,60 @@ Where the brief was silent:
 
 - **Too few** is fewer than 5. Such a variety's figures are still shown, with a warning.
 - **A tie** is a gap of up to 0.10 t/ha. The page suggests a change only for an average gain above that.
-- **Ranks** go by average gain, to the nearest 0.01 t/ha, among the varieties that pass the filters. Equal gains share a rank. There's no test of statistical significance.
+- **Ranks** go by average gain, to the nearest 0.01 t/ha with a half rounded away from zero, among the varieties that pass the filters. Equal gains share a rank. There's no test of statistical significance.
 - **A similar trial** has your soil, a usual rainfall within 125 mm of yours, and a sowing date within 15 days. A close match allows 75 mm and 10 days. A broad one allows 175 mm, 20 days and the next soil. A site is matched by its usual rain, so that its droughts still count.
-- **The driest years** are the three with the least rain across all the sites, compared with what's usual there. They're the same for every variety, and a figure for them takes 3 shared trials.
-- **"Best"** on a finalist's card is among the finalists that have enough trials. For wins and losses, it goes by the share of trials won.
+- **The driest years** are the three with the least rain across all the sites, as a whole percent of what's usual there. Of two equally dry years, the earlier counts. They're the same for every variety, and a figure for them takes 3 shared trials.
+- **"Best"** on a finalist's card is among the finalists with 5 shared trials, and for the driest years, 3 dry ones too. It takes two such finalists, and equals share it. For wins and losses, it goes by the exact share of trials won.
+- **Head to head** uses the similar trials that grew both finalists, and takes 5 of them.
 - **Published averages** are shown, but one is never subtracted from another.
 
 ## What's proved
 
-These hold for any trial results, and not just the made-up ones. They're about the functions that work out the figures, whenever those return.
+These hold for any trial results, and not just the made-up ones. They're about the functions that work out the figures, whenever those return: it isn't proved that they never panic. No proof says what the page draws.
 
-- The two yields in every difference come from one trial, and the archive has only one trial for a site and year (`comparison.stet`, `trials.stet`).
-- Wins, ties and losses add up to the number of trials that grew both varieties. The total gain is the sum over just those trials, and the average is that total's, rounded to the nearest 0.01 t/ha.
-- Adding a trial that lacks either variety changes no total or count, however good its harvest. Swapping the two varieties turns wins into losses and the total gain into an equal loss.
-- The ranking uses just the trials that match the farm. How a year turned out has no say in that, and a looser match never loses a trial (`farm.stet`, `report.stet`).
-- Each variety that passes the filters is listed, apart from the current one, and no other is. It has no rank just when it shared fewer than 5 trials. Ranked varieties come first, and none is above one that gained more (`needs.stet`, `ranking.stet`).
-- A change is only suggested to a variety that's ranked first and gains more than a tie (`verdict.stet`).
-- No year that's left out of the driest had less rain than one that's in them (`seasons.stet`). Working out each year's rain is only tested.
-- There are at most three finalists, all different, and none is the current variety (`choices.stet`).
+**Comparing two varieties** (`comparison.stet`, `trials.stet`)
+
+- The two yields in every difference come from one trial, and the archive has only one trial for a site and year. Each trial that grew both is listed once, and no other is.
+- Wins, ties and losses are counted by the 0.10 t/ha rule, and add up to the number of those trials. The average gain is over just those trials, rounded as above.
+- Adding a trial that lacks either variety changes no total or count, however good its harvest. Swapping the two varieties turns wins into losses, and the total and average gain into an equal loss.
+
+**The ranking and its figures** (`farm.stet`, `needs.stet`, `ranking.stet`, `report.stet`)
+
+- A report uses just the trials that match the farm, within the limits above. How a year turned out has no say in that, and a looser match never loses a trial.
+- Each variety that passes the filters is listed once, apart from the current one, and no other is. It has no rank just when it shared fewer than 5 trials.
+- A rank is one more than the number of ranked varieties that gained more. Ranked varieties come first, from the best down, and then the rest, by how many trials they shared.
+- The averages, the wins, ties and losses, and the lists of trials are from those same trials, in the ranking and for a finalist alike. A dry-year gain is from those of them in the years that the report was given as dry, and there is one just when 3 were shared.
+
+**The verdict** (`verdict.stet`)
+
+- "Nothing fits" is the answer just when no variety is listed, and "too few trials" just when some are but none has a rank.
+- Otherwise a family is told to stay just when no ranked variety gains more than a tie. If one does, it's told of one that no ranked variety beats.
+- The best in dry years is a ranked variety with the greatest dry-year gain, and is named just when that's more than a tie.
+
+**The finalists** (`choices.stet`, `finalists.stet`)
+
+- There are at most three, all different, and none is the current variety. A new one is accepted whenever that allows.
+- Adding or dropping one, or changing the current wheat, keeps the others in their order, and keeps the farm, the match and the filters.
+- "Best" goes to just the finalists that the rule above gives it to.
+- Each two finalists meet once, in just the similar trials that grew both. There's a margin just when they shared 5.
+
+**The years and the published table** (`seasons.stet`, `published.stet`)
+
+- The driest years are three different years that had trials, or all of them if there are fewer. No year that's left out was drier, by the rain that its trials recorded.
+- The published table has just the varieties that were grown, from the highest average down, each with the average of all its plots and the place that this gives it.
+
+## What's checked as the page runs
+
+Choices that come from storage or a link are checked against the finalists' rules and each field's range, and are refused if they break one.
 
 ## What's only tested
 
-That's the rank numbers, the dry-year figures, the "Best" marks, the published table, the made-up data, saving and links, and all that the page draws.
+- That the page hands the rules the family's choices and the driest years, and all that it then draws or says. That includes its warnings, the wording of a finalist's place, its worst trial, and sorting by a column.
+- Which comes first of two equal varieties, or of two equally dry years.
+- "Compare the leaders", saving, links, and several tabs at once.
+- The years and yearly harvests in the published chart, and the made-up data.
 
-`model.tests` compares the ranking on the page with a separate, plain model, for 24 farms. Other page tests read back the verdict, the map, the charts and the finalists, check eight screen widths, and use the page at random.
+`model.tests` compares the page with a separate, plain model, for 24 farms. It reads back the ranking and the verdict, with and without filters, and then three finalists' cards, their head-to-head results and one list of trials. Other page tests read back the map and the charts, check eight screen widths, and use the page at random.
 
 ## The code
 
