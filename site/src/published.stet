@@ -16,10 +16,8 @@ spec fn total_yield(trials: [Trial], variety: Variety) -> Int {
 
 // From the highest average down. A variety that was never grown is left out.
 pub fn published_table(archive: Archive) -> List<Listing> {
-  claim every variety: Variety {
-    (any it in result { it.variety == variety }) == (plot_count(archive.trials, variety) > 0)
-  }
-
+  spec grown = Variety.all.filter(variety => plot_count(archive.trials, variety) > 0)
+  claim is_permutation(result.map(it => it.variety), grown)
   claim every it in result {
     it.average
       == nearest(total_yield(archive.trials, it.variety), plot_count(archive.trials, it.variety))
@@ -32,16 +30,8 @@ pub fn published_table(archive: Archive) -> List<Listing> {
   claim every i in 1..result.size { result[i - 1].average >= result[i].average }
 
   listings = Variety.all.filter_map(variety => listing_for(archive, variety))
-  in_order = listings.sorted_by(listing => -listing.average)
-  prove every variety: Variety {
-    if plot_count(archive.trials, variety) > 0 {
-      any it in listings { it.variety == variety }
-    }
-  } by {
-    prove Variety.all.has(variety)
-  }
-
-  in_order.map(listing => Listing {
+  prove listings.map(it => it.variety) == grown
+  listings.sorted_by(listing => -listing.average).map(listing => Listing {
     ..listing,
     place: 1 + listings.count(it => it.average > listing.average),
   })
