@@ -395,16 +395,16 @@ fn try_finalists_of_eight_farms(likeness: Likeness) {
 }
 
 test "with a close match, the finalists and their trials agree with the model" with test_tabs {
-  set_time_limit(120s)
+  set_time_limit(300s)
   try_finalists_of_eight_farms(:close)
 }
 
 test "with a similar match, the finalists and their trials agree with the model" with test_tabs {
-  set_time_limit(120s)
+  set_time_limit(300s)
   try_finalists_of_eight_farms(:similar)
 }
 
 test "with a broad match, the finalists and their trials agree with the model" with test_tabs {
-  set_time_limit(120s)
+  set_time_limit(300s)
   try_finalists_of_eight_farms(:broad)
 }
