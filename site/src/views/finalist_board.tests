@@ -1,4 +1,5 @@
 import test_tabs { BrowserTab, css, open_tab, role }
+import ./steps { open_farm }
 
 with test_tabs
 
@@ -106,4 +107,13 @@ test "tabs that change the finalists together keep one another's picks" {
     expect tab.texts(css(".tray b")) == ["Marlpit and Dunnock"]
     expect tab.value("The wheat you grow now") == "drover" and tab.value("Ripening") == "early"
   }
+}
+
+test "a finalist that lost more than it won isn't marked Best over one that won more" {
+  tab = open_farm("Sand", 650, 25, "Bellwether")
+  for name in ["Brackwater", "Wainwright"] { tab.click("Make {name} a finalist") }
+  tab.click("Compare finalists")
+  expect tab.texts(css(".finalist .tally")) == ["7–0–12", "7–8–6"]
+  expect not card(tab, "brackwater", "dt").has("Won–tied–lost Best")
+  expect card(tab, "wainwright", "dt").has("Won–tied–lost Best")
 }
