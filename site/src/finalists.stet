@@ -1,5 +1,7 @@
 // Sets the finalists against one another.
-import ./comparison { Comparison, compare, is_drawn_from, mean_gain, shared_count, win_count }
+import ./comparison {
+  Comparison, compare, is_drawn_from, loss_count, mean_gain, shared_count, win_count,
+}
 import ./ranking { ranking_gain }
 import ./report { Report }
 import ./varieties { Variety }
@@ -24,6 +26,23 @@ spec fn figure(measure: Measure, report: Report, variety: Variety) -> (Int, Int)
 }
 
 spec fn is_greater(one: (Int, Int), other: (Int, Int)) -> Bool { one.0 * other.1 > other.0 * one.1 }
+
+// Anyone would call a record better if it won more than it lost where the other did the opposite,
+// or if it won as large a share of its trials and lost a smaller one.
+spec fn has_plainly_better_record(report: Report, one: Variety, other: Variety) -> Bool {
+  (won, lost, shared) = record_of(report, one)
+  (other_won, other_lost, other_shared) = record_of(report, other)
+  (won > lost and other_won < other_lost)
+    or (won * other_shared >= other_won * shared and lost * other_shared < other_lost * shared)
+}
+
+spec fn record_of(report: Report, variety: Variety) -> (Int, Int, Int) {
+  (
+    win_count(report.trials, variety, report.current),
+    loss_count(report.trials, variety, report.current),
+    shared_count(report.trials, variety, report.current),
+  )
+}
 
 // A fraction, so that two shares aren't taken as equal just because they round to the same percent.
 data Score { variety: Variety, amount: Int, out_of: Int = 1 }
@@ -54,6 +73,13 @@ pub fn best_at(measure: Measure, report: Report, finalists: [Variety]) -> List<V
       == (judged.size >= 2 and judged.has(variety) and every other in judged {
         not is_greater(figure(measure, report, other), figure(measure, report, variety))
       })
+  }
+
+  // The mark for wins and losses never leads a family away from a plainly better record.
+  claim if measure == :share_won {
+    every best in result {
+      every other in judged { not has_plainly_better_record(report, other, best) }
+    }
   }
 
   scores = finalists.filter_map(variety => score(report, variety, measure))
