@@ -32,7 +32,7 @@ Where the brief was silent:
 - **Ranks** go by average gain, to the nearest 0.01 t/ha with a half rounded away from zero, among the varieties that pass the filters. Equal gains share a rank. There's no test of statistical significance.
 - **A similar trial** has your soil, a usual rainfall within 125 mm of yours, and a sowing date within 15 days. A close match allows 75 mm and 10 days. A broad one allows 175 mm, 20 days and the next soil. A site is matched by its usual rain, so that its droughts still count.
 - **The driest years** are the three with the least rain across all the sites, as a whole percent of what's usual there. Of two equally dry years, the earlier counts. They're the same for every variety, and a figure for them takes 3 shared trials.
-- **"Best"** on a finalist's card is among the finalists with 5 shared trials, and for the driest years, 3 dry ones too. It takes two such finalists, and equals share it. For wins and losses, it goes by the exact share of trials won.
+- **"Best"** on a finalist's card is among the finalists with 5 shared trials, and for the driest years, 3 dry ones too. It takes two such finalists, and equals share it. For wins and losses, it goes by wins less losses, as an exact share of the trials, and so does that column's sort.
 - **Head to head** uses the similar trials that grew both finalists, and takes 5 of them.
 - **Published averages** are shown, but one is never subtracted from another.
 
@@ -63,7 +63,7 @@ These hold for any trial results, and not just the made-up ones. They're about t
 
 - There are at most three, all different, and none is the current variety. A new one is accepted whenever that allows.
 - Adding or dropping one, or changing the current wheat, keeps the others in their order, and keeps the farm, the match and the filters.
-- "Best" goes to just the finalists that the rule above gives it to.
+- "Best" goes to just the finalists that the rule above gives it to. For wins and losses, it never goes to one that lost more than it won over one that did the opposite, or over one that won as large a share of its trials and lost a smaller one.
 - Each two finalists meet once, in just the similar trials that grew both. There's a margin just when they shared 5.
 
 **The years and the published table** (`seasons.stet`, `published.stet`)

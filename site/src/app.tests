@@ -78,7 +78,7 @@ test "each column sorts by its own figure" {
   tab = open_tab("/")
   (column, lowest): (Str, List<Text>) = each(
     ("Average gain, t/ha", ["Quern", "Redshank"]),
-    ("Won–tied–lost", ["Quern", "Tollgate"]),
+    ("Won–tied–lost", ["Quern", "Redshank"]),
     ("Trials", ["Thistledown", "Sunspire"]),
     ("Driest years", ["Brackwater", "Redshank"]),
   )
@@ -86,13 +86,15 @@ test "each column sorts by its own figure" {
   expect tab.texts(css(".ranked .name"))[..2] == lowest
 }
 
-// Corncrake won 11 of 21, and Amberley 12 of 23.
-test "wins sort by their exact share, in either direction" {
+test "records sort by wins less losses, as a share of the trials, in either direction" {
   tab = open_tab("/")
-  orders: List<List<Text>> = [["Amberley", "Corncrake"], ["Corncrake", "Amberley"]]
-  for order in orders {
+  worst_first: List<Text> = [
+    "0–2–20", "3–1–13", "1–1–4", "2–5–8", "4–7–13", "8–3–17", "4–11–10", "6–8–11", "6–4–5", "4–2–3",
+    "11–3–7", "12–3–6", "12–7–4", "14–6–3", "16–3–1", "9–1–0",
+  ]
+  for order in [worst_first, worst_first.reversed()] {
     tab.click(css(".ranked th button", text: "Won–tied–lost"))
-    expect tab.texts(css(".ranked .name")).filter(name => name is "Amberley" | "Corncrake") == order
+    expect tab.texts(css(".ranked .tally")) == order
   }
 }
 

@@ -60,9 +60,10 @@ pub fn Comparison.average_gain(self) -> Int? {
   if @pairs.is_empty() { none } else { rounded_average(@total_gain, @pairs.size) }
 }
 
-// From 0 to 1, for sorting by. It isn't rounded, so 11 wins in 21 comes above 12 in 23.
-pub fn Comparison.share_won(self) -> F64? {
-  if @pairs.is_empty() { none } else { F64(@wins) / F64(@pairs.size) }
+// Wins less losses as a share of the trials, for sorting by. It isn't rounded, so 11 in 21 comes
+// above 12 in 23.
+pub fn Comparison.net_wins(self) -> F64? {
+  if @pairs.is_empty() { none } else { F64(@wins - @losses) / F64(@pairs.size) }
 }
 
 // A half rounds away from zero, so that one variety's gain is exactly the other's loss.

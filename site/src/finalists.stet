@@ -6,7 +6,7 @@ import ./ranking { ranking_gain }
 import ./report { Report }
 import ./varieties { Variety }
 
-pub type Measure = average_gain | share_won | dry_gain
+pub type Measure = average_gain | net_wins | dry_gain
 
 spec fn can_be_judged(measure: Measure, report: Report, variety: Variety) -> Bool {
   shared_count(report.trials, variety, report.current) >= 5
@@ -17,10 +17,10 @@ spec fn can_be_judged(measure: Measure, report: Report, variety: Variety) -> Boo
 spec fn figure(measure: Measure, report: Report, variety: Variety) -> (Int, Int) {
   match measure {
     :average_gain => (mean_gain(report.trials, variety, report.current), 1)
-    :share_won => (
-      win_count(report.trials, variety, report.current),
-      shared_count(report.trials, variety, report.current),
-    )
+    :net_wins => {
+      (won, lost, shared) = record_of(report, variety)
+      (won - lost, shared)
+    }
     :dry_gain => (mean_gain(report.dry_trials, variety, report.current), 1)
   }
 }
@@ -60,7 +60,7 @@ fn score(report: Report, variety: Variety, measure: Measure) -> Score? {
   gain = try ranking_gain(overall)
   match measure {
     :average_gain => Score { variety, amount: gain }
-    :share_won => Score { variety, amount: overall.wins, out_of: overall.shared() }
+    :net_wins => Score { variety, amount: overall.wins - overall.losses, out_of: overall.shared() }
     :dry_gain => Score { variety, amount: try report.dry_gain(variety) }
   }
 }
@@ -76,7 +76,7 @@ pub fn best_at(measure: Measure, report: Report, finalists: [Variety]) -> List<V
   }
 
   // The mark for wins and losses never leads a family away from a plainly better record.
-  claim if measure == :share_won {
+  claim if measure == :net_wins {
     every best in result {
       every other in judged { not has_plainly_better_record(report, other, best) }
     }
@@ -92,8 +92,25 @@ pub fn best_at(measure: Measure, report: Report, finalists: [Variety]) -> List<V
     any it in scores { it.variety == variety }
   }
 
+  prove every one in judged {
+    every other in judged {
+      if has_plainly_better_record(report, one, other) {
+        is_greater(figure(:net_wins, report, one), figure(:net_wins, report, other))
+      }
+    }
+  } by {
+    a_plainly_better_record_scores_more(report, one, other)
+  }
+
   if scores.size < 2 { return [] }
   scores.filter(it => not scores.any(other => other.beats(it))).map(it => it.variety)
+}
+
+proof fn a_plainly_better_record_scores_more(report: Report, one: Variety, other: Variety) {
+  require can_be_judged(:net_wins, report, one) and can_be_judged(:net_wins, report, other)
+  claim if has_plainly_better_record(report, one, other) {
+    is_greater(figure(:net_wins, report, one), figure(:net_wins, report, other))
+  }
 }
 
 // Each two of the finalists, once.

@@ -9,20 +9,22 @@ fn winning(variety: Variety, wins: Int, out_of: Int) -> List<Trial> {
   })
 }
 
-// Both of these are 52% when they're rounded. The example farm has just such a pair.
+// Both of these are 52% when they're rounded.
 test "11 wins in 21 is a better share than 12 in 23" {
   report = report_on(winning(:corncrake, 11, 21) + winning(:drover, 12, 23))
-  expect best_at(:share_won, report, [:drover, :corncrake]) == [:corncrake]
+  expect best_at(:net_wins, report, [:drover, :corncrake]) == [:corncrake]
+  (corncrake, drover) = (report.overall(:corncrake), report.overall(:drover))
+  expect corncrake.net_wins() is some(more) and drover.net_wins() is some(less) and more > less
 }
 
 test "equal shares are both the best, however many trials are behind them" {
   report = report_on(winning(:drover, 4, 6) + winning(:quern, 6, 9) + winning(:marlpit, 7, 20))
-  expect best_at(:share_won, report, [:quern, :marlpit, :drover]) == [:quern, :drover]
+  expect best_at(:net_wins, report, [:quern, :marlpit, :drover]) == [:quern, :drover]
 }
 
 test "nobody is the best unless two finalists have enough trials" {
   report = report_on(winning(:drover, 1, 5) + winning(:quern, 4, 4))
-  measure = each(Measure.average_gain, Measure.share_won, Measure.dry_gain)
+  measure = each(Measure.average_gain, Measure.net_wins, Measure.dry_gain)
   expect best_at(measure, report, [:drover, :quern]).is_empty()
   expect best_at(measure, report, []).is_empty()
 }

@@ -285,7 +285,10 @@ fn card_figures(one: Tried) -> List<Text> {
 fn card_score(one: Tried, label: Str) -> F64? {
   if one.all.size < 5 { return none }
   if label == "Average gain" { return mean(one.all) }
-  if label == "Won–tied–lost" { return F64(wins(one.all)) / F64(one.all.size) }
+  if label == "Won–tied–lost" {
+    return F64(wins(one.all) - losses(one.all)) / F64(one.all.size)
+  }
+
   if one.dry.size < 3 { none } else { mean(one.dry) }
 }
 

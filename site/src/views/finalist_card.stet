@@ -37,7 +37,7 @@ pub view FinalistCard(variety: Variety, reach: Int) {
           <span class="muted">"No trials"</span>
         }
       </Figure>
-      <Figure label="Won–tied–lost" variety={variety} measure={:share_won}>
+      <Figure label="Won–tied–lost" variety={variety} measure={:net_wins}>
         <Tally comparison={@overall}/>
       </Figure>
       <Figure label="Driest years" variety={variety} measure={:dry_gain}>

@@ -8,7 +8,7 @@ import ./evidence { show_evidence }
 import ./marks { DryGain, Gain, GainStrip, Tally, reach_of }
 
 // What a table sorts by. Its cells draw more than this.
-data Row { variety: Variety, rank: Int?, gain: Int?, share_won: F64?, shared: Int, dry_gain: Int? }
+data Row { variety: Variety, rank: Int?, gain: Int?, net_wins: F64?, shared: Int, dry_gain: Int? }
 
 Row is fields.Fields
 
@@ -17,7 +17,7 @@ fn row_for(standing: Standing) -> Row {
     variety: standing.variety,
     rank: standing.rank,
     gain: standing.comparison.average_gain(),
-    share_won: standing.comparison.share_won(),
+    net_wins: standing.comparison.net_wins(),
     shared: standing.comparison.shared(),
     dry_gain: finder.found.dry_gain(standing.variety),
   }
@@ -60,7 +60,7 @@ view StandingsTable(standings: [Standing], label: Str) {
     data_table.column("rank", "Rank"),
     data_table.column("variety", "Variety"),
     data_table.column("gain", "Average gain, t/ha"),
-    data_table.column("share_won", "Won–tied–lost"),
+    data_table.column("net_wins", "Won–tied–lost"),
     data_table.column("shared", "Trials"),
     data_table.column("dry_gain", "Driest years"),
     data_table.column("finalist", "Finalist", numeric: true, has_data: false),
@@ -89,7 +89,7 @@ view Cell(row: Row, field: Str) {
     } else {
       <span class="muted">"No shared trials"</span>
     }
-    "share_won" => <Tally comparison={@overall}/>
+    "net_wins" => <Tally comparison={@overall}/>
     "shared" => <span class="shared">{row.shared}</span>
     "dry_gain" => <DryGain variety={row.variety}/>
     else => <FinalistBox variety={row.variety}/>
