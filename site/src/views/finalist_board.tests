@@ -117,3 +117,12 @@ test "a finalist that lost more than it won isn't marked Best over one that won 
   expect not card(tab, "brackwater", "dt").has("Won–tied–lost Best")
   expect card(tab, "wainwright", "dt").has("Won–tied–lost Best")
 }
+
+// Nightjar is 85 cm tall.
+test "a finalist with too few trials still says that it fails the filters" {
+  tab = open_finalists(["Nightjar"])
+  tab.click("Ranking")
+  tab.type("Height", "Up to 80 cm")
+  tab.click("Compare finalists")
+  expect tab.texts(css(".place")) == ["Fails your filters, with too few trials to rank"]
+}

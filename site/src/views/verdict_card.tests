@@ -62,3 +62,11 @@ test "a leader that only tied in the dry years gets no warning" {
   tab.type("Rain in a usual year", "650")
   expect tab.has_text(css(".answer"), "But it fell 0.11 t/ha behind in the driest years.")
 }
+
+// Bellwether scores 5 against yellow rust.
+test "a family isn't told to stay with a wheat that fails its own filters" {
+  tab = open_farm("Loam", 900, 30, "Bellwether")
+  tab.type("Yellow rust", "9 only")
+  expect not tab.is_visible("Stay with Bellwether")
+  expect tab.has_text(css(".answer"), "fails your filters")
+}
