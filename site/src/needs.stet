@@ -27,7 +27,17 @@ pub fn Needs.with_resistance(self, disease: Disease, least: Resistance?) -> Need
   }
 }
 
+pub spec fn Needs.are_met_by(self, variety: Variety) -> Bool {
+  (if @rust is some(least) { variety.rust >= least })
+    and (if @septoria is some(least) { variety.septoria >= least })
+    and (if @fusarium is some(least) { variety.fusarium >= least })
+    and (if @tallest is some(most) { variety.height <= most })
+    and (if @ripening is some(wanted) { variety.ripening == wanted })
+}
+
 pub fn Needs.allow(self, variety: Variety) -> Bool {
+  claim result == @are_met_by(variety)
+
   Disease.all.all(disease => variety.resistance(disease) >= (@least_resistance(disease) else 1))
     and variety.height <= (@tallest else variety.height)
     and variety.ripening == (@ripening else variety.ripening)
@@ -36,13 +46,7 @@ pub fn Needs.allow(self, variety: Variety) -> Bool {
 // The varieties that could replace the current one.
 pub fn Needs.candidates(self, current: Variety) -> List<Variety> {
   claim every variety: Variety {
-    result.has(variety)
-      == (variety != current
-        and (if @rust is some(least) { variety.rust >= least })
-        and (if @septoria is some(least) { variety.septoria >= least })
-        and (if @fusarium is some(least) { variety.fusarium >= least })
-        and (if @tallest is some(most) { variety.height <= most })
-        and (if @ripening is some(wanted) { variety.ripening == wanted }))
+    result.has(variety) == (variety != current and @are_met_by(variety))
   }
 
   claim every later in 0..result.size {

@@ -1,6 +1,7 @@
 // Puts the rules together, to go from a family's choices to the figures that the page shows.
 import ./choices { Choices }
 import ./comparison { Comparison, compare, is_drawn_from, mean_gain, shared_count }
+import ./needs { Needs }
 import ./ranking { Standing, has_enough, has_right_ranks, is_in_order, standings }
 import ./seasons { in_years }
 import ./trials { Archive, Trial, Year }
@@ -11,12 +12,14 @@ pub const fewest_dry_trials = 3
 
 pub type Report {
   pub readonly current: Variety,
+  pub readonly needs: Needs,
   pub readonly trials: List<Trial>,
   pub readonly dry_trials: List<Trial>,
   pub readonly standings: List<Standing>,
 }
   // Whatever is given a report can rely on its ranking.
   claim every it in @standings { is_drawn_from(it.comparison, @trials, it.variety, @current) }
+  claim every it in @standings { @needs.are_met_by(it.variety) }
   claim has_right_ranks(@standings)
   claim is_in_order(@standings)
   claim every later in 0..@standings.size {
@@ -24,7 +27,7 @@ pub type Report {
   }
 
 pub fn Report.new(archive: Archive, dry_years: [Year], choices: Choices) -> Report {
-  claim result.current == choices.current
+  claim result.current == choices.current and result.needs == choices.needs
   claim result.trials
     == archive.trials.filter(trial => choices.farm.is_like(trial, choices.likeness))
   claim result.dry_trials == result.trials.filter(trial => dry_years.has(trial.year))
@@ -43,6 +46,7 @@ pub fn Report.new(archive: Archive, dry_years: [Year], choices: Choices) -> Repo
   trials = choices.farm.similar_trials(archive, choices.likeness)
   Report {
     current: choices.current,
+    needs: choices.needs,
     dry_trials: in_years(trials, dry_years),
     standings: standings(trials, choices.needs.candidates(choices.current), choices.current),
     trials,

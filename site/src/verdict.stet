@@ -38,6 +38,10 @@ pub fn verdict_of(report: Report) -> Verdict {
       and none_gains_more_than(report, gain)
   }
 
+  // It's never advised to grow a wheat that fails its filters, whether that's a new one or its own.
+  claim if result is :change(leader, _) { report.needs.are_met_by(leader.variety) }
+  claim if result == :stay { report.needs.are_met_by(report.current) }
+
   // If any variety is ranked, the one at the top of the list is ranked first.
   prove if has_evidence { report.standings[0].rank == 1 }
 
