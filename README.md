@@ -56,7 +56,8 @@ These hold for any trial results, and not just the made-up ones. They're about t
 **The verdict** (`verdict.stet`)
 
 - "Nothing fits" is the answer just when no variety is listed, and "too few trials" just when some are but none has a rank.
-- Otherwise a family is told to stay just when no ranked variety gains more than a tie. If one does, it's told of one that no ranked variety beats.
+- Otherwise, if a ranked variety gains more than a tie, the family is told of one whose average gain no ranked variety exceeds. If none does, it's told to stay just when its own wheat passes the filters, and else that there's no gain within them.
+- The answer never advises a wheat that fails the filters.
 - The best in dry years is a ranked variety with the greatest dry-year gain, and is named just when that's more than a tie.
 
 **The finalists** (`choices.stet`, `finalists.stet`)
@@ -82,7 +83,7 @@ Choices that come from storage or a link are checked against the finalists' rule
 - "Compare the leaders", saving, links, and several tabs at once.
 - The years and yearly harvests in the published chart, and the made-up data.
 
-`model.tests` compares the page with a separate, plain model, for 24 farms. It reads back the ranking and the verdict, with and without filters, and then three finalists' cards, their head-to-head results and one list of trials. Other page tests read back the map and the charts, check eight screen widths, and use the page at random.
+`model.tests` compares the page with a separate, plain model, for 26 farms. It reads back the ranking and the verdict, with and without filters, and then three finalists' cards, their head-to-head results and one list of trials. Other page tests read back the map and the charts, check eight screen widths, and use the page at random.
 
 ## The code
 

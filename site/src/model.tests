@@ -147,8 +147,9 @@ fn expect_modeled_ranking(tab: BrowserTab, model: Model) {
 fn Model.headline(self) -> Text {
   if @ranked.is_empty() and @unranked.is_empty() { return "Nothing fits" }
   if @ranked.is_empty() { return "Too few trials to say" }
-  if mean(@ranked[0].all) <= 10.0 { return "Stay with {@setup.current.label}" }
-  "{@ranked[0].variety.label} leads"
+  if mean(@ranked[0].all) > 10.0 { return "{@ranked[0].variety.label} leads" }
+  if not passes(@setup.current, @setup.needs) { return "No gain within your filters" }
+  "Stay with {@setup.current.label}"
 }
 
 fn Model.about_leader(self) -> Text {
@@ -220,23 +221,31 @@ const filter_sets = [
 // include the far corners, where there are few trials.
 fn farms() -> List<Setup> {
   climates: List<(Rainfall, SowingDay)> = [(450, 0), (600, 25), (950, 60), (740, 42), (860, 10)]
-  List.filled_by(24, i => Setup {
+  spread = List.filled_by(24, i => Setup {
     farm: Farm { soil: Soil.all[i % 4], rain: climates[i % 5].0, sown: climates[i % 5].1 },
     likeness: Likeness.all[i % 3],
     current: Variety.all[i % 18],
     needs: filter_sets[i % filter_sets.size],
   })
+
+  // Nothing beats the current wheat on these two. It passes the filters on the first alone.
+  sandy = Farm { soil: :sand, rain: 450, sown: 25 }
+  wet = Farm { soil: :loam, rain: 900, sown: 30 }
+  spread + [
+    Setup { farm: sandy, likeness: :similar, current: :fieldfare, needs: Needs { rust: 8 } },
+    Setup { farm: wet, likeness: :similar, current: :bellwether, needs: Needs { rust: 9 } },
+  ]
 }
 
 test "the filtered farms reach every verdict" {
   headlines = farms().map(setup => model_of(setup).headline())
-  for words in ["leads", "Stay", "Too few", "Nothing"] {
+  for words in ["leads", "Stay", "No gain", "Too few", "Nothing"] {
     expect headlines.count(it => it.contains(words)) >= 2
   }
 }
 
 // Each farm is checked without its filters, and then with them.
-fn try_eight_farms(likeness: Likeness) {
+fn try_farms(likeness: Likeness) {
   tab = open_tab("/")
   for setup in farms().filter(it => it.likeness == likeness) {
     describe_farm(tab, setup)
@@ -253,17 +262,17 @@ fn try_eight_farms(likeness: Likeness) {
 
 test "with a close match, the ranking and the verdict agree with the model" with test_tabs {
   set_time_limit(120s)
-  try_eight_farms(:close)
+  try_farms(:close)
 }
 
 test "with a similar match, the ranking and the verdict agree with the model" with test_tabs {
   set_time_limit(120s)
-  try_eight_farms(:similar)
+  try_farms(:similar)
 }
 
 test "with a broad match, the ranking and the verdict agree with the model" with test_tabs {
   set_time_limit(120s)
-  try_eight_farms(:broad)
+  try_farms(:broad)
 }
 
 // Three varieties that differ from farm to farm, whatever their ranks, and whatever the filters.
@@ -272,8 +281,11 @@ fn finalists_for(setup: Setup) -> List<Variety> {
 }
 
 fn Model.place(self, one: Tried) -> Text {
+  if not passes(one.variety, @setup.needs) {
+    return "Fails your filters{if one.all.size < 5 { ", with too few trials to rank" } else { "" }}"
+  }
+
   if one.all.size < 5 { return "Too few trials to rank" }
-  if not passes(one.variety, @setup.needs) { return "Fails your filters" }
   "Rank {@rank(one)} of {@ranked.size}"
 }
 
@@ -373,14 +385,14 @@ test "the farms' finalists reach every kind of place, mark and meeting" {
   }
 
   for words in [
-    "Rank ", "to rank", "Fails", "gain Best", "lost Best", "years Best", "more than", "less than",
-    "too few to say",
+    "Rank ", "Too few trials", "Fails", "with too few", "gain Best", "lost Best", "years Best",
+    "more than", "less than", "too few to say",
   ] {
     expect seen.count(it => it.contains(words)) >= 3
   }
 }
 
-fn try_finalists_of_eight_farms(likeness: Likeness) {
+fn try_finalists_of_farms(likeness: Likeness) {
   tab = open_tab("/")
   for setup in farms().filter(it => it.likeness == likeness) {
     (model, picked) = (model_of(setup), finalists_for(setup))
@@ -399,15 +411,15 @@ fn try_finalists_of_eight_farms(likeness: Likeness) {
 
 test "with a close match, the finalists and their trials agree with the model" with test_tabs {
   set_time_limit(300s)
-  try_finalists_of_eight_farms(:close)
+  try_finalists_of_farms(:close)
 }
 
 test "with a similar match, the finalists and their trials agree with the model" with test_tabs {
   set_time_limit(300s)
-  try_finalists_of_eight_farms(:similar)
+  try_finalists_of_farms(:similar)
 }
 
 test "with a broad match, the finalists and their trials agree with the model" with test_tabs {
   set_time_limit(300s)
-  try_finalists_of_eight_farms(:broad)
+  try_finalists_of_farms(:broad)
 }

@@ -4,7 +4,13 @@ import ./ranking { Standing }
 import ./report { Report }
 import ./varieties { Variety }
 
-pub type Verdict = no_candidates | too_few_trials | stay | change(leader: Standing, gain: Int)
+// In a `trade_off`, the current variety fails the filters, but nothing that passes them beats it.
+pub type Verdict =
+  | no_candidates
+  | too_few_trials
+  | stay
+  | trade_off
+  | change(leader: Standing, gain: Int)
 
 spec fn has_met_often(report: Report, variety: Variety) -> Bool {
   shared_count(report.trials, variety, report.current) >= 5
@@ -25,7 +31,9 @@ pub fn verdict_of(report: Report) -> Verdict {
   claim (result == :too_few_trials) == (not report.standings.is_empty() and not has_evidence)
 
   // It's never told to stay when a well-tried variety gains more than a tie.
-  claim (result == :stay) == (has_evidence and none_gains_more_than(report, 10))
+  spec is_unbeaten = has_evidence and none_gains_more_than(report, 10)
+  claim (result is :stay | :trade_off) == is_unbeaten
+  claim if result == :trade_off { not report.needs.are_met_by(report.current) }
 
   // It's never told to change on thin evidence, for a gain that would count as a tie, or to a
   // variety that another beats.
@@ -48,7 +56,8 @@ pub fn verdict_of(report: Report) -> Verdict {
   if report.standings.is_empty() { return :no_candidates }
   leader = report.standings.first_where(it => it.rank == 1) else return :too_few_trials
   gain = leader.comparison.average_gain() else panic("a ranked variety has shared trials")
-  if gain > tie_margin { :change(leader, gain) } else { :stay }
+  if gain > tie_margin { return :change(leader, gain) }
+  if report.needs.allow(report.current) { :stay } else { :trade_off }
 }
 
 spec fn is_dry_contender(report: Report, standing: Standing) -> Bool {

@@ -37,3 +37,13 @@ test "the best in dry years takes a rank, three dry trials and more than a tie" 
   expect dry_leader_when_drover_yields(611) == (Variety.drover, 11)
   expect dry_leader_when_drover_yields(610) is none
 }
+
+// Bellwether scores 5 against yellow rust, and Drover 7.
+test "staying takes a current wheat that passes the filters" {
+  trials = trials_in([1, 2, 3, 4, 5], [(:bellwether, 800), (:drover, 800)])
+  var choices = Choices()
+  choices.needs = Needs { rust: 5 }
+  expect verdict_of(report_on(trials, choices)) == :stay
+  choices.needs = Needs { rust: 6 }
+  expect verdict_of(report_on(trials, choices)) == :trade_off
+}

@@ -68,8 +68,9 @@ fn place_of(variety: Variety) -> Text {
     return "Rank {rank} of {finder.found.ranked().size}"
   }
 
-  if finder.found.overall(variety).shared() < fewest_to_rank { return "Too few trials to rank" }
-  "Fails your filters"
+  if finder.found.needs.allow(variety) { return "Too few trials to rank" }
+  if finder.found.overall(variety).shared() >= fewest_to_rank { return "Fails your filters" }
+  "Fails your filters, with too few trials to rank"
 }
 
 view Figure(label: Str, variety: Variety, measure: Measure, children: view()) {

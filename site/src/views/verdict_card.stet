@@ -24,6 +24,12 @@ pub view VerdictCard() {
           <h2>"Stay with {@current}"</h2>
           <p>"No ranked variety beats it by more than {tonnes(tie_margin)} t/ha on average."</p>
         }
+        :trade_off => {
+          <h2>"No gain within your filters"</h2>
+          <p>
+            "{@current} fails your filters, but no ranked variety that passes them beats it by more than {tonnes(tie_margin)} t/ha on average."
+          </p>
+        }
         :too_few_trials => <TooFewTrials/>
         :no_candidates => {
           <h2>"Nothing fits"</h2>
