@@ -70,3 +70,17 @@ test "a family isn't told to stay with a wheat that fails its own filters" {
   expect not tab.is_visible("Stay with Bellwether")
   expect tab.has_text(css(".answer"), "fails your filters")
 }
+
+test "varieties that did equally well in the driest years are all named" {
+  tab = open_farm("Sand", 600, 30, "Bellwether")
+  expect tab.texts(css(".ranked .dry")).count(it => it.starts_with("+0.73 ")) == 2
+  expect tab.texts(css(".verdict li"))[0].contains("Drover and Larkrise gained the most")
+}
+
+// Drover is ranked, and gained more than Larkrise in the dry trials that it had.
+test "the best in dry years isn't said to beat a variety that has no figure for them" {
+  tab = open_farm("Sand", 500, 35, "Bellwether")
+  expect tab.texts(css(".ranked tr:has(.name) .dry")).has("Only 2 trials")
+  expect tab.texts(css(".verdict li"))[0]
+    == "Of those with a rank and 3 or more trials in the driest years, Larkrise gained the most there: +0.92 t/ha."
+}
