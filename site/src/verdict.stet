@@ -66,23 +66,27 @@ spec fn is_dry_contender(report: Report, standing: Standing) -> Bool {
     and mean_gain(report.dry_trials, standing.variety, report.current) > 10
 }
 
-// The ranked variety that gained the most in the driest years, if any did better than a tie.
-pub fn best_in_dry_years(report: Report) -> (Variety, Int)? {
+// The ranked varieties that gained the most in the driest years, if any did better than a tie.
+pub fn best_in_dry_years(report: Report) -> (List<Variety>, Int)? {
   claim (result is not none) == any it in report.standings { is_dry_contender(report, it) }
-  claim if result is some((variety, gain)) {
-    gain == mean_gain(report.dry_trials, variety, report.current)
-      and any it in report.standings { it.variety == variety and is_dry_contender(report, it) }
+  claim if result is some((varieties, gain)) {
+    not varieties.is_empty() and every variety in varieties {
+      gain == mean_gain(report.dry_trials, variety, report.current)
+        and any it in report.standings { it.variety == variety and is_dry_contender(report, it) }
+    }
   }
 
-  claim if result is some((_, gain)) {
+  // A contender is only passed over for one that did better.
+  claim if result is some((varieties, gain)) {
     every it in report.standings {
       if is_dry_contender(report, it) {
-        mean_gain(report.dry_trials, it.variety, report.current) <= gain
+        varieties.has(it.variety) or mean_gain(report.dry_trials, it.variety, report.current) < gain
       }
     }
   }
 
   gains =
     report.ranked().filter_map(it => report.dry_gain(it.variety).map(gain => (it.variety, gain)))
-  gains.filter(it => it.1 > tie_margin).max_by(it => it.1)
+  (variety, most) = try gains.filter(it => it.1 > tie_margin).max_by(it => it.1)
+  ([variety], most)
 }

@@ -23,7 +23,7 @@ test "nothing fits only if the filters leave no variety" {
 }
 
 // Quern has no rank and Marlpit has only two dry trials, though both gained more there than Drover.
-fn dry_leader_when_drover_yields(harvest: Yield) -> (Variety, Int)? {
+fn dry_leader_when_drover_yields(harvest: Yield) -> (List<Variety>, Int)? {
   best_in_dry_years(
     report_on(
       trials_in([1, 2], [(:bellwether, 600), (:drover, harvest), (:quern, 900), (:marlpit, 900)])
@@ -34,7 +34,7 @@ fn dry_leader_when_drover_yields(harvest: Yield) -> (Variety, Int)? {
 }
 
 test "the best in dry years takes a rank, three dry trials and more than a tie" {
-  expect dry_leader_when_drover_yields(611) == (Variety.drover, 11)
+  expect dry_leader_when_drover_yields(611) is some(([:drover], 11))
   expect dry_leader_when_drover_yields(610) is none
 }
 

@@ -76,12 +76,12 @@ view Caveats() {
   live unranked = finder.found.unranked().size
 
   <ul>
-    if best_in_dry_years(finder.found) is some((variety, gain)) {
+    if best_in_dry_years(finder.found) is some((varieties, gain)) {
       <li>
         <Icon name={icons.sun}/>
         <span>
           "Of those ranked, "
-          <b>{variety.label}</b>
+          <b>{joined(varieties.map(it => copy it.label))}</b>
           " gained the most in the driest years: {signed_tonnes(gain)} t/ha."
         </span>
       </li>
