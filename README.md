@@ -58,7 +58,7 @@ These hold for any trial results, and not just the made-up ones. They're about t
 - "Nothing fits" is the answer just when no variety is listed, and "too few trials" just when some are but none has a rank.
 - Otherwise, if a ranked variety gains more than a tie, the family is told of one whose average gain no ranked variety exceeds. If none does, it's told to stay just when its own wheat passes the filters, and else that there's no gain within them.
 - The answer never advises a wheat that fails the filters.
-- The best in dry years is a ranked variety with the greatest dry-year gain, and is named just when that's more than a tie.
+- The best in dry years are all the ranked varieties with the greatest dry-year gain, of those that have one. They're named just when that's more than a tie.
 
 **The finalists** (`choices.stet`, `finalists.stet`)
 

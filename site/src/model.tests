@@ -174,8 +174,10 @@ fn Model.caveats(self) -> List<Text> {
   var lines = List<Text>()
   hardy = @ranked.filter(it => it.dry.size >= 3).sorted_by(it => -mean(it.dry))
   if hardy.first() is some(it) and mean(it.dry) > 10.0 {
+    equals = hardy.filter(other => mean(other.dry) == mean(it.dry))
+    names = equals.map(other => copy other.variety.label).join(" and ")
     lines.push(
-      "Of those ranked, {it.variety.label} gained the most in the driest years: {shown(mean(it.dry))} t/ha."
+      "Of those with a rank and 3 or more trials in the driest years, {names} gained the most there: {shown(mean(it.dry))} t/ha."
     )
   }
 

@@ -87,6 +87,12 @@ pub fn best_in_dry_years(report: Report) -> (List<Variety>, Int)? {
 
   gains =
     report.ranked().filter_map(it => report.dry_gain(it.variety).map(gain => (it.variety, gain)))
-  (variety, most) = try gains.filter(it => it.1 > tie_margin).max_by(it => it.1)
-  ([variety], most)
+  prove every it in report.standings {
+    if is_dry_contender(report, it) {
+      gains.has((it.variety, mean_gain(report.dry_trials, it.variety, report.current)))
+    }
+  }
+
+  (_, most) = try gains.filter(it => it.1 > tie_margin).max_by(it => it.1)
+  (gains.filter(it => it.1 == most).map(it => it.0), most)
 }

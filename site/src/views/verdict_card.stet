@@ -3,6 +3,7 @@ import ../comparison { tie_margin }
 import ../finder
 import ../needs { Needs }
 import ../ranking { Standing, fewest_to_rank }
+import ../report { fewest_dry_trials }
 import ../verdict { best_in_dry_years, verdict_of }
 import ../wording { joined, signed_tonnes, tonnes }
 
@@ -80,9 +81,9 @@ view Caveats() {
       <li>
         <Icon name={icons.sun}/>
         <span>
-          "Of those ranked, "
+          "Of those with a rank and {fewest_dry_trials} or more trials in the driest years, "
           <b>{joined(varieties.map(it => copy it.label))}</b>
-          " gained the most in the driest years: {signed_tonnes(gain)} t/ha."
+          " gained the most there: {signed_tonnes(gain)} t/ha."
         </span>
       </li>
     }

@@ -11,7 +11,7 @@ test "the verdict names the leader, and says what isn't known about it" {
     "That's the average of 10 trials side by side. It won 9, tied 1 and lost 0. But too few were in dry years to say how it takes a drought.",
   ]
   expect tab.texts(css(".verdict li")) == [
-    "Of those ranked, Drover gained the most in the driest years: +0.53 t/ha.",
+    "Of those with a rank and 3 or more trials in the driest years, Drover gained the most there: +0.53 t/ha.",
     "Sunspire tops the published averages. Here it ranks 8 of 16.",
   ]
 }
