@@ -76,3 +76,19 @@ test "a link whose choices break the rules is refused" {
   expect friend.has_text(css(".notice"), "That link couldn't be read")
   expect friend.is_visible("Goldspur leads") and friend.is_visible("Finalists")
 }
+
+test "changes to a linked farm outlast a reload" {
+  friend = open_tab(sandy_link(), browser: "friend")
+  friend.click("Make Marlpit a finalist")
+  friend.reload()
+  expect friend.texts(css(".tray b")) == ["Quern and Marlpit"]
+}
+
+test "a linked farm that couldn't be saved isn't lost" {
+  friend = open_tab(sandy_link(), browser: "friend")
+  friend.set_storage_full(true)
+  friend.click("Save it as mine")
+  expect friend.is_visible("Your changes couldn't be saved on this device.")
+  friend.reload()
+  expect friend.is_visible("Ranked against Drover")
+}
