@@ -1,4 +1,4 @@
-import test_tabs { css, open_tab }
+import test_tabs { BrowserTab, css, open_tab }
 import ./steps { open_farm }
 
 with test_tabs
@@ -91,4 +91,42 @@ test "a linked farm that couldn't be saved isn't lost" {
   expect friend.is_visible("Your changes couldn't be saved on this device.")
   friend.reload()
   expect friend.is_visible("Ranked against Drover")
+}
+
+// There's one of these for each kind of control that changes the choices.
+type Change = soil | rain | sowing | wheat | likeness | filter | finalist | no_filters | saving
+
+fn make(tab: BrowserTab, change: Change) {
+  match change {
+    :soil => tab.click("Clay")
+    :rain => tab.type("Rain in a usual year", "700")
+    :sowing => tab.type("Sowing time", "5")
+    :wheat => tab.type("The wheat you grow now", "Amberley")
+    :likeness => tab.click("Broad")
+    :filter => tab.type("Ripening", "Late")
+    :finalist => tab.click("Make Marlpit a finalist")
+    :no_filters => tab.click("Clear filters")
+    :saving => if tab.is_visible("Save it as mine") { tab.click("Save it as mine") }
+  }
+}
+
+// A link holds all of the choices.
+fn choices_in(tab: BrowserTab) -> Text {
+  tab.click("Copy a link to this farm")
+  tab.copied() else panic("nothing was copied")
+}
+
+test "whoever's farm it is, a reload after any change brings back the same choices" {
+  set_time_limit(120s)
+  (is_linked, is_full) = each((false, false), (true, false), (true, true))
+  tab = open_tab(if is_linked { sandy_link() } else { "/" }, browser: "friend")
+  tab.set_storage_full(is_full)
+  for change in Change.all {
+    earlier = choices_in(tab)
+    make(tab, change)
+    made = choices_in(tab)
+    expect (made == earlier) == (change == :saving)
+    tab.reload()
+    expect choices_in(tab) == made
+  }
 }
