@@ -15,7 +15,7 @@ It's a web page with no server, written in Stet. Stet's pages are experimental, 
 3. Check up to three **Finalists**, and compare them by average gain, wins and losses, and the driest years. They also meet each other head to head.
 4. **Why averages mislead** sets the usual published table against your ranking.
 
-Your choices are saved in the browser. A copied link shows them to someone else, without replacing that person's own.
+Your choices are saved in the browser. A copied link shows them to someone else, without replacing that person's own. Changes to a linked farm are kept in the address.
 
 ## The rules
 

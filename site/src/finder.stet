@@ -19,29 +19,41 @@ pub live listings = published_table(@archive)
 
 live saved = storage.slot("choices", Choices())
 
-// A farm from someone's link is kept apart, so that opening one never overwrites the family's own.
-var visited: Choices? = linked_choices()
+// A farm from someone's link is kept in the address, along with any changes to it. So it never
+// overwrites the family's own, and it outlasts a reload.
+live visited = linked_choices()
 
 pub live is_visiting = @visited is not none
-pub live is_link_broken = router.query("farm") is not none and linked_choices() is none
+pub live is_link_broken = router.query("farm") is not none and @visited is none
 
 pub live chosen = @visited else @saved.value
 pub live found = Report(@archive, @dry_years, @chosen)
 
 fn linked_choices() -> Choices? { json.try_decode<Choices>(try router.query("farm")) }
 
-pub fn go_home() {
-  @visited = none
-  router.replace("/")
-}
+pub fn link_to(choices: Choices) -> Href { "/?farm={json.encode(choices)}" }
 
-pub fn keep_visited_farm() {
+// The browser's Back button returns to the linked farm.
+pub fn go_home() { router.step("/") }
+
+// Returns false if the browser wouldn't save it.
+pub fn keep_visited_farm() -> Bool {
+  own = copy @saved.value
   @saved.set(@chosen)
+  if @saved.has_failed {
+    // A slot holds on to what it failed to save, which would hide the family's own farm.
+    @saved.set(own)
+    return false
+  }
+
   go_home()
+  true
 }
 
 fn change(make_change: pure fn(edit Choices)) {
-  if edit @visited is some(theirs) { make_change(edit theirs) } else { @saved.change(make_change) }
+  var theirs = copy @visited else return @saved.change(make_change)
+  make_change(edit theirs)
+  router.replace(link_to(theirs))
 }
 
 pub fn describe(described: Farm) { change(it => it.farm = described) }

@@ -1,7 +1,6 @@
 // Sends a farm to someone else as a link, and says when the page is showing one.
 import browser { window }
 import icons { Icon }
-import json
 import widgets/toasts
 import ../finder
 
@@ -9,8 +8,7 @@ pub view ShareButton() {
   action copy_link() {
     skip if running
 
-    path: Href = "/?farm={json.encode(finder.chosen)}"
-    if await Clipboard.write("{window.origin}{path}") {
+    if await Clipboard.write("{window.origin}{finder.link_to(finder.chosen)}") {
       toasts.show("Copied a link to this farm, with its filters and finalists.", kind: :success)
     } else {
       toasts.show("This browser wouldn't copy the link.", kind: :error)
@@ -22,11 +20,17 @@ pub view ShareButton() {
   </button>
 }
 
+fn save_as_mine() {
+  if not finder.keep_visited_farm() {
+    toasts.show("This browser wouldn't save the farm, so keep its link.", kind: :error)
+  }
+}
+
 pub view LinkNotice() {
   if finder.is_visiting {
     <div class="panel notice">
       <p>"This farm came from a link. Your own hasn't been changed."</p>
-      <button class="small" on.click={finder.keep_visited_farm()}>"Save it as mine"</button>
+      <button class="small" on.click={save_as_mine()}>"Save it as mine"</button>
       <button class="small" on.click={finder.go_home()}>"Back to mine"</button>
     </div>
   } else if finder.is_link_broken {

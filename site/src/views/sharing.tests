@@ -1,4 +1,4 @@
-import test_tabs { BrowserTab, css, open_tab }
+import test_tabs { BrowserTab, css, open_tab, wait }
 import ./steps { open_farm }
 
 with test_tabs
@@ -89,6 +89,7 @@ test "a linked farm that couldn't be saved isn't lost" {
   friend.set_storage_full(true)
   friend.click("Save it as mine")
   expect friend.is_visible("Your changes couldn't be saved on this device.")
+  expect friend.is_visible("This browser wouldn't save the farm, so keep its link.")
   friend.reload()
   expect friend.is_visible("Ranked against Drover")
 }
@@ -117,7 +118,7 @@ fn choices_in(tab: BrowserTab) -> Text {
 }
 
 test "whoever's farm it is, a reload after any change brings back the same choices" {
-  set_time_limit(120s)
+  set_time_limit(300s)
   (is_linked, is_full) = each((false, false), (true, false), (true, true))
   tab = open_tab(if is_linked { sandy_link() } else { "/" }, browser: "friend")
   tab.set_storage_full(is_full)
@@ -129,4 +130,33 @@ test "whoever's farm it is, a reload after any change brings back the same choic
     tab.reload()
     expect choices_in(tab) == made
   }
+}
+
+test "after a failed save, the visitor's own farm is still there, and Back returns to the link" {
+  link = sandy_link()
+  friend = open_tab("/", browser: "friend")
+  friend.click("Clay")
+  friend.visit(link)
+  friend.click("Loam")
+  friend.set_storage_full(true)
+  friend.click("Save it as mine")
+  friend.click("Back to mine")
+  expect friend.attribute("Clay", "aria-pressed") == "true"
+  friend.back()
+  expect friend.attribute("Loam", "aria-pressed") == "true" and friend.is_visible(css(".notice"))
+}
+
+// Browsers limit how often the address may change, and Chromium's limit is 200 times in 10 seconds.
+test "a slider on a linked farm keeps up with a held key, and keeps the focus" {
+  set_time_limit(300s)
+  friend = open_tab(sandy_link(), browser: "friend")
+  friend.focus("Sowing time")
+  for key in ["left", "right", "left", "right", "left", "right", "left"] {
+    for _ in 0..35 { friend.press(key) }
+  }
+
+  expect friend.is_visible("Sep 25") and friend.is_focused("Sowing time")
+  wait(2s)
+  friend.reload()
+  expect friend.is_visible("Sep 25")
 }
