@@ -103,3 +103,11 @@ test "a bar is divided as the wins, ties and losses are" {
   widths = tab.bounding_boxes(in_row("Drover", css(".bar i"))).map(box => box.width)
   expect widths.map(width => (23.0 * width / widths.sum()).round()) == [14.0, 6.0, 3.0]
 }
+
+test "a tab that hasn't yet heard of a new sowing time doesn't undo it" {
+  tab = open_tab("/")
+  tab.store(:local, "choices", `{"farm":{"soil":"loam","rain":600,"sown":55}}`, is_heard: false)
+  tab.click("Sand")
+  tab.reload()
+  expect tab.attribute("Sand", "aria-pressed") == "true" and tab.value("Sowing time") == "55"
+}
