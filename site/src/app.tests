@@ -1,5 +1,9 @@
 // The figures in the page tests were worked out separately, from a list of all the plots.
-import test_tabs { css, in_row, open_tab }
+import json
+import test_tabs { BrowserTab, css, in_row, open_tab }
+import ./choices { Choices }
+import ./farm { Farm }
+import ./needs { Needs }
 
 with test_tabs
 
@@ -110,4 +114,81 @@ test "a tab that hasn't yet heard of a new sowing time doesn't undo it" {
   tab.click("Sand")
   tab.reload()
   expect tab.attribute("Sand", "aria-pressed") == "true" and tab.value("Sowing time") == "55"
+}
+
+type Control =
+  | soil
+  | rain
+  | sowing
+  | map
+  | wheat
+  | likeness
+  | disease
+  | height
+  | ripening
+  | finalist
+
+// Uses the control, and makes the change that it stands for in `wanted`.
+fn operate(tab: BrowserTab, control: Control, edit wanted: Choices) {
+  match control {
+    :soil => {
+      tab.click("Sand")
+      wanted.farm.soil = :sand
+    }
+    :rain => {
+      tab.type("Rain in a usual year", "500")
+      wanted.farm.rain = 500
+    }
+    :sowing => {
+      tab.type("Sowing time", "5")
+      wanted.farm.sown = 5
+    }
+    :map => {
+      tab.click(css(".band.soil-clay_loam"))
+      wanted.farm = Farm { ..wanted.farm, soil: :clay_loam, rain: 700 }
+    }
+    :wheat => {
+      tab.type("The wheat you grow now", "Amberley")
+      wanted.grow(:amberley)
+    }
+    :likeness => {
+      tab.click("Close")
+      wanted.likeness = :close
+    }
+    :disease => {
+      tab.type("Septoria", "7 or better")
+      wanted.needs.septoria = 7
+    }
+    :height => {
+      tab.type("Height", "Up to 85 cm")
+      wanted.needs.tallest = 85
+    }
+    :ripening => {
+      tab.type("Ripening", "Mid")
+      wanted.needs.ripening = :mid
+    }
+    :finalist => {
+      tab.click("Make Drover a finalist")
+      wanted.add_finalist(:drover)
+    }
+  }
+}
+
+test "each control changes its own part of the newest saved choices, and nothing else" {
+  set_time_limit(120s)
+  tab = open_tab("/")
+  for control in Control.all {
+    // Another tab has changed every field, and this one still shows the example.
+    var wanted = Choices()
+    tab.store(:local, "choices", json.encode(wanted))
+    wanted.farm = Farm { soil: :clay, rain: 900, sown: 55 }
+    wanted.needs = Needs { rust: 5, septoria: 5, fusarium: 5, tallest: 100, ripening: :late }
+    wanted.likeness = :broad
+    wanted.grow(:quern)
+    wanted.add_finalist(:marlpit)
+    tab.store(:local, "choices", json.encode(wanted), is_heard: false)
+
+    operate(tab, control, edit wanted)
+    expect tab.stored(:local, "choices") == json.encode(wanted)
+  }
 }
