@@ -4,13 +4,15 @@ import json
 import router
 import storage
 import ./choices { Choices }
-import ./farm { Farm, Likeness }
+import ./farm { Farm, Likeness, Rainfall }
 import ./made_up { made_up_archive }
 import ./needs { Needs }
 import ./published { published_table }
 import ./report { Report }
 import ./seasons { driest_years, seasons_of }
-import ./varieties { Variety }
+import ./sites { Soil }
+import ./trials { SowingDay }
+import ./varieties { Disease, Resistance, Ripening, Variety }
 
 pub live archive = made_up_archive()
 pub live years = seasons_of(@archive)
@@ -56,11 +58,28 @@ fn change(make_change: pure fn(edit Choices)) {
   router.replace(link_to(theirs))
 }
 
-pub fn describe(described: Farm) { change(it => it.farm = described) }
+// Each of these sets only its own field, since another tab may just have saved the rest.
+pub fn set_soil(soil: Soil) { change(it => it.farm.soil = soil) }
+
+pub fn set_rain(rain: Rainfall) { change(it => it.farm.rain = rain) }
+
+pub fn set_sowing(day: SowingDay) { change(it => it.farm.sown = day) }
+
+pub fn move_farm(soil: Soil, rain: Rainfall) {
+  change(it => it.farm = Farm { ..it.farm, soil, rain })
+}
 
 pub fn match_by(likeness: Likeness) { change(it => it.likeness = likeness) }
 
-pub fn ask_for(wanted: Needs) { change(it => it.needs = wanted) }
+pub fn ask_for_resistance(disease: Disease, least: Resistance?) {
+  change(it => it.needs = it.needs.with_resistance(disease, least))
+}
+
+pub fn ask_for_height(tallest: Int?) { change(it => it.needs.tallest = tallest) }
+
+pub fn ask_for_ripening(ripening: Ripening?) { change(it => it.needs.ripening = ripening) }
+
+pub fn clear_filters() { change(it => it.needs = Needs {}) }
 
 pub fn grow(variety: Variety) { change(it => it.grow(variety)) }
 

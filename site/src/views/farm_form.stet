@@ -1,4 +1,4 @@
-import ../farm { Farm, Likeness, least_rain, most_rain }
+import ../farm { Likeness, least_rain, most_rain }
 import ../finder
 import ../sites { Soil }
 import ../trials { last_sowing_day }
@@ -17,7 +17,7 @@ pub view FarmForm() {
           <button
             class="plain soil-{soil.name}"
             aria-pressed={soil == @ours.soil}
-            on.click={finder.describe(Farm { ..@ours, soil })}
+            on.click={finder.set_soil(soil)}
           >
             <span class="swatch"></span>
             {soil.label}
@@ -35,7 +35,7 @@ pub view FarmForm() {
         max={most_rain}
         step="10"
         value={@ours.rain}
-        on.input={finder.describe(Farm { ..@ours, rain: value })}
+        on.input={finder.set_rain(value)}
       />
     </label>
     <label>
@@ -47,7 +47,7 @@ pub view FarmForm() {
         min="0"
         max={last_sowing_day}
         value={@ours.sown}
-        on.input={finder.describe(Farm { ..@ours, sown: value })}
+        on.input={finder.set_sowing(value)}
       />
     </label>
     <label>

@@ -12,20 +12,14 @@ pub view Filters() {
     for disease in Disease.all { <ResistanceFilter disease={disease}/> }
     <label class.is-set={@wanted.tallest is not none}>
       "Height"
-      <select
-        value={@wanted.tallest}
-        on.change={finder.ask_for(Needs { ..@wanted, tallest: value })}
-      >
+      <select value={@wanted.tallest} on.change={finder.ask_for_height(value)}>
         <option value="">"Any"</option>
         for height in 80..=100 by 5 { <option value={height}>"Up to {height} cm"</option> }
       </select>
     </label>
     <label class.is-set={@wanted.ripening is not none}>
       "Ripening"
-      <select
-        value={@wanted.ripening}
-        on.change={finder.ask_for(Needs { ..@wanted, ripening: value })}
-      >
+      <select value={@wanted.ripening} on.change={finder.ask_for_ripening(value)}>
         <option value="">"Any"</option>
         for ripening in Ripening.all { <option value={ripening.name}>{ripening.label}</option> }
       </select>
@@ -36,7 +30,7 @@ pub view Filters() {
         <b class="hidden-count">
           " Your filters hide {@hidden.with_noun("variety", "varieties")}. "
         </b>
-        <button class="link" on.click={finder.ask_for(Needs {})}>"Clear filters"</button>
+        <button class="link" on.click={finder.clear_filters()}>"Clear filters"</button>
       }
     </p>
   </section>
@@ -47,10 +41,7 @@ view ResistanceFilter(disease: Disease) {
 
   <label class.is-set={@least is not none}>
     {disease.label}
-    <select
-      value={@least}
-      on.change={finder.ask_for(finder.chosen.needs.with_resistance(disease, value))}
-    >
+    <select value={@least} on.change={finder.ask_for_resistance(disease, value)}>
       <option value="">"Any"</option>
       for score in 5..=8 { <option value={score}>"{score} or better"</option> }
       <option value="9">"9 only"</option>

@@ -1,6 +1,6 @@
 // The trial sites, laid out by soil and rainfall, with the trials that count picked out.
 import icons { Icon }
-import ../farm { Farm, Rainfall, least_rain, most_rain }
+import ../farm { Rainfall, least_rain, most_rain }
 import ../finder
 import ../sites { Site, Soil }
 import ../trials { Year }
@@ -53,7 +53,7 @@ view Band(soil: Soil) {
   <div
     class="band soil-{soil.name}"
     role="presentation"
-    on.click={finder.describe(Farm { ..@ours, soil, rain: rain_at(event.x / event.width) })}
+    on.click={finder.move_farm(soil, rain_at(event.x / event.width))}
   >
     if @ours.is_like_soil(soil, @likeness) {
       <span
