@@ -36,3 +36,10 @@ test "filters that nothing passes can be cleared" {
   tab.click("Clear filters")
   expect tab.is_visible("Goldspur leads") and tab.value("Fusarium") == ""
 }
+
+test "a filter from a link shows its value, even one that the list doesn't usually offer" {
+  link: Href = "/?farm={`{"needs":{"rust":4,"tallest":83}}`}"
+  tab = open_tab(link)
+  expect tab.texts(css("td .name")) == ["Goldspur", "Larkrise", "Dunnock", "Sunspire"]
+  expect tab.value("Height") == "83" and tab.value("Yellow rust") == "4"
+}
