@@ -1,4 +1,6 @@
+import json
 import test_tabs { css, open_tab }
+import ../choices { Choices }
 
 with test_tabs
 
@@ -42,4 +44,18 @@ test "a filter from a link shows its value, even one that the list doesn't usual
   tab = open_tab(link)
   expect tab.texts(css("td .name")) == ["Goldspur", "Larkrise", "Dunnock", "Sunspire"]
   expect tab.value("Height") == "83" and tab.value("Yellow rust") == "4"
+}
+
+test "the fields show whatever filters are in force" (needs: Needs) {
+  set_time_limit(120s)
+  var choices = Choices()
+  choices.needs = needs
+  link: Href = "/?farm={json.encode(choices)}"
+  tab = open_tab(link)
+  for disease in Disease.all {
+    expect tab.value(disease.label) == (needs.least_resistance(disease).map(it => "{it}") else "")
+  }
+
+  expect tab.value("Height") == (needs.tallest.map(it => "{it}") else "")
+  expect tab.value("Ripening") == (needs.ripening.map(it => "{it.name}") else "")
 }
