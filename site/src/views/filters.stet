@@ -14,7 +14,9 @@ pub view Filters() {
       "Height"
       <select value={@wanted.tallest} on.change={finder.ask_for_height(value)}>
         <option value="">"Any"</option>
-        for height in 80..=100 by 5 { <option value={height}>"Up to {height} cm"</option> }
+        for height in offered([80, 85, 90, 95, 100], @wanted.tallest) {
+          <option value={height}>"Up to {height} cm"</option>
+        }
       </select>
     </label>
     <label class.is-set={@wanted.ripening is not none}>
@@ -43,8 +45,16 @@ view ResistanceFilter(disease: Disease) {
     {disease.label}
     <select value={@least} on.change={finder.ask_for_resistance(disease, value)}>
       <option value="">"Any"</option>
-      for score in 5..=8 { <option value={score}>"{score} or better"</option> }
-      <option value="9">"9 only"</option>
+      for score in offered([5, 6, 7, 8, 9], @least.map(it => Int(it))) {
+        <option value={score}>
+          if score == 9 { "9 only" } else { "{score} or better" }
+        </option>
+      }
     </select>
   </label>
+}
+
+// A link may ask for a limit that isn't one of the usual ones, and the field still has to show it.
+fn offered(usual: List<Int>, chosen: Int?) -> List<Int> {
+  if chosen is some(limit) and not usual.has(limit) { (usual + [limit]).sorted() } else { usual }
 }

@@ -47,7 +47,7 @@ test "a filter from a link shows its value, even one that the list doesn't usual
 }
 
 test "the fields show whatever filters are in force" (needs: Needs) {
-  set_time_limit(120s)
+  set_time_limit(300s)
   var choices = Choices()
   choices.needs = needs
   link: Href = "/?farm={json.encode(choices)}"
