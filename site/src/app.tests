@@ -33,11 +33,15 @@ test "the farm is remembered, and another tab follows it" {
   expect other.texts(css("td .name")) == tab.texts(css("td .name"))
 }
 
-test "saved choices that can't be read give way to the example" {
+test "saved choices that can't be read give way to the example, and the page says so" {
   tab = open_tab("/")
+  expect not tab.is_visible(css(".notice"))
   tab.store(:local, "choices", `{"current":"barley"}`)
   tab.reload()
   expect tab.is_visible("Ranked against Bellwether")
+  expect tab.has_text(css(".notice"), "Your saved farm couldn't be read")
+  tab.click("Clay")
+  expect not tab.is_visible(css(".notice"))
 }
 
 test "every tab fits a phone, a tablet and a laptop" {
