@@ -74,7 +74,7 @@ These hold for any trial results, and not just the made-up ones. They're about t
 
 ## What's checked as the page runs
 
-Choices that come from storage or a link are checked against the finalists' rules and the ranges of rainfall, sowing time and resistance, and are refused if they break one. Any height is accepted.
+Choices that come from storage or a link are checked against the finalists' rules and the ranges of rainfall, sowing time and resistance, and are refused if they break one. Any height is accepted. The page says when it has refused some.
 
 ## What's only tested
 

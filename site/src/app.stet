@@ -5,7 +5,7 @@ import ./views/farm_form { FarmForm }
 import ./views/masthead { Masthead }
 import ./views/method { Method }
 import ./views/sections { Sections }
-import ./views/sharing { LinkNotice, ShareButton }
+import ./views/sharing { FarmNotice, ShareButton }
 import ./views/trial_map { TrialMap }
 import ./views/verdict_card { VerdictCard }
 
@@ -14,7 +14,7 @@ view Page() {
   <div class="workspace">
     <aside><FarmForm/><ShareButton/></aside>
     <main class="stack">
-      <LinkNotice/>
+      <FarmNotice/>
       <div class="overview">
         <VerdictCard/>
         <TrialMap/>

@@ -27,6 +27,7 @@ live visited = linked_choices()
 
 pub live is_visiting = @visited is not none
 pub live is_link_broken = router.query("farm") is not none and @visited is none
+pub live is_saved_unreadable = @saved.is_unreadable
 
 pub live chosen = @visited else @saved.value
 pub live found = Report(@archive, @dry_years, @chosen)

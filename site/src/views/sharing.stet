@@ -1,4 +1,4 @@
-// Sends a farm to someone else as a link, and says when the page is showing one.
+// Sends a farm to someone else as a link, and says when the farm shown isn't the family's own.
 import browser { window }
 import icons { Icon }
 import widgets/toasts
@@ -26,7 +26,7 @@ fn save_as_mine() {
   }
 }
 
-pub view LinkNotice() {
+pub view FarmNotice() {
   if finder.is_visiting {
     <div class="panel notice">
       <p>"This farm came from a link. Your own hasn't been changed."</p>
@@ -37,6 +37,10 @@ pub view LinkNotice() {
     <div class="panel notice">
       <p>"That link couldn't be read, so this isn't the farm that was sent."</p>
       <button class="small" on.click={finder.go_home()}>"Dismiss"</button>
+    </div>
+  } else if finder.is_saved_unreadable {
+    <div class="panel notice">
+      <p>"Your saved farm couldn't be read, so this is an example. Please describe yours again."</p>
     </div>
   }
 }
