@@ -1,4 +1,4 @@
-import test_tabs { css, open_tab }
+import test_tabs { css, open_tab, wait }
 
 with test_tabs
 
@@ -39,4 +39,12 @@ test "a phone shows each variety's rank beside its published average" {
   expect tab.texts(ranks)[..3] == ["8", "–", "2"]
   tab.type("The wheat you grow now", "Sunspire")
   expect tab.texts(ranks)[0] == "yours"
+}
+
+test "the keyboard can find out a year's harvest and rain" {
+  tab = open_tab("/")
+  tab.click("Why averages mislead")
+  for _ in 0..5 { tab.press("tab") }
+  wait(1s)
+  expect tab.is_visible("2018: 6.95 t/ha, with 69% of the usual rain")
 }

@@ -50,3 +50,9 @@ test "the sites, the farm and its window all line up with the scale" {
   expect (middle(tab, css(".window")) - at_600).abs() < 1.0
   expect (tab.bounding_box(css(".window")).width - 250.0 * pixels_per_mm).abs() < 1.0
 }
+
+test "the keyboard can find out which of a site's years count" {
+  tab = open_tab("/")
+  tab.press_in(css(".atlas summary"), "enter")
+  expect tab.is_visible("Millfield, 675 mm. Counted in 2016, 2020, 2023, 2024 and 2025.")
+}
