@@ -4,6 +4,7 @@ import test_tabs { BrowserTab, css, in_row, open_tab }
 import ./choices { Choices }
 import ./farm { Farm }
 import ./needs { Needs }
+import ./sites { Site }
 
 with test_tabs
 
@@ -194,5 +195,22 @@ test "each control changes its own part of the newest saved choices, and nothing
 
     operate(tab, control, edit wanted)
     expect tab.stored(:local, "choices") == json.encode(wanted)
+  }
+}
+
+// A chart's dots are let off because its table has a row for each, which model.tests reads back.
+test "every tip can be focused, or is also written where the keyboard can get to it" {
+  set_time_limit(120s)
+  tab = open_tab("/")
+  tab.click("Make Drover a finalist")
+  for section in ["Why averages mislead", "Finalists (1)", "Ranking"] {
+    tab.click(section)
+    expect tab.count(css(`[data-tip]:not(button, [tabindex="0"], .wheel, .plot circle)`)) == 0
+  }
+
+  tab.press_in(css(".atlas summary"), "enter")
+  for site in Site.all {
+    tip = tab.attribute(css(`.wheel[data-tip^="` + "{site.label}," + `"]`), "data-tip")
+    expect tip is some(text) and tab.is_visible(text)
   }
 }
