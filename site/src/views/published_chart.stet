@@ -48,10 +48,15 @@ view Lesson(top: Listing) {
 }
 
 view Harvest(season: Season) {
+  live summary = "{season.year}: {tonnes(season.average_yield)} t/ha, with {season.rain_percent}% of the usual rain"
+
   <span
     class="harvest"
     class.dry={finder.dry_years.has(season.year)}
-    data-tip="{season.year}: {tonnes(season.average_yield)} t/ha, with {season.rain_percent}% of the usual rain"
+    role="img"
+    aria-label={@summary}
+    tabindex="0"
+    data-tip={@summary}
   >
     <i style.height="{season.average_yield / 20}px"></i>
     {short_year(season.year)}

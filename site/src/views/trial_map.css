@@ -38,3 +38,10 @@ circle { fill: none; stroke: light-dark(#ffffff80, #ffffff26); stroke-width: 7; 
 
 .axis { position: relative; grid-column: 2; height: 1.3rem; color: var(--muted-foreground); }
 .axis span { position: absolute; bottom: 0; translate: -50%; white-space: nowrap; }
+
+.sites { margin: 0; padding: 0; border: none; font-size: 0.8rem; }
+.sites summary { padding-block: 0; }
+.sites > div { max-height: 12rem; margin-top: 0.5rem; overflow-y: auto; }
+.sites h3 { font-size: 1rem; }
+.sites ul { margin: 0.25rem 0 0.75rem; padding: 0; list-style: none; }
+.sites li { margin: 0; }

@@ -42,7 +42,33 @@ pub view TrialMap() {
         }
       </div>
     </div>
+    <SiteList/>
   </section>
+}
+
+// What the wheels' tips say, for those who have no mouse to point with.
+view SiteList() {
+  <details class="sites">
+    <summary>"List the sites"</summary>
+    <div role="group" aria-label="The trial sites" tabindex="0">
+      for soil in Soil.all {
+        <h3>{soil.label}</h3>
+        <ul>
+          for site in Site.all if site.soil == soil { <li>{summary_of(site)}</li> }
+        </ul>
+      }
+    </div>
+  </details>
+}
+
+fn years_counted(site: Site) -> List<Year> {
+  finder.found.trials.filter(it => it.site == site).map(it => it.year)
+}
+
+fn summary_of(site: Site) -> Text {
+  years = years_counted(site).map(year => "{year}")
+  counted = if years.is_empty() { "None of its trials count" } else { "Counted in {joined(years)}" }
+  "{site.label}, {site.usual_rain} mm. {counted}."
 }
 
 // Clicking a band is a shortcut. The form does the same from a keyboard.
@@ -72,18 +98,13 @@ view Band(soil: Soil) {
 }
 
 view Wheel(site: Site) {
-  live matched: List<Year> = finder.found.trials.filter(it => it.site == site).map(it => it.year)
-  live counted = if @matched.is_empty() {
-    "None of its trials count"
-  } else {
-    "Counted in {joined(@matched.map(year => "{year}"))}"
-  }
+  live matched = years_counted(site)
 
   <span
     class="wheel"
     class.near={finder.chosen.farm.is_like_site(site, finder.chosen.likeness)}
     style.left="{percent_across(site.usual_rain)}%"
-    data-tip="{site.label}, {site.usual_rain} mm. {@counted}."
+    data-tip={summary_of(site)}
   >
     <svg viewBox="-10 -10 20 20">
       // The years run clockwise from the top. Each slice is a dash of a thick circle.
