@@ -25,6 +25,9 @@ claim every it: Likeness {
   }
 }
 
+// "The next soil" goes by this order, in the code and in the claims alike.
+claim Soil.all == [Soil.sand, :loam, :clay_loam, :clay]
+
 pub fn Farm.is_like_soil(self, soil: Soil, likeness: Likeness) -> Bool {
   (Int(soil) - Int(@soil)).abs() <= likeness.soil_steps
 }
