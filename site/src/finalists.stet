@@ -98,19 +98,10 @@ pub fn best_at(measure: Measure, report: Report, finalists: [Variety]) -> List<V
         is_greater(figure(:net_wins, report, one), figure(:net_wins, report, other))
       }
     }
-  } by {
-    a_plainly_better_record_scores_more(report, one, other)
   }
 
   if scores.size < 2 { return [] }
   scores.filter(it => not scores.any(other => other.beats(it))).map(it => it.variety)
-}
-
-proof fn a_plainly_better_record_scores_more(report: Report, one: Variety, other: Variety) {
-  require can_be_judged(:net_wins, report, one) and can_be_judged(:net_wins, report, other)
-  claim if has_plainly_better_record(report, one, other) {
-    is_greater(figure(:net_wins, report, one), figure(:net_wins, report, other))
-  }
 }
 
 // Each two of the finalists, once.
