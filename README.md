@@ -8,6 +8,17 @@ It's a web page with no server, written in Stet. Stet's pages are experimental, 
     stet test
     stet prove
 
+## Open questions for the owner
+
+The brief doesn't settle these. Each says what the page does today, and what it could do.
+
+1. **Should a wheat that met no drought be allowed to lead?** Ranks go by the average over whichever trials a variety shared with yours, so good years can still flatter it. Goldspur leads on the example farm with no dry trial, and the verdict warns of that. A lead could take 3 dry trials.
+2. **Should a leader have to hold its own head to head?** Two varieties' gains may come from different trials. On loam with 550 mm, sown October 10, Goldspur leads but loses to Fieldfare where both grew, which only the Finalists tab shows. A leader may also have lost more trials than it won. The verdict could warn of both.
+3. **Should "Stay" mention a promising newcomer?** The verdict speaks of unranked varieties only when there are three or more.
+4. **What should break a tie?** The alphabet picks which of two leaders gets the headline and the drought warning, and which of two equals takes the last place in "Compare the leaders". The number of trials could.
+5. **Should a finalist that fails the filters be marked "Best"?** It can be, and its card says that it fails them.
+6. **Should there be an Undo?** "Save it as mine" replaces your own choices at once, and a click on the map, even on a site, moves your farm.
+
 ## Using it
 
 1. Give your soil, usual rainfall, sowing time and current wheat. The map shows which trials count, and the card beside it has the short answer.
@@ -29,6 +40,7 @@ Where the brief was silent:
 
 - **Too few** is fewer than 5. Such a variety's figures are still shown, with a warning.
 - **A tie** is a gap of up to 0.10 t/ha. The page suggests a change only for an average gain above that.
+- **Staying** is advised only if the current wheat passes the filters.
 - **Ranks** go by average gain, to the nearest 0.01 t/ha with a half rounded away from zero, among the varieties that pass the filters. Equal gains share a rank. There's no test of statistical significance.
 - **A similar trial** has your soil, a usual rainfall within 125 mm of yours, and a sowing date within 15 days. A close match allows 75 mm and 10 days. A broad one allows 175 mm, 20 days and the next soil. A site is matched by its usual rain, so that its droughts still count.
 - **The driest years** are the three with the least rain across all the sites, as a whole percent of what's usual there. Of two equally dry years, the earlier counts. They're the same for every variety, and a figure for them takes 3 shared trials.
@@ -64,7 +76,7 @@ These hold for any trial results, and not just the made-up ones. They're about t
 
 - There are at most three, all different, and none is the current variety. A new one is accepted whenever that allows.
 - Adding or dropping one, or changing the current wheat, keeps the others in their order, and keeps the farm, the match and the filters.
-- "Best" goes to just the finalists that the rule above gives it to. For wins and losses, it never goes to one that lost more than it won over one that did the opposite, or over one that won as large a share of its trials and lost a smaller one.
+- "Best" goes to just the finalists that the rule above gives it to. For wins and losses, among finalists with 5 shared trials, it never goes to one that lost more than it won over one that did the opposite, or over one that won as large a share of its trials and lost a smaller one.
 - Each two finalists meet once, in just the similar trials that grew both. There's a margin just when they shared 5.
 
 **The years and the published table** (`seasons.stet`, `published.stet`)
@@ -78,12 +90,12 @@ Choices that come from storage or a link are checked against the finalists' rule
 
 ## What's only tested
 
-- That the page hands the rules the family's choices and the driest years, and all that it then draws or says. That includes its warnings, the wording of a finalist's place, its worst trial, and sorting by a column.
+- That the page hands the rules the family's choices and the driest years, and all that it then draws or says. That includes its warnings, whether a finalist is said to fail the filters, the wording of a finalist's place, its worst trial, and sorting by a column.
 - Which comes first of two equal varieties, or of two equally dry years.
 - "Compare the leaders", saving, links, and several tabs at once.
 - The years and yearly harvests in the published chart, and the made-up data.
 
-`model.tests` compares the page with a separate, plain model, for 26 farms. It reads back the ranking and the verdict, with and without filters, and then three finalists' cards, their head-to-head results and one list of trials. Other page tests read back the map and the charts, check eight screen widths, and use the page at random.
+`model.tests` compares the page with a separate, plain model, for 26 farms. It reads back the ranking and the verdict, with and without filters, and then three finalists' cards, their head-to-head results and one list of trials. Other page tests read back the map and the charts, check eight screen widths, reach the tips by keyboard, and use the page at random.
 
 ## The code
 
