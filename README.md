@@ -8,21 +8,10 @@ It's a web page with no server, written in Stet. Stet's pages are experimental, 
     stet test
     stet prove
 
-## Open questions for the owner
-
-The brief doesn't settle these. Each says what the page does today, and what it could do.
-
-1. **Should a wheat that met no drought be allowed to lead?** Ranks go by the average over whichever trials a variety shared with yours, so good years can still flatter it. Goldspur leads on the example farm with no dry trial, and the verdict warns of that. A lead could take 3 dry trials.
-2. **Should a leader have to hold its own head to head?** Two varieties' gains may come from different trials. On loam with 550 mm, sown October 10, Goldspur leads but loses to Fieldfare where both grew, which only the Finalists tab shows. A leader may also have lost more trials than it won. The verdict could warn of both.
-3. **Should "Stay" mention a promising newcomer?** The verdict speaks of unranked varieties only when there are three or more.
-4. **What should break a tie?** The alphabet picks which of two leaders gets the headline and the drought warning, and which of two equals takes the last place in "Compare the leaders". The number of trials could.
-5. **Should a finalist that fails the filters be marked "Best"?** It can be, and its card says that it fails them.
-6. **Should there be an Undo?** "Save it as mine" replaces your own choices at once, and a click on the map, even on a site, moves your farm.
-
 ## Using it
 
-1. Give your soil, usual rainfall, sowing time and current wheat. The map shows which trials count, and the card beside it has the short answer.
-2. In **Ranking**, filter by disease resistance, height and ripening. Click a name to see every trial behind its figures.
+1. Give your soil, usual rainfall, sowing time and current wheat. The map shows which trials count, and the card beside it has the short answer. A click on the map's ground moves your farm, and a click or a tap on a site only shows its tip.
+2. In **Ranking**, filter by disease resistance, height and ripening. Click a name to see every trial behind its figures. That list closes if its variety becomes your wheat, as it can in another tab.
 3. Check up to three **Finalists**, and compare them by average gain, wins and losses, and the driest years. They also meet each other head to head.
 4. **Why averages mislead** sets the usual published table against your ranking.
 
@@ -36,12 +25,24 @@ From the brief:
 - Wins, ties and losses add up to the number of shared trials.
 - Varieties with too few shared trials are listed without a rank.
 
-Where the brief was silent:
+From the owner:
+
+- **Equal gains** share a rank. The variety with more shared trials comes first, and then the alphabet decides. That order holds in the list, for the headline and its warnings, and for "Compare the leaders".
+- **A wheat that met no drought may lead,** with a warning. The verdict always says how many different years the leader's shared trials cover, and names the year if there's just one.
+- **A fallback** is named when the leader has no dry-year figure, or one below −0.10 t/ha. It's the first ranked variety in the list that gains more than a tie and has a dry-year figure of −0.10 or better, if there is one. The verdict gives its gain, its count of shared trials and its dry-year figure.
+- **A leader needn't hold its own head to head.** But the verdict names each ranked variety that averaged more than a tie above it, in 5 or more similar trials that grew both. They come in the list's order, each with its margin and count of trials, whether or not they're finalists.
+- **A promising newcomer** is named under "Stay" and "No gain within your filters". It's the first unranked variety in the list whose average gain is more than a tie. The verdict gives that gain and its count of trials, and warns that it may be luck. The verdict also says when three or more varieties are unranked.
+- **Every figure in the verdict** comes only from similar trials that grew both of the wheats that it compares, and no fallback or newcomer fails the filters.
+- **A finalist that fails the filters may still be "Best".** Its card says that it fails them.
+- **There's no Undo, so "Save it as mine" asks first** if the browser holds saved choices that differ from the linked ones. It gives the soil, rain, sowing time and wheat that would go, and declining changes nothing. With nothing readable saved, or the same choices, it saves at once.
+- **A hand-edited link** may have fields that the page doesn't know, and they're ignored.
+
+Where both were silent:
 
 - **Too few** is fewer than 5. Such a variety's figures are still shown, with a warning.
 - **A tie** is a gap of up to 0.10 t/ha. The page suggests a change only for an average gain above that.
 - **Staying** is advised only if the current wheat passes the filters.
-- **Ranks** go by average gain, to the nearest 0.01 t/ha with a half rounded away from zero, among the varieties that pass the filters. Equal gains share a rank. There's no test of statistical significance.
+- **Ranks** go by average gain, to the nearest 0.01 t/ha with a half rounded away from zero, among the varieties that pass the filters. There's no test of statistical significance.
 - **A similar trial** has your soil, a usual rainfall within 125 mm of yours, and a sowing date within 15 days. A close match allows 75 mm and 10 days. A broad one allows 175 mm, 20 days and the next soil. A site is matched by its usual rain, so that its droughts still count.
 - **The driest years** are the three with the least rain across all the sites, as a whole percent of what's usual there. Of two equally dry years, the earlier counts. They're the same for every variety, and a figure for them takes 3 shared trials.
 - **"Best"** on a finalist's card is among the finalists with 5 shared trials, and for the driest years, 3 dry ones too. It takes two such finalists, and equals share it. For wins and losses, it goes by wins less losses, as an exact share of the trials, and so does that column's sort.
