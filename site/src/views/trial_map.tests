@@ -1,4 +1,4 @@
-import test_tabs { BrowserTab, css, open_tab }
+import test_tabs { BrowserTab, css, open_tab, role, wait }
 
 with test_tabs
 
@@ -55,4 +55,13 @@ test "the keyboard can find out which of a site's years count" {
   tab = open_tab("/")
   tab.press_in(css(".atlas summary"), "enter")
   expect tab.is_visible("Millfield, 675 mm. Counted in 2016, 2020, 2023, 2024 and 2025.")
+}
+
+test "a click on a site shows its tip, and leaves the farm alone" {
+  tab = open_tab("/")
+  tab.click(css(`[data-tip^="Whin Moor"]`))
+  wait(1s)
+  expect tab.attribute("Loam", "aria-pressed") == "true"
+  expect tab.value("Rain in a usual year") == "600" and tab.stored(:local, "choices") is none
+  expect tab.texts(role(:tooltip)) == ["Whin Moor, 925 mm. None of its trials count."]
 }
