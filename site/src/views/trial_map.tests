@@ -1,4 +1,4 @@
-import test_tabs { BrowserTab, css, open_tab, role, wait }
+import test_tabs { BrowserTab, css, open_blank_tab, open_tab, role, wait }
 
 with test_tabs
 
@@ -64,4 +64,51 @@ test "a click on a site shows its tip, and leaves the farm alone" {
   expect tab.attribute("Loam", "aria-pressed") == "true"
   expect tab.value("Rain in a usual year") == "600" and tab.stored(:local, "choices") is none
   expect tab.texts(role(:tooltip)) == ["Whin Moor, 925 mm. None of its trials count."]
+}
+
+fn wheel_of(site: Site) -> Text { css(`.wheel[data-tip^="` + "{site.label}," + `"]`) }
+
+test "every site answers a click or a tap with its own tip, and nothing else" {
+  set_time_limit(300s)
+  is_phone = each(false, true)
+  tab = open_blank_tab()
+  if is_phone {
+    tab.add_touch_screen()
+    tab.resize(390, 1400)
+  }
+
+  tab.visit("/")
+
+  // The list runs backward, so that no tip covers the next site.
+  for site in reverse Site.all {
+    if is_phone { tab.tap(wheel_of(site)) } else { tab.click(wheel_of(site)) }
+    wait(500ms)
+    expect tab.stored(:local, "choices") is none
+    expect tab.texts(role(:tooltip)) == [tab.attribute(wheel_of(site), "data-tip") else ""]
+  }
+}
+
+test "a site reaches to its rim, and the ground begins there" {
+  tab = open_tab("/")
+  sand = css(".band.soil-sand")
+  (band, wheel) = (tab.bounding_box(sand), tab.bounding_box(wheel_of(:whin_moor)))
+  (across, down, is_ground) =
+    each((0.06, 0.5, false), (0.5, 0.94, false), (0.08, 0.08, true), (1.1, 0.5, true))
+  tab.point_at(
+    sand,
+    wheel.x - band.x + across * wheel.width,
+    wheel.y - band.y + down * wheel.height,
+  )
+  tab.pointer_down()
+  tab.pointer_up()
+  expect (tab.stored(:local, "choices") is not none) == is_ground
+}
+
+test "a press that slips off a site doesn't move the farm" {
+  tab = open_tab("/")
+  tab.hover(wheel_of(:whin_moor))
+  tab.pointer_down()
+  tab.point_at(css(".band.soil-sand"), tab.bounding_box(css(".band.soil-sand")).width - 5.0, 20.0)
+  tab.pointer_up()
+  expect tab.stored(:local, "choices") is none
 }
