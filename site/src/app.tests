@@ -149,7 +149,10 @@ fn operate(tab: BrowserTab, control: Control, edit wanted: Choices) {
       wanted.farm.sown = 5
     }
     :map => {
-      tab.click(css(".band.soil-clay_loam"))
+      ground = css(".soil-clay_loam .ground")
+      tab.point_at(ground, tab.bounding_box(ground).width / 2.0, 2.0)
+      tab.pointer_down()
+      tab.pointer_up()
       wanted.farm = Farm { ..wanted.farm, soil: :clay_loam, rain: 700 }
     }
     :wheat => {

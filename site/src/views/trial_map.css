@@ -6,16 +6,17 @@
 .band {
   position: relative;
   background: repeating-linear-gradient(115deg, transparent 0 9px, #0000000d 9px 11px), var(--soil);
-  cursor: crosshair;
   print-color-adjust: exact;
 }
 .band.soil-sand { border-radius: 0.6rem 0.6rem 0 0; }
 .band.soil-clay { border-radius: 0 0 0.6rem 0.6rem; }
 
+.ground { position: absolute; inset: 0; cursor: crosshair; }
+
 .window { position: absolute; inset-block: 2px; border-radius: 0.5rem; background: light-dark(#fffdf5e6, #0f120cd0); transition: left 0.2s, right 0.2s; }
 
-.wheel { position: absolute; top: 50%; width: min(7.6%, 2.3rem); translate: -50% -50%; }
-.wheel svg { display: block; width: 100%; }
+.wheel { position: absolute; top: 50%; width: min(7.6%, 2.3rem); border-radius: 50%; translate: -50% -50%; cursor: help; }
+.wheel svg { display: block; width: 100%; pointer-events: none; }
 circle { fill: none; stroke: light-dark(#ffffff80, #ffffff26); stroke-width: 7; transition: stroke 0.2s; }
 .near circle { stroke: light-dark(#ddd4bd, #4b4a40); }
 .near .counted { stroke: var(--win); }

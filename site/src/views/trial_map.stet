@@ -1,5 +1,6 @@
 // The trial sites, laid out by soil and rainfall, with the trials that count picked out.
 import icons { Icon }
+import widgets/floating
 import ../farm { Rainfall, least_rain, most_rain }
 import ../finder
 import ../sites { Site, Soil }
@@ -9,6 +10,9 @@ import ../wording { joined }
 // The map reaches a little past the driest and wettest farms, so that nothing sits on its edge.
 const map_margin = 20
 const map_span = most_rain - least_rain + 2 * map_margin
+
+// The site that was clicked or tapped, for as long as its tip shows.
+var pressed: Site? = none
 
 fn percent_across(rain: Int) -> F64 {
   (100.0 * F64(rain - least_rain + map_margin) / F64(map_span)).clamp(0.0, 100.0)
@@ -42,8 +46,31 @@ pub view TrialMap() {
         }
       </div>
     </div>
+    if @pressed is some(site) { <PressedTip site={site} key={site}/> }
     <SiteList/>
   </section>
+}
+
+// A press hides an ordinary tooltip, and a finger never brings one up, so this stands in for it.
+view PressedTip(site: Site) {
+  // If the tip went as a finger came down on it, the tap would land on the ground beneath.
+  task hide_at_press_outside {
+    await Window.wait_for_press_outside("#site-tip")
+    @pressed = none
+  }
+
+  task hide_at_escape {
+    await Window.wait_for_key("Escape")
+    @pressed = none
+  }
+
+  <floating.Panel
+    id="site-tip"
+    anchor={:element("#site-{site.name}")}
+    placement={floating.Placement { align: :center }}
+  >
+    <div role="tooltip">{summary_of(site)}</div>
+  </floating.Panel>
 }
 
 // What the wheels' tips say, for those who have no mouse to point with.
@@ -71,16 +98,13 @@ fn summary_of(site: Site) -> Text {
   "{site.label}, {site.usual_rain} mm. {counted}."
 }
 
-// Clicking a band is a shortcut. The form does the same from a keyboard.
+// Clicking the ground is a shortcut, and the form does the same from a keyboard. The wheels lie
+// over the ground and not inside it, so a press that begins on one never reaches it.
 view Band(soil: Soil) {
   live ours = finder.chosen.farm
   live likeness = finder.chosen.likeness
 
-  <div
-    class="band soil-{soil.name}"
-    role="presentation"
-    on.click={finder.move_farm(soil, rain_at(event.x / event.width))}
-  >
+  <div class="band soil-{soil.name}">
     if @ours.is_like_soil(soil, @likeness) {
       <span
         class="window"
@@ -88,6 +112,11 @@ view Band(soil: Soil) {
         style.right="{100.0 - percent_across(@ours.rain + @likeness.rain_gap)}%"
       ></span>
     }
+    <div
+      class="ground"
+      role="presentation"
+      on.click={finder.move_farm(soil, rain_at(event.x / event.width))}
+    ></div>
     for site in Site.all if site.soil == soil { <Wheel site={site}/> }
     if soil == @ours.soil {
       <span class="home" style.left="{percent_across(@ours.rain)}%">
@@ -101,10 +130,14 @@ view Wheel(site: Site) {
   live matched = years_counted(site)
 
   <span
+    id="site-{site.name}"
     class="wheel"
+    role="presentation"
     class.near={finder.chosen.farm.is_like_site(site, finder.chosen.likeness)}
     style.left="{percent_across(site.usual_rain)}%"
     data-tip={summary_of(site)}
+    on.click={@pressed = site}
+    on.pointerleave={if not event.touch { @pressed = none }}
   >
     <svg viewBox="-10 -10 20 20">
       // The years run clockwise from the top. Each slice is a dash of a thick circle.

@@ -27,7 +27,7 @@ test "a click on the ground moves the farm there, and keeps its sowing time" {
   clay = css(".band.soil-clay")
   width = tab.bounding_box(clay).width
   for (fraction, rain) in [(0.5, "700"), (0.01, "450"), (0.99, "950")] {
-    tab.point_at(clay, width * fraction, 20.0)
+    tab.point_at(clay, width * fraction, 2.0)
     tab.pointer_down()
     tab.pointer_up()
     expect tab.value("Rain in a usual year") == rain
@@ -111,4 +111,27 @@ test "a press that slips off a site doesn't move the farm" {
   tab.point_at(css(".band.soil-sand"), tab.bounding_box(css(".band.soil-sand")).width - 5.0, 20.0)
   tab.pointer_up()
   expect tab.stored(:local, "choices") is none
+}
+
+test "a clicked site's tip goes at Escape, or when the mouse moves on" {
+  tab = open_tab("/")
+  tab.click(wheel_of(:whin_moor))
+  tab.press("escape")
+  expect tab.count(role(:tooltip)) == 0
+  tab.click(wheel_of(:whin_moor))
+  tab.hover(wheel_of(:gorse_hill))
+  wait(1s)
+  expect tab.texts(role(:tooltip)) == ["Gorse Hill, 470 mm. None of its trials count."]
+}
+
+test "a tap on a site's tip leaves the farm alone, and a tap elsewhere hides the tip" {
+  tab = open_blank_tab()
+  tab.add_touch_screen()
+  tab.resize(390, 1400)
+  tab.visit("/")
+  tab.tap(wheel_of(:whin_moor))
+  tab.tap(role(:tooltip))
+  expect tab.count(role(:tooltip)) == 1 and tab.stored(:local, "choices") is none
+  tab.tap(css(".atlas h2"))
+  expect tab.count(role(:tooltip)) == 0
 }
