@@ -65,3 +65,13 @@ test "the chart's scale has room for the worst loss" {
   tab.click("Quern")
   expect tab.texts(css(".scale text")) == ["+2.00", "0.00", "−2.00"]
 }
+
+test "a variety's trials close when another tab makes it the current wheat, and stay closed" {
+  (tab, other) = (open_tab("/"), open_tab("/"))
+  tab.click("Drover")
+  expect tab.is_visible("Drover beside Bellwether")
+  other.type("The wheat you grow now", "Drover")
+  expect not tab.is_visible(css("dialog"))
+  other.type("The wheat you grow now", "Bellwether")
+  expect tab.is_visible("Ranked against Bellwether") and not tab.is_visible(css("dialog"))
+}
