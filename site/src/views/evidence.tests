@@ -75,3 +75,34 @@ test "a variety's trials close when another tab makes it the current wheat, and 
   other.type("The wheat you grow now", "Bellwether")
   expect tab.is_visible("Ranked against Bellwether") and not tab.is_visible(css("dialog"))
 }
+
+// The ways that the current wheat can change behind an open dialog.
+type Cause = other_tab | other_tab_while_hidden | back_button
+
+test "however the wheat changes, open trials follow it, or close for good if they're its own" {
+  set_time_limit(120s)
+  cause = each(Cause.other_tab, :other_tab_while_hidden, :back_button)
+  (opened, wheat) = each((Variety.drover, Variety.drover), (:quern, :quern), (:quern, :drover))
+  choices = `{"current":"` + "{wheat.name}" + `"}`
+  link: Href = "/?farm={choices}"
+  tab = open_tab(if cause == :back_button { link } else { "/" })
+  if cause == :back_button { tab.click("Back to mine") }
+  other = open_tab("/")
+  tab.click(opened.label)
+  if cause == :other_tab_while_hidden { tab.hide() }
+
+  for current in [wheat, :bellwether] {
+    match cause {
+      :back_button => if current == wheat { tab.back() } else { tab.forward() }
+      else => other.type("The wheat you grow now", current.label)
+    }
+
+    titles: List<Text> = if opened == wheat {
+      []
+    } else {
+      ["{opened.label} beside {current.label}"]
+    }
+
+    expect tab.texts(css("dialog h2")) == titles
+  }
+}
