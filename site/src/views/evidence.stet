@@ -15,6 +15,13 @@ var examined: Variety? = none
 
 pub fn show_evidence(variety: Variety) { @examined = variety }
 
+// Another tab, or the Back button, can make the examined variety the current one.
+task close_when_grown {
+  run while @examined == finder.found.current
+
+  @examined = none
+}
+
 data Row { site: Text, year: Int, rain: Int, theirs: Int, ours: Int, gain: Int, outcome: Outcome }
 
 Row is fields.Fields

@@ -70,7 +70,10 @@ test "a variety's trials close when another tab makes it the current wheat, and 
   (tab, other) = (open_tab("/"), open_tab("/"))
   tab.click("Drover")
   expect tab.is_visible("Drover beside Bellwether")
-  other.type("The wheat you grow now", "Drover")
+  always(
+    () => not tab.is_visible("Drover beside Drover"),
+    () => other.type("The wheat you grow now", "Drover"),
+  )
   expect not tab.is_visible(css("dialog"))
   other.type("The wheat you grow now", "Bellwether")
   expect tab.is_visible("Ranked against Bellwether") and not tab.is_visible(css("dialog"))
