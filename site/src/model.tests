@@ -97,8 +97,12 @@ fn model_of(setup: Setup) -> Model {
   Model {
     setup,
     plots,
-    ranked: others.filter(it => it.all.size >= 5).sorted_by(it => -mean(it.all)),
-    unranked: others.filter(it => it.all.size < 5).sorted_by(it => -it.all.size),
+    ranked: others
+      .filter(it => it.all.size >= 5)
+      .sorted_by(it => (-mean(it.all), -it.all.size, copy it.variety.label)),
+    unranked: others
+      .filter(it => it.all.size < 5)
+      .sorted_by(it => (-it.all.size, copy it.variety.label)),
   }
 }
 

@@ -48,23 +48,35 @@ pub spec fn has_right_ranks(listed: [Standing]) -> Bool {
 pub spec fn is_in_order(listed: [Standing]) -> Bool {
   every later in 0..listed.size {
     every earlier in 0..later {
-      may_be_above(listed[earlier].comparison, listed[later].comparison)
+      (upper, lower) = (listed[earlier], listed[later])
+      may_be_above(upper.comparison, lower.comparison)
+        and if are_level(upper.comparison, lower.comparison) {
+          upper.variety.label <= lower.variety.label
+        }
     }
   }
 }
 
-// Nothing is listed above a ranked variety unless it's ranked too, and gained at least as much.
-// Nothing is listed above an unranked one unless it shared at least as many trials.
+// Nothing is listed above a ranked variety unless it's ranked too, and gained more, or the same in
+// at least as many trials. Nothing is listed above an unranked one unless it shared at least as
+// many.
 spec fn may_be_above(upper: Comparison, lower: Comparison) -> Bool {
   if has_enough(lower) {
-    has_enough(upper) and gain_of(upper) >= gain_of(lower)
+    has_enough(upper)
+      and gain_of(upper) >= gain_of(lower)
+      and if gain_of(upper) == gain_of(lower) { upper.pairs.size >= lower.pairs.size }
   } else {
     upper.pairs.size >= lower.pairs.size
   }
 }
 
-// The ranked varieties come first, from the best down, and then the rest, by how many trials they
-// shared. Varieties whose gains look the same on the page have the same rank.
+// Only the alphabet can part these two.
+spec fn are_level(one: Comparison, other: Comparison) -> Bool {
+  one.pairs.size == other.pairs.size and if has_enough(one) { gain_of(one) == gain_of(other) }
+}
+
+// The ranked varieties come first, from the best down, and then the rest. More shared trials break
+// a tie, and then the alphabet. Varieties whose gains look the same on the page have the same rank.
 pub fn standings(trials: [Trial], candidates: [Variety], current: Variety) -> List<Standing> {
   // Every candidate is listed once, with its own figures.
   claim is_permutation(result.map(it => it.variety), candidates)
@@ -75,7 +87,7 @@ pub fn standings(trials: [Trial], candidates: [Variety], current: Variety) -> Li
 
   entries = candidates
     .map(variety => Entry { variety, comparison: compare(trials, variety, current) })
-    .sorted_by(entry => listing_order(entry.comparison))
+    .sorted_by(listing_order)
 
   prove every later in 0..entries.size {
     every earlier in 0..later {
@@ -90,8 +102,14 @@ pub fn standings(trials: [Trial], candidates: [Variety], current: Variety) -> Li
   })
 }
 
-fn listing_order(comparison: Comparison) -> (Int, Int) {
-  if ranking_gain(comparison) is some(gain) { (0, -gain) } else { (1, -comparison.shared()) }
+fn listing_order(entry: Entry) -> (Int, Int, Int, Int) {
+  (group, shortfall) = if ranking_gain(entry.comparison) is some(gain) {
+    (0, -gain)
+  } else {
+    (1, 0)
+  }
+
+  (group, shortfall, -entry.comparison.shared(), Int(entry.variety))
 }
 
 fn rank_among(entries: [Entry], comparison: Comparison) -> Int? {

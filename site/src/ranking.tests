@@ -28,7 +28,16 @@ test "equal gains share a rank, and the next rank is skipped" {
   trials = beside_bellwether(:drover, 830, 5)
     + beside_bellwether(:quern, 830, 6)
     + beside_bellwether(:amberley, 810, 5)
-  expect ranks(trials, [:amberley, :drover, :quern]) == [(:drover, 1), (:quern, 1), (:amberley, 3)]
+  expect ranks(trials, [:amberley, :drover, :quern]) == [(:quern, 1), (:drover, 1), (:amberley, 3)]
+}
+
+test "the alphabet parts those that are level in gain and in trials, ranked or not" {
+  trials = beside_bellwether(:quern, 830, 5)
+    + beside_bellwether(:drover, 830, 5)
+    + beside_bellwether(:tollgate, 900, 2)
+    + beside_bellwether(:amberley, 700, 2)
+  expect ranks(trials, [:tollgate, :quern, :drover, :amberley])
+    == [(:drover, 1), (:quern, 1), (:amberley, none), (:tollgate, none)]
 }
 
 test "with no trials, everything is listed and nothing is ranked" {

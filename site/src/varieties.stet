@@ -38,6 +38,11 @@ pub table Variety | label: Str | height: Int | ripening: Ripening | rust: Resist
   wainwright  | "Wainwright"  | 91  | :mid   | 7 | 7 | 6
 }
 
+// The ranking breaks its last ties by this order, which is the alphabet's.
+claim every one: Variety {
+  every other: Variety { (Int(one) <= Int(other)) == (one.label <= other.label) }
+}
+
 pub fn Variety.resistance(self, disease: Disease) -> Resistance {
   match disease {
     :rust => @rust

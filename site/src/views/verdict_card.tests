@@ -28,8 +28,8 @@ test "a leader gets a warning if it lost in the dry years, and none if it won" {
 
 test "a shared first place is mentioned" {
   tab = open_farm("Sand", 500, 60, "Bellwether")
-  expect tab.is_visible("Candlemas leads")
-  expect tab.has_text(css(".answer"), "It shares first place with Larkrise.")
+  expect tab.is_visible("Larkrise leads")
+  expect tab.has_text(css(".answer"), "It shares first place with Candlemas.")
 }
 
 test "a family that already grows the best wheat is told to keep it" {
@@ -83,4 +83,17 @@ test "the best in dry years isn't said to beat a variety that has no figure for 
   expect tab.texts(css(".ranked tr:has(.name) .dry")).has("Only 2 trials")
   expect tab.texts(css(".verdict li"))[0]
     == "Of those with a rank and 3 or more trials in the driest years, Larkrise gained the most there: +0.92 t/ha."
+}
+
+test "of two equal leaders, the one with more shared trials comes first everywhere" {
+  tab = open_farm("Sand", 650, 30, "Bellwether")
+  expect tab.texts(css(".ranked .name"))[..2] == ["Fieldfare", "Drover"]
+  expect tab.texts(css(".ranked .spread"))[..2] == ["+0.48", "+0.48"]
+  expect tab.texts(css(".ranked .shared"))[..2] == ["24", "17"]
+  expect tab.texts(css(".ranked .rank"))[..3] == ["1", "1", "3"]
+  expect tab.is_visible("Fieldfare leads")
+  expect tab.has_text(css(".answer"), "It shares first place with Drover.")
+  tab.click("Finalists")
+  tab.click("Compare the leaders")
+  expect tab.texts(css(".finalist h3")) == ["Fieldfare", "Drover", "Corncrake"]
 }
