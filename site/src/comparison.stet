@@ -52,6 +52,21 @@ pub type Comparison {
 
 pub fn Comparison.shared(self) -> Size { @pairs.size }
 
+// The different years that the shared trials cover.
+pub fn Comparison.years(self) -> List<Year> {
+  claim every year: Year { result.has(year) == any pair in @pairs { pair.year == year } }
+  claim every later in 0..result.size {
+    every earlier in 0..later { result[earlier] != result[later] }
+  }
+
+  var years = List<Year>()
+  for pair in @pairs {
+    if not years.has(pair.year) { years.push(pair.year) }
+  }
+
+  years
+}
+
 // The average gain to the nearest hundredth of a tonne, or none if no trial was shared.
 pub fn Comparison.average_gain(self) -> Int? {
   claim (result is none) == @pairs.is_empty()

@@ -156,9 +156,17 @@ fn Model.headline(self) -> Text {
   "Stay with {@setup.current.label}"
 }
 
+fn Model.years_with_both(self, one: Variety, other: Variety) -> List<Int> {
+  List
+    .filled_by(12, i => 2015 + i)
+    .filter(year => not gaps(@plots.filter(plot => plot.year == year), one, other).is_empty())
+}
+
 fn Model.about_leader(self) -> Text {
   (all, dry) = (@ranked[0].all, @ranked[0].dry)
-  var text = "That's the average of {all.size} trials side by side."
+  years = @years_with_both(@ranked[0].variety, @setup.current)
+  span = if years.size == 1 { "all in {years[0]}" } else { "in {years.size} different years" }
+  var text = "That's the average of {all.size} trials side by side, {span}."
   text.add(" It won {wins(all)}, tied {ties(all)} and lost {losses(all)}.")
   equals = @ranked[1..].filter(it => @rank(it) == 1).map(it => copy it.variety.label)
   if not equals.is_empty() {

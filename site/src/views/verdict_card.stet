@@ -44,12 +44,15 @@ pub view VerdictCard() {
 
 view Leader(leader: Standing, gain: Int) {
   live record = leader.comparison
+  live years = @record.years()
   live equals = finder.found.standings.filter(it => it.rank == 1 and it.variety != leader.variety)
 
   <h2>"{leader.variety.label} leads"</h2>
   <p><b class="figure">"{signed_tonnes(gain)} t/ha"</b>" over {@current}"</p>
   <p>
-    "That's the average of {@record.shared()} trials side by side. It won {@record.wins}, tied {@record.ties} and lost {@record.losses}."
+    "That's the average of {@record.shared()} trials side by side, "
+    if @years is [only] { "all in {only}." } else { "in {@years.size} different years." }
+    " It won {@record.wins}, tied {@record.ties} and lost {@record.losses}."
     if not @equals.is_empty() {
       " It shares first place with {joined(@equals.map(it => copy it.variety.label))}."
     }

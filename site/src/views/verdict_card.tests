@@ -8,7 +8,7 @@ test "the verdict names the leader, and says what isn't known about it" {
   expect tab.texts(css(".answer > *")) == [
     "Goldspur leads",
     "+0.54 t/ha over Bellwether",
-    "That's the average of 10 trials side by side. It won 9, tied 1 and lost 0. But too few were in dry years to say how it takes a drought.",
+    "That's the average of 10 trials side by side, in 4 different years. It won 9, tied 1 and lost 0. But too few were in dry years to say how it takes a drought.",
   ]
   expect tab.texts(css(".verdict li")) == [
     "Of those with a rank and 3 or more trials in the driest years, Drover gained the most there: +0.53 t/ha.",
@@ -96,4 +96,11 @@ test "of two equal leaders, the one with more shared trials comes first everywhe
   tab.click("Finalists")
   tab.click("Compare the leaders")
   expect tab.texts(css(".finalist h3")) == ["Fieldfare", "Drover", "Corncrake"]
+}
+
+test "a leader that was tried in just one year has that year named" {
+  tab = open_tab("/")
+  tab.click("Broad")
+  expect tab.texts(css(".answer > *"))[..2] == ["Nightjar leads", "+0.49 t/ha over Bellwether"]
+  expect tab.has_text(css(".answer"), "the average of 7 trials side by side, all in 2026.")
 }
