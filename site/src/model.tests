@@ -182,6 +182,21 @@ fn Model.about_leader(self) -> Text {
   text
 }
 
+fn Model.fallback(self) -> Text? {
+  leader = @ranked[0]
+  if leader.dry.size >= 3 and mean(leader.dry) >= -10.0 { return none }
+  it = try @ranked.first_where(
+    it => mean(it.all) > 10.0 and it.dry.size >= 3 and mean(it.dry) >= -10.0
+  )
+  "The fallback is {it.variety.label}: {shown(mean(it.all))} t/ha in {it.all.size} trials, and {shown(mean(it.dry))} in the driest years."
+}
+
+// The lines that follow the answer itself, and name other wheats.
+fn Model.mentions(self) -> List<Text> {
+  if not @headline().ends_with("leads") { return [] }
+  [@fallback()].filter_map(it => it)
+}
+
 fn Model.caveats(self) -> List<Text> {
   var lines = List<Text>()
   hardy = @ranked.filter(it => it.dry.size >= 3).sorted_by(it => -mean(it.dry))
@@ -212,6 +227,7 @@ fn expect_modeled_verdict(tab: BrowserTab, model: Model) {
   if model.headline().ends_with("leads") {
     expect answer[1] == "{shown(mean(model.ranked[0].all))} t/ha over {model.setup.current.label}"
     expect answer[2] == model.about_leader()
+    expect answer[3..] == model.mentions()
   }
 
   expect tab.texts(css(".verdict li")) == model.caveats()

@@ -1,6 +1,6 @@
 // The short answer that the page leads with.
 import ./comparison { mean_gain, shared_count, tie_margin }
-import ./ranking { Standing }
+import ./ranking { Standing, ranking_gain }
 import ./report { Report }
 import ./varieties { Variety }
 
@@ -95,4 +95,64 @@ pub fn best_in_dry_years(report: Report) -> (List<Variety>, Int)? {
 
   (_, most) = try gains.filter(it => it.1 > tie_margin).max_by(it => it.1)
   (gains.filter(it => it.1 == most).map(it => it.0), most)
+}
+
+spec fn beats_current(report: Report, variety: Variety) -> Bool {
+  mean_gain(report.trials, variety, report.current) > 10
+}
+
+spec fn holds_up_in_drought(report: Report, variety: Variety) -> Bool {
+  report.has_dry_figure(variety) and mean_gain(report.dry_trials, variety, report.current) >= -10
+}
+
+spec fn could_be_fallback(report: Report, variety: Variety) -> Bool {
+  has_met_often(report, variety)
+    and beats_current(report, variety)
+    and holds_up_in_drought(report, variety)
+}
+
+// Its figures are against the current variety.
+pub data Fallback { variety: Variety, gain: Int, shared: Int, dry_gain: Int }
+
+// What to grow in place of a leader that's untried in a drought, or that fell behind in one.
+pub fn fallback_for(report: Report, leader: Variety) -> Fallback? {
+  spec first = report.standings.first_where(it => could_be_fallback(report, it.variety))
+  claim (result is none) == (holds_up_in_drought(report, leader) or first is none)
+  claim if result is some(it) {
+    first?.variety == it.variety
+      and it.gain == mean_gain(report.trials, it.variety, report.current)
+      and it.shared == shared_count(report.trials, it.variety, report.current)
+      and it.dry_gain == mean_gain(report.dry_trials, it.variety, report.current)
+  }
+
+  // A family that falls back never gets the leader again, a wheat that fails its filters, or one
+  // that did worse in the driest years than the leader did.
+  claim if result is some(it) {
+    it.variety != leader
+      and report.needs.are_met_by(it.variety)
+      and if report.has_dry_figure(leader) {
+        it.dry_gain > mean_gain(report.dry_trials, leader, report.current)
+      }
+  }
+
+  if safe_dry_gain(report, leader) is not none { return none }
+  for standing in report.standings {
+    gain = ranking_gain(standing.comparison) else continue
+    if gain > tie_margin and safe_dry_gain(report, standing.variety) is some(dry_gain) {
+      return Fallback {
+        variety: standing.variety,
+        gain,
+        shared: standing.comparison.shared(),
+        dry_gain,
+      }
+    }
+  }
+
+  none
+}
+
+// The dry-year figure, if there is one and it's no worse than a tie.
+fn safe_dry_gain(report: Report, variety: Variety) -> Int? {
+  gain = try report.dry_gain(variety)
+  if gain < -tie_margin { none } else { gain }
 }

@@ -1,7 +1,8 @@
 import ./choices { Choices }
 import ./needs { Needs }
-import ./samples { report_on, trials_in }
-import ./trials { Yield }
+import ./samples { report_on, trial, trials_in }
+import ./sites { Site }
+import ./trials { Trial, Yield }
 
 fn verdict_when_drover_yields(harvest: Yield, count: u16) -> Verdict {
   years = List.filled_by(count, i => u16(i))
@@ -46,4 +47,28 @@ test "staying takes a current wheat that passes the filters" {
   expect verdict_of(report_on(trials, choices)) == :stay
   choices.needs = Needs { rust: 6 }
   expect verdict_of(report_on(trials, choices)) == :trade_off
+}
+
+// Beside Bellwether's 8.00 t/ha, a variety yields `dry` in the three dry years and `wet` in two
+// more.
+fn five_years(site: Site, variety: Variety, dry: Yield, wet: Yield) -> List<Trial> {
+  List.filled_by(5, i => trial(site, u16(i + 1), [
+    (:bellwether, 800),
+    (variety, if i < 3 { dry } else { wet }),
+  ]))
+}
+
+fn fallback_when(leader_dry: Yield, dry: Yield, wet: Yield) -> Fallback? {
+  trials =
+    five_years(:millfield, :goldspur, leader_dry, 1200) + five_years(:long_acre, :drover, dry, wet)
+  fallback_for(report_on(trials), :goldspur)
+}
+
+test "a fallback takes a leader that lost in the dry years, and a wheat that gains and didn't" {
+  expect fallback_when(789, 790, 900)
+    == Fallback { variety: :drover, gain: 34, shared: 5, dry_gain: -10 }
+  expect fallback_when(790, 790, 900) is none
+  expect fallback_when(789, 789, 900) is none
+  expect fallback_when(789, 811, 811)?.gain == 11
+  expect fallback_when(789, 810, 810) is none
 }

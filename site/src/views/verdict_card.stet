@@ -4,7 +4,7 @@ import ../finder
 import ../needs { Needs }
 import ../ranking { Standing, fewest_to_rank }
 import ../report { fewest_dry_trials }
-import ../verdict { best_in_dry_years, verdict_of }
+import ../verdict { best_in_dry_years, fallback_for, verdict_of }
 import ../wording { joined, signed_tonnes, tonnes }
 
 // A newcomer or two is always unranked, which isn't worth a warning.
@@ -64,6 +64,13 @@ view Leader(leader: Standing, gain: Int) {
       " But too few were in dry years to say how it takes a drought."
     }
   </p>
+  if fallback_for(finder.found, leader.variety) is some(it) {
+    <p class="fallback">
+      "The fallback is "
+      <b>{it.variety.label}</b>
+      ": {signed_tonnes(it.gain)} t/ha in {it.shared} trials, and {signed_tonnes(it.dry_gain)} in the driest years."
+    </p>
+  }
 }
 
 view TooFewTrials() {

@@ -9,6 +9,7 @@ test "the verdict names the leader, and says what isn't known about it" {
     "Goldspur leads",
     "+0.54 t/ha over Bellwether",
     "That's the average of 10 trials side by side, in 4 different years. It won 9, tied 1 and lost 0. But too few were in dry years to say how it takes a drought.",
+    "The fallback is Fieldfare: +0.43 t/ha in 20 trials, and +0.25 in the driest years.",
   ]
   expect tab.texts(css(".verdict li")) == [
     "Of those with a rank and 3 or more trials in the driest years, Drover gained the most there: +0.53 t/ha.",
@@ -103,4 +104,14 @@ test "a leader that was tried in just one year has that year named" {
   tab.click("Broad")
   expect tab.texts(css(".answer > *"))[..2] == ["Nightjar leads", "+0.49 t/ha over Bellwether"]
   expect tab.has_text(css(".answer"), "the average of 7 trials side by side, all in 2026.")
+  expect tab.texts(css(".fallback"))
+    == ["The fallback is Fieldfare: +0.48 t/ha in 99 trials, and +0.54 in the driest years."]
+}
+
+test "a leader that fell behind in the driest years comes with a fallback" {
+  tab = open_farm("Sand", 750, 10, "Larkrise")
+  expect tab.texts(css(".answer > *"))[..2] == ["Dunnock leads", "+0.26 t/ha over Larkrise"]
+  expect tab.has_text(css(".answer"), "But it fell 0.28 t/ha behind in the driest years.")
+  expect tab.texts(css(".fallback"))
+    == ["The fallback is Corncrake: +0.23 t/ha in 8 trials, and +0.32 in the driest years."]
 }
