@@ -191,10 +191,25 @@ fn Model.fallback(self) -> Text? {
   "The fallback is {it.variety.label}: {shown(mean(it.all))} t/ha in {it.all.size} trials, and {shown(mean(it.dry))} in the driest years."
 }
 
+fn Model.rivals(self) -> Text? {
+  leader = @ranked[0].variety
+  var defeats = List<Text>()
+  for it in @ranked[1..] {
+    met = gaps(@plots, it.variety, leader)
+    if met.size >= 5 and mean(met) > 10.0 {
+      defeats.push("to {it.variety.label} by {unsigned(mean(met))} t/ha in {met.size} trials")
+    }
+  }
+
+  last = try defeats.pop()
+  defeats.push(if defeats.is_empty() { last } else { "and {last}" })
+  "Head to head, {leader.label} lost {defeats.join(", ")}."
+}
+
 // The lines that follow the answer itself, and name other wheats.
 fn Model.mentions(self) -> List<Text> {
   if not @headline().ends_with("leads") { return [] }
-  [@fallback()].filter_map(it => it)
+  [@fallback(), @rivals()].filter_map(it => it)
 }
 
 fn Model.caveats(self) -> List<Text> {

@@ -1,5 +1,6 @@
 // The short answer that the page leads with.
 import ./comparison { mean_gain, shared_count, tie_margin }
+import ./finalists { head_to_head }
 import ./ranking { Standing, ranking_gain }
 import ./report { Report }
 import ./varieties { Variety }
@@ -155,4 +156,44 @@ pub fn fallback_for(report: Report, leader: Variety) -> Fallback? {
 fn safe_dry_gain(report: Report, variety: Variety) -> Int? {
   gain = try report.dry_gain(variety)
   if gain < -tie_margin { none } else { gain }
+}
+
+// A variety's average gain over another, and the number of trials that grew both.
+pub data Margin { variety: Variety, gain: Int, shared: Int }
+
+spec fn is_margin_over(margin: Margin, report: Report, other: Variety) -> Bool {
+  margin.gain == mean_gain(report.trials, margin.variety, other)
+    and margin.shared == shared_count(report.trials, margin.variety, other)
+}
+
+spec fn is_rival(report: Report, variety: Variety, leader: Variety) -> Bool {
+  has_met_often(report, variety)
+    and shared_count(report.trials, variety, leader) >= 5
+    and mean_gain(report.trials, variety, leader) > 10
+}
+
+// The ranked varieties that beat the leader head to head, each with its margin over the leader.
+pub fn rivals_of(report: Report, leader: Variety) -> List<Margin> {
+  claim result.map(it => it.variety)
+    == report.standings.filter(it => is_rival(report, it.variety, leader)).map(it => it.variety)
+  claim every it in result { is_margin_over(it, report, leader) }
+
+  // The family is never left to find out from the Finalists tab that the leader was beaten.
+  claim every it in report.standings {
+    if it.rank is not none
+        and head_to_head(report, it.variety, leader).gain is some(gain)
+        and gain > 10 {
+      any rival in result { rival.variety == it.variety and rival.gain == gain }
+    }
+  }
+
+  var rivals = List<Margin>()
+  for standing in report.standings {
+    meeting = head_to_head(report, standing.variety, leader)
+    if standing.rank is not none and meeting.gain is some(gain) and gain > tie_margin {
+      rivals.push(Margin { variety: standing.variety, gain, shared: meeting.record.shared() })
+    }
+  }
+
+  rivals
 }

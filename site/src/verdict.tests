@@ -72,3 +72,23 @@ test "a fallback takes a leader that lost in the dry years, and a wheat that gai
   expect fallback_when(789, 811, 811)?.gain == 11
   expect fallback_when(789, 810, 810) is none
 }
+
+// Goldspur leads by its trials beside Bellwether, and meets Drover in others that lack Bellwether.
+fn rivals_when(harvest: Yield, meetings: Size, beside_current: Size = 5) -> List<Margin> {
+  trials = five_years(:millfield, :goldspur, 900, 900)
+    + five_years(:long_acre, :drover, 700, 700)[..beside_current]
+    + List.filled_by(meetings, i => trial(:home_farm, u16(i), [
+      (:goldspur, 900),
+      (:drover, harvest),
+    ]))
+    + [trial(:brick_kiln, 1, [(:goldspur, 900), (:drover, 2000)])]
+  rivals_of(report_on(trials), :goldspur)
+}
+
+test "a rival takes a rank, five similar trials beside the leader, and more than a tie" {
+  expect rivals_when(911, 6) == [Margin { variety: :drover, gain: 11, shared: 6 }]
+  expect rivals_when(911, 5).size == 1
+  expect rivals_when(910, 5).is_empty()
+  expect rivals_when(1200, 4).is_empty()
+  expect rivals_when(1200, 5, beside_current: 4).is_empty()
+}

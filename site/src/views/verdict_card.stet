@@ -4,7 +4,8 @@ import ../finder
 import ../needs { Needs }
 import ../ranking { Standing, fewest_to_rank }
 import ../report { fewest_dry_trials }
-import ../verdict { best_in_dry_years, fallback_for, verdict_of }
+import ../varieties { Variety }
+import ../verdict { best_in_dry_years, fallback_for, rivals_of, verdict_of }
 import ../wording { joined, signed_tonnes, tonnes }
 
 // A newcomer or two is always unranked, which isn't worth a warning.
@@ -69,6 +70,23 @@ view Leader(leader: Standing, gain: Int) {
       "The fallback is "
       <b>{it.variety.label}</b>
       ": {signed_tonnes(it.gain)} t/ha in {it.shared} trials, and {signed_tonnes(it.dry_gain)} in the driest years."
+    </p>
+  }
+  <Rivals leader={leader.variety}/>
+}
+
+view Rivals(leader: Variety) {
+  live rivals = rivals_of(finder.found, leader)
+
+  if not @rivals.is_empty() {
+    <p class="rivals">
+      "Head to head, {leader.label} lost"
+      for i, rival in @rivals key rival.variety {
+        if i == 0 { " to " } else if i < @rivals.size - 1 { ", to " } else { ", and to " }
+        <b>{rival.variety.label}</b>
+        " by {tonnes(rival.gain)} t/ha in {rival.shared} trials"
+      }
+      "."
     </p>
   }
 }

@@ -115,3 +115,25 @@ test "a leader that fell behind in the driest years comes with a fallback" {
   expect tab.texts(css(".fallback"))
     == ["The fallback is Corncrake: +0.23 t/ha in 8 trials, and +0.32 in the driest years."]
 }
+
+test "a wheat that beat the leader is named, and is the fallback, unless it fails the filters" {
+  tab = open_farm("Loam", 550, 20, "Bellwether")
+  expect tab.texts(css(".answer > *"))[..2] == ["Goldspur leads", "+0.44 t/ha over Bellwether"]
+  expect tab.has_text(css(".answer"), "of 10 trials side by side, in 5 different years.")
+  expect tab.texts(css(".answer > *"))[3..] == [
+    "The fallback is Fieldfare: +0.39 t/ha in 17 trials, and +0.39 in the driest years.",
+    "Head to head, Goldspur lost to Fieldfare by 0.14 t/ha in 8 trials.",
+  ]
+  tab.type("Ripening", "Late")
+  expect tab.is_visible("Goldspur leads") and tab.count(css(".answer > *")) == 3
+}
+
+test "all that beat the leader are named, in the list's order" {
+  tab = open_farm("Clay loam", 800, 25, "Bellwether")
+  expect tab.texts(css(".answer > *"))[..2] == ["Fieldfare leads", "+0.43 t/ha over Bellwether"]
+  expect tab.has_text(css(".answer"), "of 17 trials side by side, in 8 different years.")
+  expect tab.texts(css(".ranked .dry"))[0].starts_with("+0.94 ")
+  expect tab.texts(css(".answer > *"))[3..] == [
+    "Head to head, Fieldfare lost to Redshank by 0.15 t/ha in 7 trials, and to Dunnock by 0.25 t/ha in 5 trials.",
+  ]
+}
