@@ -206,9 +206,16 @@ fn Model.rivals(self) -> Text? {
   "Head to head, {leader.label} lost {defeats.join(", ")}."
 }
 
+fn Model.newcomer(self) -> Text? {
+  it = try @unranked.first_where(it => it.all.size > 0 and mean(it.all) > 10.0)
+  trials = if it.all.size == 1 { "1 trial" } else { "{it.all.size} trials" }
+  "{it.variety.label} averaged {shown(mean(it.all))} t/ha in just {trials}, which may be luck."
+}
+
 // The lines that follow the answer itself, and name other wheats.
 fn Model.mentions(self) -> List<Text> {
-  if not @headline().ends_with("leads") { return [] }
+  if @ranked.is_empty() { return [] }
+  if not @headline().ends_with("leads") { return [@newcomer()].filter_map(it => it) }
   [@fallback(), @rivals()].filter_map(it => it)
 }
 
@@ -243,6 +250,8 @@ fn expect_modeled_verdict(tab: BrowserTab, model: Model) {
     expect answer[1] == "{shown(mean(model.ranked[0].all))} t/ha over {model.setup.current.label}"
     expect answer[2] == model.about_leader()
     expect answer[3..] == model.mentions()
+  } else {
+    expect tab.texts(css(".answer > p"))[1..] == model.mentions()
   }
 
   expect tab.texts(css(".verdict li")) == model.caveats()
@@ -286,6 +295,14 @@ test "the filtered farms reach every verdict" {
   headlines = farms().map(setup => model_of(setup).headline())
   for words in ["leads", "Stay", "No gain", "Too few", "Nothing"] {
     expect headlines.count(it => it.contains(words)) >= 2
+  }
+}
+
+test "the farms reach each kind of mention" {
+  lines = farms()
+    .flat_map(it => model_of(it).mentions() + model_of(Setup { ..it, needs: Needs {} }).mentions())
+  for words in ["The fallback", "Head to head", "may be luck"] {
+    expect lines.count(it => it.contains(words)) >= 2
   }
 }
 

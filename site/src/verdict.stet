@@ -197,3 +197,26 @@ pub fn rivals_of(report: Report, leader: Variety) -> List<Margin> {
 
   rivals
 }
+
+spec fn is_promising(report: Report, variety: Variety) -> Bool {
+  0 < shared_count(report.trials, variety, report.current) < 5 and beats_current(report, variety)
+}
+
+// The first unranked variety that gains more than a tie, with its margin over the current one.
+pub fn newcomer_in(report: Report) -> Margin? {
+  spec first = report.standings.first_where(it => is_promising(report, it.variety))
+  claim result?.variety == first?.variety
+  claim if result is some(it) { is_margin_over(it, report, report.current) }
+
+  // A family is never tempted by a wheat that fails its filters.
+  claim if result is some(it) { report.needs.are_met_by(it.variety) }
+
+  for standing in report.standings {
+    gain = standing.comparison.average_gain() else continue
+    if standing.rank is none and gain > tie_margin {
+      return Margin { variety: standing.variety, gain, shared: standing.comparison.shared() }
+    }
+  }
+
+  none
+}

@@ -92,3 +92,20 @@ test "a rival takes a rank, five similar trials beside the leader, and more than
   expect rivals_when(1200, 4).is_empty()
   expect rivals_when(1200, 5, beside_current: 4).is_empty()
 }
+
+// Marlpit is ranked. Quern gains more than Drover, but is listed after it for having fewer trials.
+fn newcomer_when_drover_yields(harvest: Yield) -> Margin? {
+  newcomer_in(
+    report_on(
+      five_years(:millfield, :marlpit, 900, 900)
+        + five_years(:long_acre, :drover, harvest, harvest)[..4]
+        + five_years(:home_farm, :quern, 1000, 1000)[..1]
+    )
+  )
+}
+
+test "the newcomer is the first unranked variety in the list that gains more than a tie" {
+  expect newcomer_when_drover_yields(811) == Margin { variety: :drover, gain: 11, shared: 4 }
+  expect newcomer_when_drover_yields(810) == Margin { variety: :quern, gain: 200, shared: 1 }
+  expect newcomer_in(report_on([])) is none
+}

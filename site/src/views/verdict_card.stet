@@ -5,7 +5,7 @@ import ../needs { Needs }
 import ../ranking { Standing, fewest_to_rank }
 import ../report { fewest_dry_trials }
 import ../varieties { Variety }
-import ../verdict { best_in_dry_years, fallback_for, rivals_of, verdict_of }
+import ../verdict { best_in_dry_years, fallback_for, newcomer_in, rivals_of, verdict_of }
 import ../wording { joined, signed_tonnes, tonnes }
 
 // A newcomer or two is always unranked, which isn't worth a warning.
@@ -25,12 +25,14 @@ pub view VerdictCard() {
         :stay => {
           <h2>"Stay with {@current}"</h2>
           <p>"No ranked variety beats it by more than {tonnes(tie_margin)} t/ha on average."</p>
+          <Newcomer/>
         }
         :trade_off => {
           <h2>"No gain within your filters"</h2>
           <p>
             "{@current} fails your filters, but no ranked variety that passes them beats it by more than {tonnes(tie_margin)} t/ha on average."
           </p>
+          <Newcomer/>
         }
         :too_few_trials => <TooFewTrials/>
         :no_candidates => {
@@ -87,6 +89,15 @@ view Rivals(leader: Variety) {
         " by {tonnes(rival.gain)} t/ha in {rival.shared} trials"
       }
       "."
+    </p>
+  }
+}
+
+view Newcomer() {
+  if newcomer_in(finder.found) is some(it) {
+    <p class="newcomer">
+      <b>{it.variety.label}</b>
+      " averaged {signed_tonnes(it.gain)} t/ha in just {it.shared.with_noun("trial", "trials")}, which may be luck."
     </p>
   }
 }

@@ -137,3 +137,17 @@ test "all that beat the leader are named, in the list's order" {
     "Head to head, Fieldfare lost to Redshank by 0.15 t/ha in 7 trials, and to Dunnock by 0.25 t/ha in 5 trials.",
   ]
 }
+
+// Fieldfare and Nightjar both ripen mid-season, and only Nightjar scores 9 against yellow rust.
+test "a promising newcomer is named when nothing leads, unless it fails the filters" {
+  promise = "Nightjar averaged +0.12 t/ha in just 2 trials, which may be luck."
+  tab = open_farm("Loam", 600, 25, "Fieldfare")
+  expect tab.is_visible("Stay with Fieldfare") and tab.texts(css(".newcomer")) == [promise]
+  expect tab.texts(css(".unranked .name")).has("Nightjar")
+  tab.type("Yellow rust", "9 only")
+  expect tab.is_visible("No gain within your filters") and tab.texts(css(".newcomer")) == [promise]
+  tab.click("Clear filters")
+  tab.type("Ripening", "Early")
+  expect tab.is_visible("No gain within your filters")
+  expect not tab.has_text(css(".verdict"), "Nightjar")
+}
