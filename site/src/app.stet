@@ -1,3 +1,4 @@
+import widgets/dialog
 import widgets/toasts
 import widgets/tooltips
 import ./views/evidence { EvidenceDialog }
@@ -24,6 +25,7 @@ view Page() {
     </main>
   </div>
   <EvidenceDialog/>
+  <dialog.ConfirmDialog/>
   <toasts.ToastList/>
   <tooltips.Tooltips/>
 }

@@ -19,7 +19,9 @@ pub live years = seasons_of(@archive)
 pub live dry_years = driest_years(@archive)
 pub live listings = published_table(@archive)
 
-live saved = storage.slot("choices", Choices())
+const saved_key = "choices"
+
+live saved = storage.slot(saved_key, Choices())
 
 // A farm from someone's link is kept in the address, along with any changes to it. So it never
 // overwrites the family's own, and it outlasts a reload.
@@ -39,6 +41,13 @@ pub fn link_to(choices: Choices) -> Href { "/?farm={json.encode(choices)}" }
 // The browser's Back button returns to the linked farm.
 pub fn go_home() { router.step("/") }
 
+// The saved choices that keeping the linked farm would replace, if they're readable and differ.
+pub fn choices_at_stake() -> Choices? {
+  // The slot may hold what it failed to save, or not have heard of another tab's save.
+  own = try json.try_decode<Choices>(try Storage.get(:local, saved_key))
+  if own == @chosen { none } else { own }
+}
+
 // Returns false if the browser wouldn't save it.
 pub fn keep_visited_farm() -> Bool {
   own = copy @saved.value
@@ -46,6 +55,11 @@ pub fn keep_visited_farm() -> Bool {
   if @saved.has_failed {
     // A slot holds on to what it failed to save, which would hide the family's own farm.
     @saved.set(own)
+    return false
+  }
+
+  // A slot leaves unreadable text in place if it's given the value that it already shows.
+  if @saved.is_unreadable and not Storage.set(:local, saved_key, json.encode(@chosen)) {
     return false
   }
 

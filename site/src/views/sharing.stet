@@ -1,8 +1,11 @@
 // Sends a farm to someone else as a link, and says when the farm shown isn't the family's own.
 import browser { window }
 import icons { Icon }
+import widgets/dialog
 import widgets/toasts
+import ../choices { Choices }
 import ../finder
+import ../wording { sowing_date }
 
 pub view ShareButton() {
   action copy_link() {
@@ -20,7 +23,26 @@ pub view ShareButton() {
   </button>
 }
 
-fn save_as_mine() {
+fn may_replace(own: Choices) -> Bool {
+  farm = own.farm
+  await dialog.confirm(
+    "Replace your saved farm?",
+    detail: "Yours is {farm.soil.label.lower_ascii()} with {farm.rain} mm of rain, sown {sowing_date(farm.sown)}, growing {own.current.label}. Its match, filters and finalists would go too, and there's no undo.",
+    accept: "Replace it",
+    is_destructive: true,
+  )
+}
+
+action save_as_mine() {
+  skip if running
+
+  // If another tab saves while the question is open, the yes was about a different farm.
+  var agreed: Choices? = none
+  while finder.choices_at_stake() is some(own) and own != agreed {
+    if not await may_replace(own) { return }
+    agreed = own
+  }
+
   if not finder.keep_visited_farm() {
     toasts.show("This browser wouldn't save the farm, so keep its link.", kind: :error)
   }

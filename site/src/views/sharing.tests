@@ -1,3 +1,4 @@
+import json
 import test_tabs { BrowserTab, css, open_tab, wait }
 import ./steps { open_farm }
 
@@ -140,6 +141,8 @@ test "after a failed save, the visitor's own farm is still there, and Back retur
   friend.click("Loam")
   friend.set_storage_full(true)
   friend.click("Save it as mine")
+  friend.click("Replace it")
+  expect friend.is_visible("This browser wouldn't save the farm, so keep its link.")
   friend.click("Back to mine")
   expect friend.attribute("Clay", "aria-pressed") == "true"
   friend.back()
@@ -159,4 +162,94 @@ test "a slider on a linked farm keeps up with a held key, and keeps the focus" {
   wait(2s)
   friend.reload()
   expect friend.is_visible("Sep 25")
+}
+
+fn clay_farmer_at(link: Str) -> BrowserTab {
+  friend = open_tab("/", browser: "friend")
+  friend.click("Clay")
+  friend.visit(link)
+  friend
+}
+
+test "saving a linked farm over one's own asks first, and names what would go" {
+  link = sandy_link()
+  friend = clay_farmer_at(link)
+  friend.click("Save it as mine")
+  expect friend.has_text(
+    css("dialog"),
+    "Yours is clay with 600 mm of rain, sown Oct 15, growing Bellwether.",
+  )
+  friend.click("Cancel")
+  expect friend.is_visible("Ranked against Drover") and friend.is_visible(css(".notice"))
+  friend.click("Back to mine")
+  expect friend.attribute("Clay", "aria-pressed") == "true"
+
+  friend.visit(link)
+  friend.click("Save it as mine")
+  friend.click("Replace it")
+  friend.reload()
+  expect friend.address() == "/" and friend.attribute("Sand", "aria-pressed") == "true"
+  expect friend.value("Rain in a usual year") == "520" and friend.is_visible("Oct 30")
+  expect friend.is_visible("Ranked against Drover")
+}
+
+test "Escape and the Back button decline too" {
+  friend = clay_farmer_at(sandy_link())
+  own = friend.stored(:local, "choices")
+  friend.click("Back to mine")
+  friend.back()
+  friend.click("Save it as mine")
+  if each(true, false) { friend.press("escape") } else { friend.forward() }
+  expect not friend.is_visible(css("dialog")) and friend.stored(:local, "choices") == own
+}
+
+test "it asks just when readable choices are saved, and differ in any way" {
+  set_time_limit(120s)
+  linked = `{"current":"drover"}`
+  link: Href = "/?farm={linked}"
+  cases: List<(Text?, Bool)> = [
+    (none, false),
+    (`{"current":"barley"}`, false),
+    (json.encode(json.decode<Choices>(linked)), false),
+    (`{}`, true),
+    (`{"current":"drover","likeness":"broad"}`, true),
+    (`{"current":"drover","needs":{"rust":7}}`, true),
+    (`{"current":"drover","finalists":["quern"]}`, true),
+  ]
+  is_heard = each(true, false)
+  tab = open_tab("/")
+  for (own, asks) in cases {
+    tab.visit(link)
+    tab.store(:local, "choices", own.map(it => it[..]), is_heard: is_heard)
+    tab.click("Save it as mine")
+    expect tab.is_visible(css("dialog")) == asks
+    if asks {
+      expect tab.stored(:local, "choices") == own
+      tab.click("Replace it")
+    }
+
+    expect tab.stored(:local, "choices") == json.encode(json.decode<Choices>(linked))
+    expect tab.is_visible("Ranked against Drover") and not tab.is_visible(css(".notice"))
+  }
+}
+
+test "a farm that another tab saves while the question is open gets its own question" {
+  friend = clay_farmer_at(sandy_link())
+  friend.click("Save it as mine")
+  other = open_tab("/", browser: "friend")
+  other.click("Clay loam")
+  friend.click("Replace it")
+  expect friend.has_text(css("dialog"), "Yours is clay loam with 600 mm")
+  expect other.attribute("Clay loam", "aria-pressed") == "true"
+  friend.click("Replace it")
+  expect other.attribute("Sand", "aria-pressed") == "true"
+}
+
+test "a failed save doesn't make the example count as a saved farm" {
+  friend = open_tab(sandy_link(), browser: "friend")
+  friend.set_storage_full(true)
+  friend.click("Save it as mine")
+  friend.set_storage_full(false)
+  friend.click("Save it as mine")
+  expect not friend.is_visible(css("dialog")) and friend.address() == "/"
 }
