@@ -126,3 +126,12 @@ test "a finalist with too few trials still says that it fails the filters" {
   tab.click("Compare finalists")
   expect tab.texts(css(".place")) == ["Fails your filters, with too few trials to rank"]
 }
+
+test "a finalist that fails the filters can still be the best, and says that it fails them" {
+  tab = open_finalists(["Goldspur", "Drover"])
+  tab.click("Ranking")
+  tab.type("Ripening", "Early")
+  tab.click("Compare finalists")
+  expect card(tab, "goldspur", ".place") == ["Fails your filters"]
+  expect card(tab, "goldspur", "dt:has(.best)") == ["Average gain Best", "Won–tied–lost Best"]
+}
