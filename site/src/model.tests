@@ -197,13 +197,14 @@ fn Model.rivals(self) -> Text? {
   for it in @ranked[1..] {
     met = gaps(@plots, it.variety, leader)
     if met.size >= 5 and mean(met) > 10.0 {
-      defeats.push("to {it.variety.label} by {unsigned(mean(met))} t/ha in {met.size} trials")
+      beaten = if defeats.is_empty() { leader.label } else { "it" }
+      defeats.push(
+        "{it.variety.label} beat {beaten} by {unsigned(mean(met))} t/ha in {met.size} trials."
+      )
     }
   }
 
-  last = try defeats.pop()
-  defeats.push(if defeats.is_empty() { last } else { "and {last}" })
-  "Head to head, {leader.label} lost {defeats.join(", ")}."
+  if defeats.is_empty() { none } else { "Head to head, {defeats.join(" ")}" }
 }
 
 fn Model.newcomer(self) -> Text? {

@@ -3,6 +3,7 @@
 .answer { display: grid; gap: 0.5rem; justify-items: start; margin-bottom: auto; }
 h2 { font-size: 2rem; line-height: 1.1; }
 .figure { color: var(--straw); font-size: 1.6rem; }
+.rivals span { display: block; text-wrap: pretty; }
 
 ul { display: grid; gap: 0.5rem; margin: 0.5rem 0 0; padding: 0.75rem 0 0; border-top: 1px solid #ffffff2e; }
 ul:empty { display: none; }

@@ -82,13 +82,13 @@ view Rivals(leader: Variety) {
 
   if not @rivals.is_empty() {
     <p class="rivals">
-      "Head to head, {leader.label} lost"
       for i, rival in @rivals key rival.variety {
-        if i == 0 { " to " } else if i < @rivals.size - 1 { ", to " } else { ", and to " }
-        <b>{rival.variety.label}</b>
-        " by {tonnes(rival.gain)} t/ha in {rival.shared} trials"
+        <span>
+          if i == 0 { "Head to head, " }
+          <b>{rival.variety.label}</b>
+          " beat {if i == 0 { leader.label } else { "it" }} by {tonnes(rival.gain)} t/ha in {rival.shared} trials. "
+        </span>
       }
-      "."
     </p>
   }
 }

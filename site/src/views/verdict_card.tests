@@ -122,7 +122,7 @@ test "a wheat that beat the leader is named, and is the fallback, unless it fail
   expect tab.has_text(css(".answer"), "of 10 trials side by side, in 5 different years.")
   expect tab.texts(css(".answer > *"))[3..] == [
     "The fallback is Fieldfare: +0.39 t/ha in 17 trials, and +0.39 in the driest years.",
-    "Head to head, Goldspur lost to Fieldfare by 0.14 t/ha in 8 trials.",
+    "Head to head, Fieldfare beat Goldspur by 0.14 t/ha in 8 trials.",
   ]
   tab.type("Ripening", "Late")
   expect tab.is_visible("Goldspur leads") and tab.count(css(".answer > *")) == 3
@@ -134,7 +134,7 @@ test "all that beat the leader are named, in the list's order" {
   expect tab.has_text(css(".answer"), "of 17 trials side by side, in 8 different years.")
   expect tab.texts(css(".ranked .dry"))[0].starts_with("+0.94 ")
   expect tab.texts(css(".answer > *"))[3..] == [
-    "Head to head, Fieldfare lost to Redshank by 0.15 t/ha in 7 trials, and to Dunnock by 0.25 t/ha in 5 trials.",
+    "Head to head, Redshank beat Fieldfare by 0.15 t/ha in 7 trials. Dunnock beat it by 0.25 t/ha in 5 trials.",
   ]
 }
 
@@ -150,4 +150,17 @@ test "a promising newcomer is named when nothing leads, unless it fails the filt
   tab.type("Ripening", "Early")
   expect tab.is_visible("No gain within your filters")
   expect not tab.has_text(css(".verdict"), "Nightjar")
+}
+
+// Without filters, no setting of the farm form has more than these eight.
+test "with many rivals on a phone, the headline and its gain still come first" {
+  tab = open_farm("Sand", 790, 7, "Sunspire")
+  tab.click("Broad")
+  tab.resize(340, 800)
+  expect tab.count(css(".rivals b")) == 8
+  boxes = tab.bounding_boxes(css(".answer > *"))
+  expect boxes == boxes.sorted_by(box => box.y)
+  expect tab.is_visible(css(".answer > :nth-child(2) .figure"))
+  expect tab.texts(css(".answer > *"))[0].ends_with(" leads")
+  expect not tab.overflows_horizontally(css(".verdict"))
 }
