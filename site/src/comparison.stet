@@ -54,7 +54,10 @@ pub fn Comparison.shared(self) -> Size { @pairs.size }
 
 // The different years that the shared trials cover.
 pub fn Comparison.years(self) -> List<Year> {
-  claim every year: Year { result.has(year) == any pair in @pairs { pair.year == year } }
+  claim every year: Year {
+    result.has(year) == any pair in @pairs { pair.year == year }
+  }
+
   claim every later in 0..result.size {
     every earlier in 0..later { result[earlier] != result[later] }
   }

@@ -91,7 +91,11 @@ pub fn standings(trials: [Trial], candidates: [Variety], current: Variety) -> Li
 
   prove every later in 0..entries.size {
     every earlier in 0..later {
-      may_be_above(entries[earlier].comparison, entries[later].comparison)
+      (upper, lower) = (entries[earlier], entries[later])
+      may_be_above(upper.comparison, lower.comparison)
+        and if are_level(upper.comparison, lower.comparison) {
+          Int(upper.variety) <= Int(lower.variety)
+        }
     }
   }
 

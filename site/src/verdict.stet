@@ -47,6 +47,9 @@ pub fn verdict_of(report: Report) -> Verdict {
       and none_gains_more_than(report, gain)
   }
 
+  // Of equal leaders, the headline goes to the one that's listed first.
+  claim if result is :change(leader, _) { leader == report.standings[0] }
+
   // It's never advised to grow a wheat that fails its filters, whether that's a new one or its own.
   claim if result is :change(leader, _) { report.needs.are_met_by(leader.variety) }
   claim if result == :stay { report.needs.are_met_by(report.current) }
