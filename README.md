@@ -40,13 +40,15 @@ From the owner:
 Where both were silent:
 
 - **Too few** is fewer than 5. Such a variety's figures are still shown, with a warning.
-- **A tie** is a gap of up to 0.10 t/ha. The page suggests a change only for an average gain above that.
+- **A tie** is a gap of up to 0.10 t/ha. The page suggests a change only for an average gain above that. An average is rounded first, so one that shows as 0.10 is a tie.
 - **Staying** is advised only if the current wheat passes the filters.
 - **Ranks** go by average gain, to the nearest 0.01 t/ha with a half rounded away from zero, among the varieties that pass the filters. There's no test of statistical significance.
 - **A similar trial** has your soil, a usual rainfall within 125 mm of yours, and a sowing date within 15 days. A close match allows 75 mm and 10 days. A broad one allows 175 mm, 20 days and the next soil. A site is matched by its usual rain, so that its droughts still count.
 - **The driest years** are the three with the least rain across all the sites, as a whole percent of what's usual there. Of two equally dry years, the earlier counts. They're the same for every variety, and a figure for them takes 3 shared trials.
 - **"Best"** on a finalist's card is among the finalists with 5 shared trials, and for the driest years, 3 dry ones too. It takes two such finalists, and equals share it. For wins and losses, it goes by wins less losses, as an exact share of the trials, and so does that column's sort.
 - **Head to head** uses the similar trials that grew both finalists, and takes 5 of them.
+- **When first place is shared,** the years, the fallback and the head-to-head warning are about the wheat in the headline.
+- **If another tab saves** while "Save it as mine" is asking, a yes brings a new question, about the newer farm.
 - **Published averages** are shown, but one is never subtracted from another.
 
 ## What's proved
@@ -56,21 +58,25 @@ These hold for any trial results, and not just the made-up ones. They're about t
 **Comparing two varieties** (`comparison.stet`, `trials.stet`)
 
 - The two yields in every difference come from one trial, and the archive has only one trial for a site and year. Each trial that grew both is listed once, and no other is.
-- Wins, ties and losses are counted by the 0.10 t/ha rule, and add up to the number of those trials. The average gain is over just those trials, rounded as above.
+- Wins, ties and losses are counted by the 0.10 t/ha rule, and add up to the number of those trials. The average gain is over just those trials, rounded as above, and the years that they cover are each listed once.
 - Adding a trial that lacks either variety changes no total or count, however good its harvest. Swapping the two varieties turns wins into losses, and the total and average gain into an equal loss.
 
 **The ranking and its figures** (`farm.stet`, `needs.stet`, `ranking.stet`, `report.stet`)
 
 - A report uses just the trials that match the farm, within the limits above. How a year turned out has no say in that, and a looser match never loses a trial.
 - Each variety that passes the filters is listed once, apart from the current one, and no other is. It has no rank just when it shared fewer than 5 trials.
-- A rank is one more than the number of ranked varieties that gained more. Ranked varieties come first, from the best down, and then the rest, by how many trials they shared.
+- A rank is one more than the number of ranked varieties that gained more. Ranked varieties come first, from the best down, and then the rest. More shared trials break a tie, and then the alphabet.
 - The averages, the wins, ties and losses, and the lists of trials are from those same trials, in the ranking and for a finalist alike. A dry-year gain is from those of them in the years that the report was given as dry, and there is one just when 3 were shared.
 
 **The verdict** (`verdict.stet`)
 
 - "Nothing fits" is the answer just when no variety is listed, and "too few trials" just when some are but none has a rank.
-- Otherwise, if a ranked variety gains more than a tie, the family is told of one whose average gain no ranked variety exceeds. If none does, it's told to stay just when its own wheat passes the filters, and else that there's no gain within them.
+- Otherwise, if a ranked variety gains more than a tie, the family is told of the first in the list, whose average gain no ranked variety exceeds. If none does, it's told to stay just when its own wheat passes the filters, and else that there's no gain within them.
 - The answer never advises a wheat that fails the filters.
+- For any leader, those found to beat it head to head are just the ranked varieties that the rule above names, in the list's order. Each margin and count is from the similar trials that grew both.
+- A fallback is found just when the rule above calls for one and a variety qualifies, and it's the first that does. It's never the leader, and never did worse than a leader that has a dry-year figure.
+- The newcomer is the first unranked variety that gains more than a tie, and is found whenever there is one.
+- The figures of a fallback or a newcomer are from the similar trials that it shared with the current wheat, and neither fails the filters.
 - The best in dry years are all the ranked varieties with the greatest dry-year gain, of those that have one. They're named just when that's more than a tie.
 
 **The finalists** (`choices.stet`, `finalists.stet`)
@@ -91,15 +97,15 @@ Choices that come from storage or a link are checked against the finalists' rule
 
 ## What's only tested
 
-- That the page hands the rules the family's choices and the driest years, and all that it then draws or says. That includes its warnings, whether a finalist is said to fail the filters, the wording of a finalist's place, its worst trial, and sorting by a column.
-- Which comes first of two equal varieties, or of two equally dry years.
-- "Compare the leaders", saving, links, and several tabs at once.
+- That the page hands the rules the family's choices and the driest years, and all that it then draws or says. That includes its warnings, the verdict's lines on who beat the leader, the fallback and the newcomer, whether a finalist is said to fail the filters, the wording of a finalist's place, its worst trial, and sorting by a column.
+- Which comes first of two equally dry years, or of two equal varieties in the published table.
+- "Compare the leaders", saving and its question, links, clicks on the map, and several tabs at once.
 - The years and yearly harvests in the published chart, and the made-up data.
 
-`model.tests` compares the page with a separate, plain model, for 26 farms. It reads back the ranking and the verdict, with and without filters, and then three finalists' cards, their head-to-head results and one list of trials. Other page tests read back the map and the charts, check eight screen widths, reach the tips by keyboard, and use the page at random.
+`model.tests` compares the page with a separate, plain model, for 26 farms. It reads back the ranking and the verdict, with and without filters, and then three finalists' cards, their head-to-head results and one list of trials. Other page tests read back the map and the charts, check eight screen widths, reach the tips by keyboard, click and tap every site, and use the page at random.
 
 ## The code
 
 The rules are the plain modules in site/src/, and `report.stet` puts them together. `finder.stet` has the state, and site/src/views/ has each view with its styles and tests.
 
-It uses Stet's look, data_table, tabs, dialog, tooltips, toasts and icons. The published chart is drawn by hand and not as a data_table, since its rows have to stay in place to meet its lines. range_slider was left because each slider here has one value.
+It uses Stet's look, data_table, tabs, dialog, tooltips, floating, toasts and icons. A clicked site's tip is a floating panel, since a press hides a tooltip, and a popover would make each of the 40 sites a stop for the keyboard. The published chart is drawn by hand and not as a data_table, since its rows have to stay in place to meet its lines. range_slider was left because each slider here has one value.
