@@ -34,8 +34,18 @@ From the owner:
 - **A promising newcomer** is named under "Stay" and "No gain within your filters". It's the first unranked variety in the list whose average gain is more than a tie. The verdict gives that gain and its count of trials, and warns that it may be luck. The verdict also says when three or more varieties are unranked.
 - **Every figure in the verdict** comes only from similar trials that grew both of the wheats that it compares, and no fallback or newcomer fails the filters.
 - **A finalist that fails the filters may still be "Best".** Its card says that it fails them.
-- **There's no Undo, so "Save it as mine" asks first** if the browser holds saved choices that differ from the linked ones. It gives the soil, rain, sowing time and wheat that would go, and declining changes nothing. With nothing readable saved, or the same choices, it saves at once.
-- **A hand-edited link** may have fields that the page doesn't know, and they're ignored.
+- **There's no Undo, so "Save it as mine" asks first** if the browser holds saved choices that differ from the linked ones. It gives the rain, the wheat and each field that would go, and declining changes nothing. With nothing readable saved, or the same choices, it saves at once.
+- **A hand-edited link** may have entries that the page doesn't know, and they're ignored.
+- **A farm has 1 to 8 fields,** each with a name, 1 to 500 whole hectares, a soil and a sowing time. Names are trimmed, have 1 to 24 characters, and differ whatever their capitals. The rain, wheat, match, filters and finalists belong to the whole farm.
+- **A new field** comes last, copies the chosen one under an unused name, and becomes chosen. Removing a field asks first, and the only one can't go. Changing or removing one never alters another, even with two tabs open.
+- **The chosen field** is the one that the map, verdict, ranking and finalists are about, and they name it when there are several.
+- **The plan's settings** are a limit of 1, 2 or 3 new wheats, a grain price of €50 to €500 a tonne, an extra seed cost of €0 to €300 a hectare, and whether to use only wheats proven in a drought. They begin as 2, €200, €40 and no. Prices are whole euros.
+- **A bad entry** is refused with a sentence, and the last good value stands.
+- **A wheat's worth** on a field is hectares × (gain × grain price − seed cost), to the nearest euro with a half rounded up. The gain is the one shown in that field's ranking.
+- **A wheat qualifies** on a field if it has a rank there, gains more than a tie and is worth more than €0. "Proven in a drought" also takes a dry-year figure there of −0.10 or better.
+- **The plan** gives each field a qualifying wheat, or keeps the current one, which is worth €0 and isn't counted in the limit. It has the greatest total worth within the limit. Of equals, it has the fewest new wheats, and then, at the first field where they differ, the wheat that's higher in that field's list, with keeping last.
+- **In the plan,** a new wheat has a warning if its dry-year figure is missing or below −0.10. A field that keeps its wheat says whether nothing has a rank there, nothing qualifies, or the limit is why, and says if that wheat fails the filters. The verdict stays about yield alone.
+- **Older saves and links** open as one field, "Home", of 20 hectares, as the example does.
 
 Where both were silent:
 
@@ -49,6 +59,11 @@ Where both were silent:
 - **Head to head** uses the similar trials that grew both finalists, and takes 5 of them.
 - **When first place is shared,** the years, the fallback and the head-to-head warning are about the wheat in the headline.
 - **If another tab saves** while "Save it as mine" is asking, a yes brings a new question, about the newer farm.
+- **Each tab has its own chosen field,** which outlasts a reload and isn't in a link. If that field goes, the first is chosen.
+- **A change to a field that another tab has removed** is refused with a sentence. "Save it as mine" removes all the fields that it replaces. If a field is renamed while its removal is being asked about, a yes brings a new question.
+- **A new field's name** is "Field 2" if it's the second, or the next number that's free. A name's characters are counted as Unicode code points.
+- **A typed entry** counts at Enter, or on leaving its box.
+- **The wheats to order** are listed by the alphabet.
 - **Published averages** are shown, but one is never subtracted from another.
 
 ## What's proved
