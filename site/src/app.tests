@@ -2,7 +2,6 @@
 import json
 import test_tabs { BrowserTab, css, in_row, open_tab }
 import ./choices { Choices }
-import ./farm { Farm }
 import ./needs { Needs }
 import ./sites { Site }
 
@@ -138,22 +137,23 @@ fn operate(tab: BrowserTab, control: Control, edit wanted: Choices) {
   match control {
     :soil => {
       tab.click("Sand")
-      wanted.farm.soil = :sand
+      wanted.change_field(0, :soil(:sand))
     }
     :rain => {
       tab.type("Rain in a usual year", "500")
-      wanted.farm.rain = 500
+      wanted.rain = 500
     }
     :sowing => {
       tab.type("Sowing time", "5")
-      wanted.farm.sown = 5
+      wanted.change_field(0, :sown(5))
     }
     :map => {
       ground = css(".soil-clay_loam .ground")
       tab.point_at(ground, tab.bounding_box(ground).width / 2.0, 2.0)
       tab.pointer_down()
       tab.pointer_up()
-      wanted.farm = Farm { ..wanted.farm, soil: :clay_loam, rain: 700 }
+      wanted.change_field(0, :soil(:clay_loam))
+      wanted.rain = 700
     }
     :wheat => {
       tab.type("The wheat you grow now", "Amberley")
@@ -186,10 +186,12 @@ test "each control changes its own part of the newest saved choices, and nothing
   set_time_limit(120s)
   tab = open_tab("/")
   for control in Control.all {
-    // Another tab has changed every field, and this one still shows the example.
+    // Another tab has changed everything, and this one still shows the example.
     var wanted = Choices()
     tab.store(:local, "choices", json.encode(wanted))
-    wanted.farm = Farm { soil: :clay, rain: 900, sown: 55 }
+    wanted.change_field(0, :soil(:clay))
+    wanted.change_field(0, :sown(55))
+    wanted.rain = 900
     wanted.needs = Needs { rust: 5, septoria: 5, fusarium: 5, tallest: 100, ripening: :late }
     wanted.likeness = :broad
     wanted.grow(:quern)

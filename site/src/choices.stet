@@ -1,20 +1,67 @@
 // Everything that a family has told the page.
 import json { Json }
-import ./farm { Farm, Likeness }
+import unicode
+import ./farm { Farm, Likeness, Rainfall }
+import ./field { Field, FieldChange, home_field, is_same_name }
 import ./needs { Needs }
 import ./varieties { Variety }
 
+pub const most_fields = 8
 pub const most_finalists = 3
 
+claim most_fields == 8
 claim most_finalists == 3
 
 // The first visit starts from an example farm, so that there's something to see.
 pub type Choices {
-  pub farm: Farm = Farm { soil: :loam, rain: 600, sown: 25 },
+  pub readonly fields: List<Field> = [home_field(:loam, 25)],
+  pub rain: Rainfall = 600,
   pub likeness: Likeness = :similar,
   pub needs: Needs = Needs {},
   pub readonly current: Variety = :bellwether,
   pub readonly finalists: List<Variety> = [],
+}
+  claim 1 <= @fields.size <= most_fields
+  // allow(slow-guard): there are at most eight fields.
+  claim every later in 0..@fields.size {
+    every earlier in 0..later {
+      @fields[earlier].id != @fields[later].id
+        and not unicode.equals_no_case(@fields[earlier].name, @fields[later].name)
+    }
+  }
+  claim @finalists.size <= most_finalists
+  claim not @finalists.has(@current)
+  // allow(slow-guard): there are at most three finalists.
+  claim every later in 0..@finalists.size {
+    every earlier in 0..later { @finalists[earlier] != @finalists[later] }
+  }
+
+pub Choices is Json {
+  is_saved = true
+  version = 2
+
+  fn upgrade(take old: ChoicesV1) -> Choices {
+    Choices {
+      fields: [home_field(old.farm.soil, old.farm.sown)],
+      rain: old.farm.rain,
+      likeness: old.likeness,
+      needs: old.needs,
+      current: old.current,
+      finalists: old.finalists,
+    }
+  }
+}
+
+// What saves and links held before a farm had fields.
+type ChoicesV1 {
+  farm: Farm = Farm { soil: :loam, rain: 600, sown: 25 },
+  likeness: Likeness = :similar,
+  needs: Needs = Needs {},
+  current: Variety = :bellwether,
+  finalists: List<Variety> = [],
+  // This was never written. No list reads as it, so a link that has fields but has lost its version
+  // is refused, and doesn't open without them.
+  fields: Bool? = none,
 }
   claim @finalists.size <= most_finalists
   claim not @finalists.has(@current)
@@ -23,12 +70,52 @@ pub type Choices {
     every earlier in 0..later { @finalists[earlier] != @finalists[later] }
   }
 
-pub Choices is Json
+pub ChoicesV1 is Json
 
 pub fn Choices.new() -> Choices { Choices {} }
 
 spec fn has_same_search(one: Choices, other: Choices) -> Bool {
-  one.farm == other.farm and one.likeness == other.likeness and one.needs == other.needs
+  one.fields == other.fields
+    and one.rain == other.rain
+    and one.likeness == other.likeness
+    and one.needs == other.needs
+}
+
+pub fn Choices.farm_at(self, field: Field) -> Farm {
+  claim result.soil == field.soil and result.sown == field.sown and result.rain == @rain
+
+  Farm { soil: field.soil, rain: @rain, sown: field.sown }
+}
+
+pub fn Choices.field(self, id: Int) -> Field? { @fields.first_where(it => it.id == id) }
+
+pub type FieldRefusal = gone | name_taken
+
+spec fn has_field(fields: [Field], id: Int) -> Bool {
+  any it in fields { it.id == id }
+}
+
+pub fn Choices.change_field(edit self, id: Int, change: FieldChange) {
+  spec is_taken = change is :name(name)
+    and any it in old @fields { it.id != id and is_same_name(it.name, name) }
+  claim succeeds == (has_field(old @fields, id) and not is_taken)
+  claim if fails { self == old self }
+  claim @fields.size == old @fields.size and self == Choices { ..old self, fields: @fields }
+  claim every i, it in old @fields {
+    if succeeds and it.id == id { @fields[i] == it.changed(change) }
+  }
+
+  // Changing one field never alters another.
+  claim every i, it in old @fields {
+    if it.id != id { @fields[i] == it }
+  }
+
+  position = @fields.find_where(it => it.id == id) else fail FieldRefusal.gone
+  if change is :name(name) and @fields.any(it => it.id != id and is_same_name(it.name, name)) {
+    fail FieldRefusal.name_taken
+  }
+
+  @fields[position] = @fields[position].changed(change)
 }
 
 // A variety can't be a finalist against itself.

@@ -24,3 +24,56 @@ test "saved choices can't hold a fourth finalist" {
 test "any choices come back the same from being saved or sent in a link" (choices: Choices) {
   expect json.try_decode<Choices>(json.encode(choices)) == choices
 }
+
+test "choices from before there were fields become Home, of 20 hectares, and lose nothing" {
+  choices = json.decode<Choices>(
+    `{"farm":{"soil":"clay","rain":710,"sown":3},"likeness":"broad","needs":{"rust":7},"current":"quern","finalists":["drover"]}`
+  )
+  expect choices.fields == [Field { id: 0, name: "Home", area: 20, soil: :clay, sown: 3 }]
+  expect choices.rain == 710 and choices.likeness == :broad and choices.needs == Needs { rust: 7 }
+  expect choices.current == :quern and choices.finalists == [:drover]
+}
+
+fn read_fields(fields: [(Int, Text, Int)]) -> Choices? {
+  written = fields.map(
+    ((id, name, area)) => json.fill(
+      `{"id":?,"name":?,"area":?,"soil":"sand","sown":0}`,
+      id,
+      name,
+      area,
+    )
+  )
+  json.try_decode<Choices>(`{"stet_version":2,"fields":[` + written.join(",") + "]}")
+}
+
+test "saved choices have 1 to 8 fields" {
+  count = each(0..=9)
+  choices = read_fields(List.filled_by(count, i => (i, "Strip {i}", 5)))
+  expect (choices is not none) == (1 <= count <= 8)
+}
+
+test "saved fields that break the rules aren't loaded" {
+  expect read_fields([(1, "Brook", 1), (2, "é".repeat(24), 500)]) is not none
+  bad: (Int, Text, Int) = each(
+    (1, "Heath", 5),
+    (2, "BROOK", 5),
+    (2, "", 5),
+    (2, " Heath", 5),
+    (2, "é".repeat(25), 5),
+    (2, "Heath", 0),
+    (2, "Heath", 501),
+  )
+  expect read_fields([(1, "Brook", 1), bad]) is none
+}
+
+test "a list of fields with no version isn't taken for an older farm" {
+  expect json.try_decode<Choices>(`{"fields":[]}`) is none
+}
+
+test "any older choices still open" (drawn: ChoicesV1) {
+  older = ChoicesV1 { ..drawn, fields: none }
+  choices = json.decode<Choices>(json.encode(older))
+  expect choices.fields.map(it => choices.farm_at(it)) == [older.farm]
+  expect choices.likeness == older.likeness and choices.needs == older.needs
+  expect choices.current == older.current and choices.finalists == older.finalists
+}

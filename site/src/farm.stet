@@ -8,6 +8,7 @@ pub const most_rain = 950
 // Millimeters in a usual year. The range covers every trial site.
 pub type Rainfall = Int where least_rain <= it <= most_rain
 
+// The farm as trials are matched to it: its rain, with the soil and sowing time of one field.
 pub data Farm { soil: Soil, rain: Rainfall, sown: SowingDay }
 
 // How far a trial may be from the farm, in each of the three ways, and still count.

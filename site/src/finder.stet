@@ -4,14 +4,14 @@ import json
 import router
 import storage
 import ./choices { Choices }
-import ./farm { Farm, Likeness, Rainfall }
+import ./farm { Likeness, Rainfall }
+import ./field { FieldChange }
 import ./made_up { made_up_archive }
 import ./needs { Needs }
 import ./published { published_table }
 import ./report { Report }
 import ./seasons { driest_years, seasons_of }
 import ./sites { Soil }
-import ./trials { SowingDay }
 import ./varieties { Disease, Resistance, Ripening, Variety }
 
 pub live archive = made_up_archive()
@@ -32,7 +32,9 @@ pub live is_link_broken = router.query("farm") is not none and @visited is none
 pub live is_saved_unreadable = @saved.is_unreadable
 
 pub live chosen = @visited else @saved.value
-pub live found = Report(@archive, @dry_years, @chosen)
+pub live chosen_field = @chosen.fields[0]
+pub live ours = @chosen.farm_at(@chosen_field)
+pub live found = Report(@archive, @dry_years, @chosen, @chosen_field)
 
 fn linked_choices() -> Choices? { json.try_decode<Choices>(try router.query("farm")) }
 
@@ -67,21 +69,23 @@ pub fn keep_visited_farm() -> Bool {
   true
 }
 
-fn change(make_change: pure fn(edit Choices)) {
+fn change<E>(make_change: pure fn(edit Choices) fails E) fails E {
   var theirs = copy @visited else return @saved.change(make_change)
   make_change(edit theirs)
   router.replace(link_to(theirs))
 }
 
-// Each of these sets only its own field, since another tab may just have saved the rest.
-pub fn set_soil(soil: Soil) { change(it => it.farm.soil = soil) }
+// Each of these sets only its own part, since another tab may just have saved the rest.
+pub fn change_field(id: Int, part: FieldChange) { change(it => it.change_field(id, part)) }
 
-pub fn set_rain(rain: Rainfall) { change(it => it.farm.rain = rain) }
-
-pub fn set_sowing(day: SowingDay) { change(it => it.farm.sown = day) }
+pub fn set_rain(rain: Rainfall) { change(it => it.rain = rain) }
 
 pub fn move_farm(soil: Soil, rain: Rainfall) {
-  change(it => it.farm = Farm { ..it.farm, soil, rain })
+  id = @chosen_field.id
+  change(it => {
+    it.change_field(id, :soil(soil))
+    it.rain = rain
+  })
 }
 
 pub fn match_by(likeness: Likeness) { change(it => it.likeness = likeness) }

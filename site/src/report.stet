@@ -1,6 +1,7 @@
-// Puts the rules together, to go from a family's choices to the figures that the page shows.
+// Puts the rules together, to go from a family's choices to the figures for one of its fields.
 import ./choices { Choices }
 import ./comparison { Comparison, compare, is_drawn_from, mean_gain, shared_count }
+import ./field { Field }
 import ./needs { Needs }
 import ./ranking { Standing, has_enough, has_right_ranks, is_in_order, standings }
 import ./seasons { in_years }
@@ -26,13 +27,13 @@ pub type Report {
     every earlier in 0..later { @standings[earlier].variety != @standings[later].variety }
   }
 
-pub fn Report.new(archive: Archive, dry_years: [Year], choices: Choices) -> Report {
+pub fn Report.new(archive: Archive, dry_years: [Year], choices: Choices, field: Field) -> Report {
   claim result.current == choices.current and result.needs == choices.needs
   claim result.trials
-    == archive.trials.filter(trial => choices.farm.is_like(trial, choices.likeness))
+    == archive.trials.filter(trial => choices.farm_at(field).is_like(trial, choices.likeness))
   claim result.dry_trials == result.trials.filter(trial => dry_years.has(trial.year))
 
-  // No figure in the ranking comes from a trial that's unlike the farm.
+  // No figure in the ranking comes from a trial that's unlike the field.
   claim every it in result.standings {
     it.comparison == compare(result.trials, it.variety, choices.current)
   }
@@ -43,7 +44,7 @@ pub fn Report.new(archive: Archive, dry_years: [Year], choices: Choices) -> Repo
     choices.needs.candidates(choices.current),
   )
 
-  trials = choices.farm.similar_trials(archive, choices.likeness)
+  trials = choices.farm_at(field).similar_trials(archive, choices.likeness)
   Report {
     current: choices.current,
     needs: choices.needs,

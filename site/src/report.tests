@@ -1,4 +1,4 @@
-import ./farm { Farm }
+import ./field { home_field }
 import ./samples { archive_of, trial }
 
 test "only similar trials count, and only those of dry years count as dry" {
@@ -9,9 +9,7 @@ test "only similar trials count, and only those of dry years count as dry" {
     trial(:millfield, 2020, [(:bellwether, 700), (:drover, 730)]),
     trial(:brick_kiln, 2018, [(:bellwether, 600), (:drover, 900), (:quern, 900)]),
   ])
-  var choices = Choices()
-  choices.farm = Farm { soil: :loam, rain: 600, sown: 20 }
-  report = Report(archive, [2018, 2020], choices)
+  report = Report(archive, [2018, 2020], Choices(), home_field(:loam, 20))
 
   expect report.overall(:drover).average_gain() == 40
   expect report.dry_gain(:drover) == 60

@@ -28,5 +28,5 @@ pub fn trials_in(years: [Year], plots: List<(Variety, Yield)>) -> List<Trial> {
 
 // The example farm's report, which is against Bellwether. Years 1 to 3 are the dry ones.
 pub fn report_on(trials: [Trial], choices: Choices = Choices()) -> Report {
-  Report(archive_of(trials), [1, 2, 3], choices)
+  Report(archive_of(trials), [1, 2, 3], choices, choices.fields[0])
 }

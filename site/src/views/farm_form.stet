@@ -6,7 +6,8 @@ import ../varieties { Variety }
 import ../wording { sowing_date }
 
 pub view FarmForm() {
-  live ours = finder.chosen.farm
+  live ours = finder.ours
+  live id = finder.chosen_field.id
 
   <section class="panel farm" aria-labelledby="farm-title">
     <h2 id="farm-title">"Your farm"</h2>
@@ -17,7 +18,7 @@ pub view FarmForm() {
           <button
             class="plain soil-{soil.name}"
             aria-pressed={soil == @ours.soil}
-            on.click={finder.set_soil(soil)}
+            on.click={finder.change_field(@id, :soil(soil))}
           >
             <span class="swatch"></span>
             {soil.label}
@@ -47,7 +48,7 @@ pub view FarmForm() {
         min="0"
         max={last_sowing_day}
         value={@ours.sown}
-        on.input={finder.set_sowing(value)}
+        on.input={finder.change_field(@id, :sown(value))}
       />
     </label>
     <label>

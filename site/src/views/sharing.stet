@@ -24,7 +24,7 @@ pub view ShareButton() {
 }
 
 fn may_replace(own: Choices) -> Bool {
-  farm = own.farm
+  farm = own.farm_at(own.fields[0])
   await dialog.confirm(
     "Replace your saved farm?",
     detail: "Yours is {farm.soil.label.lower_ascii()} with {farm.rain} mm of rain, sown {sowing_date(farm.sown)}, growing {own.current.label}. Its match, filters and finalists would go too, and there's no undo.",

@@ -101,7 +101,7 @@ fn summary_of(site: Site) -> Text {
 // Clicking the ground is a shortcut, and the form does the same from a keyboard. The wheels lie
 // over the ground and not inside it, so a press that begins on one never reaches it.
 view Band(soil: Soil) {
-  live ours = finder.chosen.farm
+  live ours = finder.ours
   live likeness = finder.chosen.likeness
 
   <div class="band soil-{soil.name}">
@@ -133,7 +133,7 @@ view Wheel(site: Site) {
     id="site-{site.name}"
     class="wheel"
     role="presentation"
-    class.near={finder.chosen.farm.is_like_site(site, finder.chosen.likeness)}
+    class.near={finder.ours.is_like_site(site, finder.chosen.likeness)}
     style.left="{percent_across(site.usual_rain)}%"
     data-tip={summary_of(site)}
     on.click={@pressed = site}

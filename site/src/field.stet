@@ -1,0 +1,38 @@
+// One of a farm's fields.
+import unicode
+import ./sites { Soil }
+import ./trials { SowingDay }
+
+pub const longest_name = 24
+pub const most_hectares = 500
+
+pub type FieldName = Text where 1 <= it.char_count() <= longest_name and unicode.trim(it) == it
+pub type Hectares = Int where 1 <= it <= most_hectares
+
+// A field is known by its id, since another tab can change its name and its place in the list.
+pub data Field { key id: Int, name: FieldName, area: Hectares, soil: Soil, sown: SowingDay }
+
+// The only field of the example farm, or of one that was described before there were fields.
+pub fn home_field(soil: Soil, sown: SowingDay) -> Field {
+  Field { id: 0, name: "Home", area: 20, soil, sown }
+}
+
+pub type FieldChange = name(FieldName) | area(Hectares) | soil(Soil) | sown(SowingDay)
+
+pub fn Field.changed(self, change: FieldChange) -> Field {
+  match change {
+    :name(name) => Field { ..self, name }
+    :area(area) => Field { ..self, area }
+    :soil(soil) => Field { ..self, soil }
+    :sown(sown) => Field { ..self, sown }
+  }
+}
+
+// The key also matches ß with SS, and an accent however it was typed. Saved names are only held to
+// the first test, since reading them has to be proved not to panic.
+pub fn is_same_name(one: Str, other: Str) -> Bool {
+  unicode.equals_no_case(one, other) or unicode.name_key(one) == unicode.name_key(other)
+}
+
+expect is_same_name("Église", "éGLISE") and not is_same_name("Église", "Eglise")
+expect is_same_name("Große", "GROSSE") and is_same_name("Pré", "Pre\u{301}")
