@@ -53,7 +53,7 @@ button.straw { border: none; background: var(--straw); color: var(--on-straw); f
 .overview > :last-child { flex: 3 1 27rem; }
 
 @media screen and (min-width: 60.01rem) and (min-height: 42rem) {
-  .workspace > aside { position: sticky; top: 1rem; }
+  .workspace > aside { position: sticky; top: 1rem; max-height: calc(100dvh - 2rem); overflow-y: auto; }
 }
 
 @media (max-width: 60rem) {

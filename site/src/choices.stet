@@ -2,7 +2,7 @@
 import json { Json }
 import unicode
 import ./farm { Farm, Likeness, Rainfall }
-import ./field { Field, FieldChange, home_field, is_same_name }
+import ./field { Field, FieldChange, home_field, is_same_name, unused_name }
 import ./needs { Needs }
 import ./varieties { Variety }
 
@@ -89,7 +89,7 @@ pub fn Choices.farm_at(self, field: Field) -> Farm {
 
 pub fn Choices.field(self, id: Int) -> Field? { @fields.first_where(it => it.id == id) }
 
-pub type FieldRefusal = gone | name_taken
+pub type FieldRefusal = gone | name_taken | no_room | only_field
 
 spec fn has_field(fields: [Field], id: Int) -> Bool {
   any it in fields { it.id == id }
@@ -116,6 +116,33 @@ pub fn Choices.change_field(edit self, id: Int, change: FieldChange) {
   }
 
   @fields[position] = @fields[position].changed(change)
+}
+
+// Adds a copy of the field whose id is `original`.
+pub fn Choices.add_field(edit self, original: Int, id: Int) {
+  require not @fields.any(it => it.id == id)
+  claim succeeds == (has_field(old @fields, original) and old @fields.size < 8)
+  claim if fails { self == old self }
+  claim self == Choices { ..old self, fields: @fields }
+  claim if succeeds {
+    added = @fields[@fields.size - 1]
+    @fields == old @fields + [added]
+      and any it in old @fields { it.id == original and added == Field { ..it, id, name: added.name } }
+  }
+
+  copied = @field(original) else fail FieldRefusal.gone
+  if @fields.size == most_fields { fail FieldRefusal.no_room }
+  @fields.push(Field { ..copied, id, name: unused_name(@fields) })
+}
+
+pub fn Choices.remove_field(edit self, id: Int) {
+  claim succeeds == (has_field(old @fields, id) and old @fields.size > 1)
+  claim if fails { self == old self } else { @fields == (old @fields).filter(it => it.id != id) }
+  claim self == Choices { ..old self, fields: @fields }
+
+  position = @fields.find_where(it => it.id == id) else fail FieldRefusal.gone
+  if @fields.size == 1 { fail FieldRefusal.only_field }
+  _ = @fields.remove(position)
 }
 
 // A variety can't be a finalist against itself.

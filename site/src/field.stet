@@ -34,5 +34,17 @@ pub fn is_same_name(one: Str, other: Str) -> Bool {
   unicode.equals_no_case(one, other) or unicode.name_key(one) == unicode.name_key(other)
 }
 
+pub fn unused_name(fields: [Field]) -> FieldName {
+  claim every it in fields { not is_same_name(it.name, result) }
+
+  var number = fields.size + 1
+  loop {
+    name = FieldName("Field {number}")
+    if not fields.any(it => is_same_name(it.name, name)) { return name }
+    number += 1
+  }
+}
+
+expect unused_name([home_field(:loam, 0).changed(:name("FIELD 2"))]) == "Field 3"
 expect is_same_name("Église", "éGLISE") and not is_same_name("Église", "Eglise")
 expect is_same_name("Große", "GROSSE") and is_same_name("Pré", "Pre\u{301}")

@@ -3,9 +3,10 @@
 import json
 import router
 import storage
-import ./choices { Choices }
+import widgets/toasts
+import ./choices { Choices, FieldRefusal, most_fields }
 import ./farm { Likeness, Rainfall }
-import ./field { FieldChange }
+import ./field { Field, FieldChange }
 import ./made_up { made_up_archive }
 import ./needs { Needs }
 import ./published { published_table }
@@ -23,6 +24,9 @@ const saved_key = "choices"
 
 live saved = storage.slot(saved_key, Choices())
 
+// Each tab has its own chosen field, so that one can't turn another's form to a different field.
+live chosen_id = storage.slot("field", Int(0), area: :session, shows_notice: false)
+
 // A farm from someone's link is kept in the address, along with any changes to it. So it never
 // overwrites the family's own, and it outlasts a reload.
 live visited = linked_choices()
@@ -32,7 +36,8 @@ pub live is_link_broken = router.query("farm") is not none and @visited is none
 pub live is_saved_unreadable = @saved.is_unreadable
 
 pub live chosen = @visited else @saved.value
-pub live chosen_field = @chosen.fields[0]
+pub live chosen_field = @chosen.field(@chosen_id.value) else @chosen.fields[0]
+pub live has_several_fields = @chosen.fields.size > 1
 pub live ours = @chosen.farm_at(@chosen_field)
 pub live found = Report(@archive, @dry_years, @chosen, @chosen_field)
 
@@ -75,14 +80,49 @@ fn change<E>(make_change: pure fn(edit Choices) fails E) fails E {
   router.replace(link_to(theirs))
 }
 
+table sentence_for(refusal: FieldRefusal) -> Text {
+  :gone => "That field was removed in another tab."
+  :name_taken => "Another field already has that name."
+  :no_room => "A farm can't have more than {most_fields} fields."
+  :only_field => "A farm's only field can't be removed."
+}
+
+// Says why, and returns false, if the change is refused.
+fn try_change(make_change: pure fn(edit Choices) fails FieldRefusal) -> Bool {
+  change(make_change) catch refusal {
+    toasts.show(sentence_for(refusal), kind: :error)
+    return false
+  }
+
+  true
+}
+
+// Ids are random, so that a new field never gets that of one which another tab still shows.
+fn new_id() -> Int { Random.below(1_000_000_000_000_000) }
+
+pub fn choose_field(id: Int) { @chosen_id.set(id) }
+
+// This sees what another tab has saved, even if this one hasn't yet heard of it.
+pub fn newest_field(id: Int) -> Field? {
+  @saved.read_again()
+  @chosen.field(id)
+}
+
+pub fn add_field() {
+  (original, id) = (@chosen_field.id, new_id())
+  if try_change(it => it.add_field(original, id)) { choose_field(id) }
+}
+
+pub fn remove_field(id: Int) { _ = try_change(it => it.remove_field(id)) }
+
 // Each of these sets only its own part, since another tab may just have saved the rest.
-pub fn change_field(id: Int, part: FieldChange) { change(it => it.change_field(id, part)) }
+pub fn change_field(id: Int, part: FieldChange) { _ = try_change(it => it.change_field(id, part)) }
 
 pub fn set_rain(rain: Rainfall) { change(it => it.rain = rain) }
 
 pub fn move_farm(soil: Soil, rain: Rainfall) {
   id = @chosen_field.id
-  change(it => {
+  _ = try_change(it => {
     it.change_field(id, :soil(soil))
     it.rain = rain
   })

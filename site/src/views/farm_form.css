@@ -1,4 +1,6 @@
-.farm { display: grid; gap: 1.25rem; }
+.farm { display: grid; grid-template-columns: minmax(0, 1fr); gap: 0.85rem; }
+header { display: flex; align-items: center; justify-content: space-between; gap: 0.5rem; outline: none; }
+h3 { padding-top: 0.75rem; border-top: 1px solid var(--border); font-size: 1.05rem; }
 fieldset { display: grid; gap: 0.5rem; }
 legend { font-size: inherit; font-weight: 500; }
 input[type="range"], select { width: 100%; }

@@ -4,13 +4,16 @@ import ../sites { Soil }
 import ../trials { last_sowing_day }
 import ../varieties { Variety }
 import ../wording { sowing_date }
+import ./field_form { AddField, FieldDetails, FieldPicker }
 
 pub view FarmForm() {
   live ours = finder.ours
   live id = finder.chosen_field.id
 
   <section class="panel farm" aria-labelledby="farm-title">
-    <h2 id="farm-title">"Your farm"</h2>
+    <header tabindex="-1"><h2 id="farm-title">"Your farm"</h2><AddField/></header>
+    if finder.has_several_fields { <FieldPicker/> }
+    <FieldDetails/>
     <fieldset>
       <legend>"Soil"</legend>
       <div class="soils">
@@ -27,6 +30,19 @@ pub view FarmForm() {
       </div>
     </fieldset>
     <label>
+      <span class="reading">"Sowing time" <b>{sowing_date(@ours.sown)}</b></span>
+      <input
+        type="range"
+        aria-label="Sowing time"
+        aria-valuetext={sowing_date(@ours.sown)}
+        min="0"
+        max={last_sowing_day}
+        value={@ours.sown}
+        on.input={finder.change_field(@id, :sown(value))}
+      />
+    </label>
+    if finder.has_several_fields { <h3>"For all your fields"</h3> }
+    <label>
       <span class="reading">"Rain in a usual year" <b>"{@ours.rain} mm"</b></span>
       <input
         type="range"
@@ -37,18 +53,6 @@ pub view FarmForm() {
         step="10"
         value={@ours.rain}
         on.input={finder.set_rain(value)}
-      />
-    </label>
-    <label>
-      <span class="reading">"Sowing time" <b>{sowing_date(@ours.sown)}</b></span>
-      <input
-        type="range"
-        aria-label="Sowing time"
-        aria-valuetext={sowing_date(@ours.sown)}
-        min="0"
-        max={last_sowing_day}
-        value={@ours.sown}
-        on.input={finder.change_field(@id, :sown(value))}
       />
     </label>
     <label>

@@ -1,0 +1,63 @@
+// The part of the farm's form that adds, chooses and removes its fields.
+import icons { Icon }
+import widgets/dialog
+import ../choices { most_fields }
+import ../finder
+
+pub view AddField() {
+  if finder.chosen.fields.size < most_fields {
+    <button class="small" on.click={finder.add_field()}>
+      <Icon name={icons.plus}/>"Add a field"
+    </button>
+  } else {
+    <small class="muted">"{most_fields} fields is the most."</small>
+  }
+}
+
+pub view FieldPicker() {
+  <div class="fields" role="group" aria-label="Your fields">
+    for field in finder.chosen.fields {
+      <button
+        aria-pressed={field.id == finder.chosen_field.id}
+        on.click={finder.choose_field(field.id)}
+      >
+        {field.name}
+      </button>
+    }
+  </div>
+}
+
+action ask_and_remove(id: Int) {
+  skip if running
+
+  // If another tab renames the field while the question is open, the yes was about another name.
+  var agreed: Text? = none
+  while finder.newest_field(id) is some(field) and field.name != agreed {
+    is_sure = await dialog.confirm(
+      "Remove {field.name}?",
+      detail: "Its area, soil and sowing time would go, and there's no undo.",
+      accept: "Remove it",
+      is_destructive: true,
+    )
+    if not is_sure { return }
+    agreed = field.name
+  }
+
+  finder.remove_field(id)
+}
+
+pub view FieldDetails() {
+  live field = finder.chosen_field
+
+  <div class="details" tabindex="-1">
+    if finder.has_several_fields {
+      <button
+        class="ghost icon"
+        aria-label="Remove {@field.name}"
+        on.click={ask_and_remove(@field.id)}
+      >
+        <Icon name={icons.trash_2}/>
+      </button>
+    }
+  </div>
+}

@@ -1,0 +1,114 @@
+import json
+import test_tabs { BrowserTab, css, open_tab }
+import ../choices { Choices }
+import ../samples { four_fields }
+import ./steps { choose, open_saved, saved_fields }
+
+with test_tabs
+
+fn names(tab: BrowserTab) -> List<Text> { tab.texts(css(".fields button")) }
+
+fn chosen_name(tab: BrowserTab) -> Text { tab.texts(css(`.fields [aria-pressed="true"]`)).join("") }
+
+test "a new field comes last, copies the chosen one and becomes chosen" {
+  tab = open_saved(four_fields())
+  choose(tab, "Heath")
+  tab.click("Add a field")
+  expect chosen_name(tab) == "Field 5"
+  expect saved_fields(tab)[3..] == ["Church 30 loam Oct 20", "Field 5 25 sand Nov 5"]
+}
+
+test "four more fields can be added, and a ninth can't" {
+  tab = open_saved(four_fields())
+  for _ in 0..4 { tab.click("Add a field") }
+  expect names(tab)[4..] == ["Field 5", "Field 6", "Field 7", "Field 8"]
+  expect not tab.is_visible("Add a field") and tab.is_visible("8 fields is the most.")
+}
+
+test "the verdict follows the chosen field, which is the tab's own and outlasts a reload" {
+  (tab, other) = (open_saved(four_fields()), open_tab("/"))
+  choose(tab, "Brook")
+  tab.reload()
+  expect tab.is_visible("Marlpit leads") and tab.is_visible("+0.67 t/ha")
+  expect chosen_name(other) == "Home"
+  choose(tab, "Home")
+  expect tab.is_visible("Goldspur leads")
+}
+
+test "a farm's only field can't go" {
+  tab = open_tab("/")
+  expect not tab.is_visible("Remove Home")
+  tab.click("Add a field")
+  choose(tab, "Home")
+  tab.click("Remove Home")
+
+  other = open_tab("/")
+  choose(other, "Field 2")
+  other.click("Remove Field 2")
+  other.click("Remove it")
+  tab.click("Remove it")
+  expect saved_fields(tab) == ["Home 20 loam Oct 15"]
+  expect tab.is_visible("A farm's only field can't be removed.")
+}
+
+test "removing a field asks first, and another tab goes on with its own" {
+  (first, second) = (open_saved(four_fields()), open_tab("/"))
+  choose(first, "Heath")
+  second.click("Remove Home")
+  expect second.is_visible("Remove Home?")
+  second.click("Cancel")
+  expect second.stored(:local, "choices") == json.encode(four_fields())
+
+  second.click("Remove Home")
+  second.click("Remove it")
+  first.click("Clay loam")
+  first.reload()
+  expect names(first) == ["Heath", "Brook", "Church"]
+  expect saved_fields(first)
+    == ["Heath 25 clay_loam Nov 5", "Brook 40 clay Oct 25", "Church 30 loam Oct 20"]
+}
+
+test "a tab that hasn't heard of a removal changes the field that it shows, or none" {
+  (name, soil) = each(("Heath", "clay_loam"), ("Home", "sand"))
+  tab = open_saved(four_fields())
+  choose(tab, name)
+  var newer = four_fields()
+  newer.remove_field(0)
+  tab.store(:local, "choices", json.encode(newer), is_heard: false)
+  tab.click("Clay loam")
+  expect saved_fields(tab)
+    == ["Heath 25 {soil} Nov 5", "Brook 40 clay Oct 25", "Church 30 loam Oct 20"]
+  expect tab.is_visible("That field was removed in another tab.") == (name == "Home")
+  expect names(tab) == ["Heath", "Brook", "Church"]
+}
+
+test "a yes never removes a field that has taken the place of the one asked about" {
+  (tab, other) = (open_saved(four_fields()), open_tab("/"))
+  tab.click("Add a field")
+  tab.click("Remove Field 5")
+  choose(other, "Field 5")
+  other.click("Remove Field 5")
+  other.click("Remove it")
+  other.click("Add a field")
+  tab.click("Remove it")
+  expect names(tab) == ["Home", "Heath", "Brook", "Church", "Field 5"]
+}
+
+test "a field that's renamed while the question is open gets a new question" {
+  tab = open_saved(four_fields())
+  tab.click("Remove Home")
+  var newer = four_fields()
+  newer.change_field(0, :name("Yard"))
+  tab.store(:local, "choices", json.encode(newer), is_heard: each(true, false))
+  tab.click("Remove it")
+  expect tab.is_visible("Remove Yard?") and saved_fields(tab).size == 4
+}
+
+test "fields can be added and removed in a browser that won't save them" {
+  tab = open_tab("/")
+  tab.set_storage_full(true)
+  for _ in 0..2 { tab.click("Add a field") }
+  tab.click("Remove Field 3")
+  tab.click("Remove it")
+  expect names(tab) == ["Home", "Field 2"]
+}
