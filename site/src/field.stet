@@ -9,6 +9,10 @@ pub const most_hectares = 500
 pub type FieldName = Text where 1 <= it.char_count() <= longest_name and unicode.trim(it) == it
 pub type Hectares = Int where 1 <= it <= most_hectares
 
+pub fn read_name(typed: Str) -> FieldName? { FieldName.of(unicode.trim(typed)) }
+
+pub fn read_area(typed: Str) -> Hectares? { Hectares.of(try unicode.trim(typed).to_int()) }
+
 // A field is known by its id, since another tab can change its name and its place in the list.
 pub data Field { key id: Int, name: FieldName, area: Hectares, soil: Soil, sown: SowingDay }
 
@@ -45,6 +49,9 @@ pub fn unused_name(fields: [Field]) -> FieldName {
   }
 }
 
+expect read_name(" Long Acre\u{a0}") == "Long Acre" and read_name("  ") is none
+expect read_name("é".repeat(24)) is not none and read_name("e".repeat(25)) is none
+expect read_area("1") == 1 and read_area(" 500 ") == 500
 expect unused_name([home_field(:loam, 0).changed(:name("FIELD 2"))]) == "Field 3"
 expect is_same_name("Église", "éGLISE") and not is_same_name("Église", "Eglise")
 expect is_same_name("Große", "GROSSE") and is_same_name("Pré", "Pre\u{301}")

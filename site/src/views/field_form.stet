@@ -1,8 +1,10 @@
-// The part of the farm's form that adds, chooses and removes its fields.
+// The part of the farm's form that adds, chooses, renames and removes its fields.
 import icons { Icon }
 import widgets/dialog
 import ../choices { most_fields }
+import ../field { Field, longest_name, most_hectares, read_area, read_name }
 import ../finder
+import ./entry { Entry, refuse }
 
 pub view AddField() {
   if finder.chosen.fields.size < most_fields {
@@ -46,10 +48,24 @@ action ask_and_remove(id: Int) {
   finder.remove_field(id)
 }
 
+fn rename(id: Int, typed: Str) {
+  name =
+    read_name(typed) else return refuse("A field's name must have 1 to {longest_name} characters.")
+  finder.change_field(id, :name(name))
+}
+
+fn resize(id: Int, typed: Str) {
+  area = read_area(typed)
+    else return refuse("A field's area must be 1 to {most_hectares} whole hectares.")
+  finder.change_field(id, :area(area))
+}
+
 pub view FieldDetails() {
   live field = finder.chosen_field
 
   <div class="details" tabindex="-1">
+    // The key drops half-typed text if another tab removes the field, so the next can't get it.
+    <NameAndArea field={@field} key={@field.id}/>
     if finder.has_several_fields {
       <button
         class="ghost icon"
@@ -60,4 +76,14 @@ pub view FieldDetails() {
       </button>
     }
   </div>
+}
+
+view NameAndArea(field: Field) {
+  <Entry label="Field name" text={field.name} on.entry={rename(field.id, value)}/>
+  <Entry
+    label="Hectares"
+    text="{field.area}"
+    inputmode="numeric"
+    on.entry={resize(field.id, value)}
+  />
 }

@@ -1,8 +1,8 @@
 import json
-import test_tabs { BrowserTab, css, open_tab }
+import test_tabs { BrowserTab, css, open_blank_tab, open_tab }
 import ../choices { Choices }
 import ../samples { four_fields }
-import ./steps { choose, open_saved, saved_fields }
+import ./steps { choose, enter, open_saved, saved_fields }
 
 with test_tabs
 
@@ -111,4 +111,88 @@ test "fields can be added and removed in a browser that won't save them" {
   tab.click("Remove Field 3")
   tab.click("Remove it")
   expect names(tab) == ["Home", "Field 2"]
+}
+
+test "the four fields can be entered by hand" {
+  tab = open_tab("/")
+  expect tab.value("Field name") == "Home" and tab.value("Hectares") == "20"
+  for (name, area, soil, sown) in [
+    (" Heath ", "25", "Sand", "46"), ("Brook", "40", "Clay", "35"), ("Church", "30", "Loam", "30"),
+  ] {
+    tab.click("Add a field")
+    tab.type("Field name", name)
+    tab.type("Hectares", area)
+    tab.click(soil)
+    tab.type("Sowing time", sown)
+  }
+
+  expect saved_fields(tab) == [
+    "Home 20 loam Oct 15",
+    "Heath 25 sand Nov 5",
+    "Brook 40 clay Oct 25",
+    "Church 30 loam Oct 20",
+  ]
+}
+
+test "a bad name or area is refused with a sentence, and the last good one stands" {
+  set_time_limit(120s)
+  tab = open_saved(four_fields())
+  choose(tab, "Heath")
+  (bad_name, bad_area) = (
+    "A field's name must have 1 to 24 characters.",
+    "A field's area must be 1 to 500 whole hectares.",
+  )
+  for (label, typed, sentence) in [
+    ("Field name", " brook ", "Another field already has that name."),
+    ("Field name", "", bad_name),
+    ("Field name", "The far side of the river", bad_name),
+    ("Hectares", "0", bad_area),
+    ("Hectares", "501", bad_area),
+    ("Hectares", "12.5", bad_area),
+    ("Hectares", "", bad_area),
+  ] {
+    enter(tab, label, typed)
+    expect tab.is_visible(sentence)
+    expect tab.value("Field name") == "Heath" and tab.value("Hectares") == "25"
+    expect tab.stored(:local, "choices") == json.encode(four_fields())
+    tab.click("Dismiss")
+  }
+
+  enter(tab, "Field name", "HEATH")
+  expect chosen_name(tab) == "HEATH"
+}
+
+test "an entry goes to the field that it was typed for, when a click or a tap chooses another" {
+  tab = open_blank_tab()
+  tab.add_touch_screen()
+  tab.visit("/")
+  tab.store(:local, "choices", json.encode(four_fields()))
+  tab.type("Hectares", "77")
+  if each(true, false) { tab.tap("Heath") } else { tab.click("Heath") }
+  expect saved_fields(tab)[..2] == ["Home 77 loam Oct 15", "Heath 25 sand Nov 5"]
+  expect tab.value("Hectares") == "25"
+}
+
+test "half-typed text never reaches the next field, when another tab removes its own" {
+  tab = open_saved(four_fields())
+  tab.click("Add a field")
+  tab.type("Hectares", "77")
+  tab.store(:local, "choices", json.encode(four_fields()))
+  tab.press("enter")
+  tab.click("Finalists")
+  expect tab.value("Hectares") == "20" and saved_fields(tab)[0] == "Home 20 loam Oct 15"
+}
+
+test "a name that another tab has just used is refused" {
+  tab = open_tab("/")
+  tab.store(:local, "choices", json.encode(four_fields()), is_heard: false)
+  enter(tab, "Field name", "Church")
+  expect names(tab) == ["Home", "Heath", "Brook", "Church"]
+}
+
+// It was 548 pixels high before there were fields.
+test "with one field, the form is nearly as short as it was" {
+  tab = open_tab("/")
+  tab.resize(1280, 800)
+  expect tab.bounding_box(css(".farm")).height < 600.0
 }

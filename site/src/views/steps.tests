@@ -28,3 +28,8 @@ pub fn saved_choices(tab: BrowserTab) -> Choices {
 pub fn saved_fields(tab: BrowserTab) -> List<Text> {
   saved_choices(tab).fields.map(it => "{it.name} {it.area} {it.soil.name} {sowing_date(it.sown)}")
 }
+
+pub fn enter(tab: BrowserTab, label: Str, text: Str) {
+  tab.type(label, text)
+  tab.press("enter")
+}

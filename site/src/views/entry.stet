@@ -1,0 +1,12 @@
+import widgets/toasts
+
+// A box whose text only counts at Enter, or on leaving it, so that typing 501 never saves 50 on the
+// way. It then shows `text` again, which is the last good value if the entry was refused.
+pub view Entry(label: Str, text: Str, on.entry: Text, ...input) {
+  <label>
+    {label}
+    <input autocomplete="off" enterkeyhint="done" value={text} on.change={on.entry(value)} .../>
+  </label>
+}
+
+pub fn refuse(sentence: Str) { toasts.show(sentence, kind: :error) }
