@@ -17,7 +17,7 @@
 }
 
 body { background: var(--paper); }
-h1, h2, h3, p { margin: 0; }
+h1, h2, h3, p { margin: 0; overflow-wrap: anywhere; }
 h2, h3 { font-family: var(--font-heading); }
 h2 { font-size: 1.45rem; }
 

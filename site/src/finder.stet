@@ -38,6 +38,11 @@ pub live is_saved_unreadable = @saved.is_unreadable
 pub live chosen = @visited else @saved.value
 pub live chosen_field = @chosen.field(@chosen_id.value) else @chosen.fields[0]
 pub live has_several_fields = @chosen.fields.size > 1
+
+// What to call the chosen field. A farm's only field needs no naming.
+pub live field_name: Text? = if @has_several_fields { @chosen_field.name } else { none }
+pub live on_field = if @field_name is some(name) { " on {name}" } else { "" }
+
 pub live ours = @chosen.farm_at(@chosen_field)
 pub live found = Report(@archive, @dry_years, @chosen, @chosen_field)
 

@@ -196,3 +196,36 @@ test "with one field, the form is nearly as short as it was" {
   tab.resize(1280, 800)
   expect tab.bounding_box(css(".farm")).height < 600.0
 }
+
+test "with several fields, each part of the page says which it's about" {
+  tab = open_saved(four_fields())
+  choose(tab, "Brook")
+  expect tab.texts(css(".atlas h2"))[0].starts_with("Brook resembles ")
+  expect tab.texts(css(".eyebrow"))[0].lower_ascii() == "on fields like brook"
+  expect tab.is_visible("Ranked against Bellwether on Brook")
+  expect tab.texts(css(".ranked .name"))[0] == "Marlpit"
+
+  tab.click("Finalists")
+  tab.click("Compare the leaders")
+  expect tab.has_text(css(".legend"), "Gains on Brook") and tab.is_visible("Head to head on Brook")
+  expect tab.texts(css("[data-variety=marlpit] .figures dd"))[0] == "+0.67"
+  tab.click("See Marlpit's trials")
+  expect tab.is_visible("Marlpit beside Bellwether on Brook")
+  tab.click("Close dialog")
+  tab.click("Why averages mislead")
+  expect tab.has_text(css(".key"), "Your ranks are those on Brook.")
+}
+
+test "a click on the map's ground sets the chosen field's soil, and the whole farm's rain" {
+  tab = open_saved(four_fields())
+  choose(tab, "Heath")
+  ground = css(".soil-clay_loam .ground")
+  tab.point_at(ground, tab.bounding_box(ground).width / 2.0, 2.0)
+  tab.pointer_down()
+  tab.pointer_up()
+
+  var wanted = four_fields()
+  wanted.change_field(1, :soil(:clay_loam))
+  wanted.rain = 700
+  expect tab.stored(:local, "choices") == json.encode(wanted)
+}

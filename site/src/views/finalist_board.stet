@@ -16,7 +16,7 @@ pub view FinalistBoard() {
     <NoFinalists/>
   } else {
     <p class="muted legend">
-      "Gains are in t/ha over {finder.found.current.label}, which is the gray stalk. The driest years were {@dry_years}."
+      "Gains{finder.on_field} are in t/ha over {finder.found.current.label}, which is the gray stalk. The driest years were {@dry_years}."
     </p>
     <div class="cards">
       for variety in @picked { <FinalistCard variety={variety} reach={@reach}/> }
@@ -29,7 +29,7 @@ view NoFinalists() {
   <section class="panel invitation">
     <h2>"No finalists yet"</h2>
     <p class="muted">
-      "Check up to {most_finalists} varieties in the ranking to see them side by side."
+      "Check up to {most_finalists} varieties in the ranking to see them side by side{finder.on_field}."
     </p>
     if not finder.found.ranked().is_empty() {
       <button class="primary" on.click={finder.pick_leaders()}>"Compare the leaders"</button>
@@ -40,7 +40,7 @@ view NoFinalists() {
 view HeadToHead() {
   <section class="panel stack">
     <hgroup>
-      <h2>"Head to head"</h2>
+      <h2>"Head to head{finder.on_field}"</h2>
       <p>
         "Each finalist met {finder.found.current.label} in different trials. Here's how they did in the ones that they shared with each other."
       </p>

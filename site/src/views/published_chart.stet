@@ -34,6 +34,7 @@ pub view PublishedChart() {
     </div>
     <p class="muted key">
       "A dot is a year that the variety was on trial. The bars are each year's average harvest, and the driest years are shaded. The wheat you grow now has no rank, and nor has one with too few trials or one that your filters hide."
+      if finder.field_name is some(name) { " Your ranks are those on {name}." }
     </p>
   </section>
 }

@@ -34,7 +34,7 @@ pub view RankingTables() {
   if not @ranked.is_empty() {
     <section class="panel stack ranked">
       <hgroup>
-        <h2>"Ranked against {@current}"</h2>
+        <h2>"Ranked against {@current}{finder.on_field}"</h2>
         <p>
           "Each dot is a trial that grew both. The thin line is {@current}, and the thick one is the average gain. Click a name to see its trials."
         </p>
@@ -45,7 +45,7 @@ pub view RankingTables() {
   if not @unranked.is_empty() {
     <section class="panel stack unranked">
       <hgroup>
-        <h2>"Too few trials to rank"</h2>
+        <h2>"Too few trials to rank{finder.on_field}"</h2>
         <p>
           "These grew beside {@current} in fewer than {fewest_to_rank} trials like yours, so their figures may be luck."
         </p>

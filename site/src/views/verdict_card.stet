@@ -16,7 +16,7 @@ live current = finder.found.current.label
 pub view VerdictCard() {
   <section class="panel verdict">
     <p class="eyebrow">
-      "On fields like yours"
+      "On fields like {finder.field_name else "yours"}"
       if finder.chosen.needs != Needs {} { ", with filters" }
     </p>
     <div class="answer" role="status">
