@@ -145,6 +145,16 @@ pub fn Choices.remove_field(edit self, id: Int) {
   _ = @fields.remove(position)
 }
 
+pub fn Choices.with_ids_from(self, first: Int) -> Choices {
+  claim result == Choices { ..self, fields: result.fields } and result.fields.size == @fields.size
+  claim every i, it in @fields { result.fields[i] == Field { ..it, id: result.fields[i].id } }
+
+  Choices { ..self, fields: List.filled_by(@fields.size, i => Field { ..@fields[i], id: first + i }) }
+}
+
+// Nobody sees a field's id, so it doesn't make two farms differ.
+pub fn Choices.looks_like(self, other: Choices) -> Bool { @with_ids_from(0) == other.with_ids_from(0) }
+
 // A variety can't be a finalist against itself.
 pub fn Choices.grow(edit self, variety: Variety) {
   claim @current == variety

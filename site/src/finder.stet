@@ -57,13 +57,16 @@ pub fn go_home() { router.step("/") }
 pub fn choices_at_stake() -> Choices? {
   // The slot may hold what it failed to save, or not have heard of another tab's save.
   own = try json.try_decode<Choices>(try Storage.get(:local, saved_key))
-  if own == @chosen { none } else { own }
+  if own.looks_like(@chosen) { none } else { own }
 }
 
 // Returns false if the browser wouldn't save it.
 pub fn keep_visited_farm() -> Bool {
   own = copy @saved.value
-  @saved.set(@chosen)
+
+  // With new ids, another tab can't take one of these fields for one that they replace.
+  kept = if own.looks_like(@chosen) { own } else { @chosen.with_ids_from(new_id()) }
+  @saved.set(kept)
   if @saved.has_failed {
     // A slot holds on to what it failed to save, which would hide the family's own farm.
     @saved.set(own)
@@ -71,10 +74,11 @@ pub fn keep_visited_farm() -> Bool {
   }
 
   // A slot leaves unreadable text in place if it's given the value that it already shows.
-  if @saved.is_unreadable and not Storage.set(:local, saved_key, json.encode(@chosen)) {
+  if @saved.is_unreadable and not Storage.set(:local, saved_key, json.encode(kept)) {
     return false
   }
 
+  if kept.fields.first_where(it => it.name == @chosen_field.name) is some(it) { choose_field(it.id) }
   go_home()
   true
 }

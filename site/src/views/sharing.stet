@@ -5,14 +5,19 @@ import widgets/dialog
 import widgets/toasts
 import ../choices { Choices }
 import ../finder
-import ../wording { sowing_date }
+import ../wording { joined, sowing_date }
 
 pub view ShareButton() {
   action copy_link() {
     skip if running
 
-    if await Clipboard.write("{window.origin}{finder.link_to(finder.chosen)}") {
-      toasts.show("Copied a link to this farm, with its filters and finalists.", kind: :success)
+    // Without its random ids, the same farm always has the same link.
+    link = finder.link_to(finder.chosen.with_ids_from(0))
+    if await Clipboard.write("{window.origin}{link}") {
+      toasts.show(
+        "Copied a link to this farm, with its fields, filters and finalists.",
+        kind: :success,
+      )
     } else {
       toasts.show("This browser wouldn't copy the link.", kind: :error)
     }
@@ -24,10 +29,12 @@ pub view ShareButton() {
 }
 
 fn may_replace(own: Choices) -> Bool {
-  farm = own.farm_at(own.fields[0])
+  described = own.fields.map(
+    it => "{it.name} ({it.area} ha, {it.soil.label.lower_ascii()}, sown {sowing_date(it.sown)})"
+  )
   await dialog.confirm(
     "Replace your saved farm?",
-    detail: "Yours is {farm.soil.label.lower_ascii()} with {farm.rain} mm of rain, sown {sowing_date(farm.sown)}, growing {own.current.label}. Its match, filters and finalists would go too, and there's no undo.",
+    detail: "Yours has {joined(described)}, with {own.rain} mm of rain, growing {own.current.label}. Its match, filters and finalists would go too, and there's no undo.",
     accept: "Replace it",
     is_destructive: true,
   )

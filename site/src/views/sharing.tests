@@ -1,6 +1,7 @@
 import json
 import test_tabs { BrowserTab, css, open_tab, wait }
-import ./steps { open_farm }
+import ../samples { four_fields }
+import ./steps { choose, open_farm, open_saved, saved_choices, saved_fields }
 
 with test_tabs
 
@@ -177,7 +178,7 @@ test "saving a linked farm over one's own asks first, and names what would go" {
   friend.click("Save it as mine")
   expect friend.has_text(
     css("dialog"),
-    "Yours is clay with 600 mm of rain, sown Oct 15, growing Bellwether.",
+    "Yours has Home (20 ha, clay, sown Oct 15), with 600 mm of rain, growing Bellwether.",
   )
   friend.click("Cancel")
   expect friend.is_visible("Ranked against Drover") and friend.is_visible(css(".notice"))
@@ -211,6 +212,8 @@ test "it asks just when readable choices are saved, and differ in any way" {
     (none, false),
     (`{"current":"barley"}`, false),
     (json.encode(json.decode<Choices>(linked)), false),
+    (json.encode(json.decode<Choices>(linked).with_ids_from(7)), false),
+    (json.encode(json.decode<Choices>(linked)).replace("Home", "Yard"), true),
     (`{}`, true),
     (`{"current":"drover","likeness":"broad"}`, true),
     (`{"current":"drover","needs":{"rust":7}}`, true),
@@ -228,7 +231,7 @@ test "it asks just when readable choices are saved, and differ in any way" {
       tab.click("Replace it")
     }
 
-    expect tab.stored(:local, "choices") == json.encode(json.decode<Choices>(linked))
+    expect saved_choices(tab).with_ids_from(0) == json.decode<Choices>(linked)
     expect tab.is_visible("Ranked against Drover") and not tab.is_visible(css(".notice"))
   }
 }
@@ -239,7 +242,10 @@ test "a farm that another tab saves while the question is open gets its own ques
   other = open_tab("/", browser: "friend")
   other.click("Clay loam")
   friend.click("Replace it")
-  expect friend.has_text(css("dialog"), "Yours is clay loam with 600 mm")
+  expect friend.has_text(
+    css("dialog"),
+    "Yours has Home (20 ha, clay loam, sown Oct 15), with 600 mm",
+  )
   expect other.attribute("Clay loam", "aria-pressed") == "true"
   friend.click("Replace it")
   expect other.attribute("Sand", "aria-pressed") == "true"
@@ -252,4 +258,61 @@ test "a failed save doesn't make the example count as a saved farm" {
   friend.set_storage_full(false)
   friend.click("Save it as mine")
   expect not friend.is_visible(css("dialog")) and friend.address() == "/"
+}
+
+test "the question names each field that would go" {
+  tab = open_saved(four_fields())
+  link: Href = "/?farm={`{}`}"
+  tab.visit(link)
+  tab.click("Save it as mine")
+  expect tab.has_text(
+    css("dialog"),
+    "Home (20 ha, loam, sown Oct 15), Heath (25 ha, sand, sown Nov 5), Brook (40 ha, clay, sown Oct 25) and Church (30 ha, loam, sown Oct 20)",
+  )
+}
+
+test "a linked farm's fields can be changed without saving them, and then kept" {
+  link: Href = "/?farm={json.encode(four_fields())}"
+  tab = open_tab(link)
+  tab.click("Remove Home")
+  tab.click("Remove it")
+  tab.click("Add a field")
+  tab.type("Field name", `Pré & "Co" #1+2%`)
+  choose(tab, "Brook")
+  tab.reload()
+  expect tab.stored(:local, "choices") is none
+
+  tab.click("Save it as mine")
+  expect tab.value("Field name") == "Brook"
+  expect saved_fields(tab) == [
+    "Heath 25 sand Nov 5",
+    "Brook 40 clay Oct 25",
+    "Church 30 loam Oct 20",
+    `Pré & "Co" #1+2% 25 sand Nov 5`,
+  ]
+}
+
+test "a yes about one's own field never removes one from a farm that has replaced it" {
+  tab = open_tab("/")
+  tab.click("Add a field")
+  choose(tab, "Home")
+  tab.click("Remove Home")
+
+  link: Href = "/?farm={json.encode(four_fields())}"
+  other = open_tab(link)
+  other.click("Save it as mine")
+  other.click("Replace it")
+  tab.click("Remove it")
+  expect saved_choices(tab).looks_like(four_fields())
+}
+
+test "a link with nine fields, or with none, is said to be unreadable" {
+  count = each(0, 8, 9)
+  strips = List.filled_by(
+    count,
+    i => json.fill(`{"id":?,"name":?,"area":5,"soil":"sand","sown":0}`, i, "Strip {i}"),
+  )
+  choices = `{"stet_version":2,"fields":[` + strips.join(",") + "]}"
+  link: Href = "/?farm={choices}"
+  expect open_tab(link).has_text(css(".notice"), "That link couldn't be read") == (count != 8)
 }
