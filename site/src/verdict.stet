@@ -105,7 +105,7 @@ spec fn beats_current(report: Report, variety: Variety) -> Bool {
   mean_gain(report.trials, variety, report.current) > 10
 }
 
-spec fn holds_up_in_drought(report: Report, variety: Variety) -> Bool {
+pub spec fn holds_up_in_drought(report: Report, variety: Variety) -> Bool {
   report.has_dry_figure(variety) and mean_gain(report.dry_trials, variety, report.current) >= -10
 }
 
@@ -156,7 +156,7 @@ pub fn fallback_for(report: Report, leader: Variety) -> Fallback? {
 }
 
 // The dry-year figure, if there is one and it's no worse than a tie.
-fn safe_dry_gain(report: Report, variety: Variety) -> Int? {
+pub fn safe_dry_gain(report: Report, variety: Variety) -> Int? {
   gain = try report.dry_gain(variety)
   if gain < -tie_margin { none } else { gain }
 }
