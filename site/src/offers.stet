@@ -18,7 +18,7 @@ pub data Offer {
   dry_gain: Int?,
   extra: Int,
   worth: Int,
-}
+} where worth > 0
 
 pub spec fn cents_of(gain: Int, area: Int, terms: Terms) -> Int {
   area * (gain * terms.grain_price - 100 * terms.seed_cost)
