@@ -4,6 +4,7 @@ import unicode
 import ./farm { Farm, Likeness, Rainfall }
 import ./field { Field, FieldChange, home_field, is_same_name, unused_name }
 import ./needs { Needs }
+import ./terms { Terms }
 import ./varieties { Variety }
 
 pub const most_fields = 8
@@ -20,6 +21,7 @@ pub type Choices {
   pub needs: Needs = Needs {},
   pub readonly current: Variety = :bellwether,
   pub readonly finalists: List<Variety> = [],
+  pub terms: Terms = Terms {},
 }
   claim 1 <= @fields.size <= most_fields
   // allow(slow-guard): there are at most eight fields.
@@ -48,6 +50,7 @@ pub Choices is Json {
       needs: old.needs,
       current: old.current,
       finalists: old.finalists,
+      terms: Terms {},
     }
   }
 }
@@ -78,7 +81,7 @@ spec fn has_same_search(one: Choices, other: Choices) -> Bool {
   one.fields == other.fields
     and one.rain == other.rain
     and one.likeness == other.likeness
-    and one.needs == other.needs
+    and one.needs == other.needs and one.terms == other.terms
 }
 
 pub fn Choices.farm_at(self, field: Field) -> Farm {

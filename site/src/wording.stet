@@ -10,6 +10,8 @@ pub fn signed_tonnes(hundredths: Int) -> Text {
   "{sign}{tonnes(hundredths)}"
 }
 
+pub fn euros(amount: Int) -> Text { "€{amount.with_commas()}" }
+
 pub fn sowing_date(day: SowingDay) -> Text {
   match day {
     0..=10 => "Sep {day + 20}"

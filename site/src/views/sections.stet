@@ -7,8 +7,9 @@ import ./filters { Filters }
 import ./finalist_board { FinalistBoard }
 import ./published_chart { PublishedChart }
 import ./ranking_tables { RankingTables }
+import ./sowing_plan { SowingPlan }
 
-type Section = ranking | finalists | published
+type Section = ranking | finalists | plan | published
 
 var open = Section.ranking
 
@@ -28,6 +29,7 @@ pub view Sections() {
         match section {
           :ranking => "Ranking"
           :finalists => if @picked.is_empty() { "Finalists" } else { "Finalists ({@picked.size})" }
+          :plan => "Sowing plan"
           :published => "Why averages mislead"
         }
       }
@@ -41,6 +43,7 @@ pub view Sections() {
         if not @picked.is_empty() { <Tray/> }
       }
       :finalists => <FinalistBoard/>
+      :plan => <SowingPlan/>
       :published => <PublishedChart/>
     }
   </tabs.Panel>

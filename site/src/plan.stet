@@ -1,0 +1,66 @@
+// The sowing plan: what each field gets, and what there is to order.
+import ./choices { Choices }
+import ./field { Field }
+import ./offers { Offer, offers_on }
+import ./report { Report }
+import ./search { best_picks, is_best, wheat_count, wheats_in, worth_of }
+import ./trials { Archive, Year }
+import ./varieties { Variety }
+
+// `offers` has the wheats that qualify on the field. With no `pick`, it keeps the current one.
+pub data Sowing { field: Field, has_ranks: Bool, offers: List<Offer>, pick: Offer? }
+
+pub data Plan { sowings: List<Sowing> }
+
+pub fn plan_for(archive: Archive, dry_years: [Year], choices: Choices) -> Plan {
+  claim result.sowings.map(it => it.field) == choices.fields
+  claim every it in result.sowings {
+    report = Report(archive, dry_years, choices, it.field)
+    it.offers == offers_on(report, it.field.area, choices.terms)
+      and it.has_ranks == any standing in report.standings { standing.rank is not none }
+  }
+
+  claim is_best(result.sowings.map(it => it.pick), result.sowings.map(it => it.offers), choices.terms.limit)
+
+  reports = choices.fields.map(field => Report(archive, dry_years, choices, field))
+  menus = List.filled_by(reports.size, i => offers_on(reports[i], choices.fields[i].area, choices.terms))
+  picks = best_picks(menus, choices.terms.limit)
+  Plan {
+    sowings: List.filled_by(reports.size, i => Sowing {
+      field: choices.fields[i],
+      has_ranks: reports[i].standings.any(it => it.rank is not none),
+      offers: menus[i],
+      pick: picks[i],
+    }),
+  }
+}
+
+pub type Reason = nothing_ranked | nothing_qualifies | limit
+
+pub fn Sowing.reason_to_keep(self) -> Reason {
+  if not @has_ranks { :nothing_ranked } else if @offers.is_empty() { :nothing_qualifies } else { :limit }
+}
+
+pub fn Plan.worth(self) -> Int { @sowings.map(it => it.pick).sum(worth_of) }
+
+// In hundredths of a tonne.
+pub fn Plan.extra(self) -> Int { @sowings.sum(it => it.pick?.extra else 0) }
+
+pub data Order { key variety: Variety, area: Int }
+
+pub fn Plan.orders(self) -> List<Order> {
+  claim result.size == wheat_count(@sowings.map(it => it.pick))
+  claim every order in result {
+    order.area == @sowings.filter(it => it.pick?.variety == order.variety).sum(it => it.field.area)
+  }
+
+  // No field is left without its seed, and no seed is bought that no field gets.
+  claim every variety: Variety {
+    result.any(it => it.variety == variety) == @sowings.any(it => it.pick?.variety == variety)
+  }
+
+  wheats_in(@sowings.map(it => it.pick)).map(variety => Order {
+    variety,
+    area: @sowings.filter(it => it.pick?.variety == variety).sum(it => it.field.area),
+  })
+}
