@@ -81,7 +81,8 @@ spec fn has_same_search(one: Choices, other: Choices) -> Bool {
   one.fields == other.fields
     and one.rain == other.rain
     and one.likeness == other.likeness
-    and one.needs == other.needs and one.terms == other.terms
+    and one.needs == other.needs
+    and one.terms == other.terms
 }
 
 pub fn Choices.farm_at(self, field: Field) -> Farm {
@@ -129,8 +130,9 @@ pub fn Choices.add_field(edit self, original: Int, id: Int) {
   claim self == Choices { ..old self, fields: @fields }
   claim if succeeds {
     added = @fields[@fields.size - 1]
-    @fields == old @fields + [added]
-      and any it in old @fields { it.id == original and added == Field { ..it, id, name: added.name } }
+    @fields == old @fields + [added] and any it in old @fields {
+      it.id == original and added == Field { ..it, id, name: added.name }
+    }
   }
 
   copied = @field(original) else fail FieldRefusal.gone
@@ -152,11 +154,16 @@ pub fn Choices.with_ids_from(self, first: Int) -> Choices {
   claim result == Choices { ..self, fields: result.fields } and result.fields.size == @fields.size
   claim every i, it in @fields { result.fields[i] == Field { ..it, id: result.fields[i].id } }
 
-  Choices { ..self, fields: List.filled_by(@fields.size, i => Field { ..@fields[i], id: first + i }) }
+  Choices {
+    ..self,
+    fields: List.filled_by(@fields.size, i => Field { ..@fields[i], id: first + i }),
+  }
 }
 
 // Nobody sees a field's id, so it doesn't make two farms differ.
-pub fn Choices.looks_like(self, other: Choices) -> Bool { @with_ids_from(0) == other.with_ids_from(0) }
+pub fn Choices.looks_like(self, other: Choices) -> Bool {
+  @with_ids_from(0) == other.with_ids_from(0)
+}
 
 // A variety can't be a finalist against itself.
 pub fn Choices.grow(edit self, variety: Variety) {

@@ -77,3 +77,9 @@ test "any older choices still open" (drawn: ChoicesV1) {
   expect choices.likeness == older.likeness and choices.needs == older.needs
   expect choices.current == older.current and choices.finalists == older.finalists
 }
+
+test "saved settings that are out of range aren't loaded" {
+  terms = each(`{"limit":0}`, `{"limit":4}`, `{"grain_price":49}`, `{"seed_cost":301}`, `{}`)
+  choices = json.try_decode<Choices>(`{"stet_version":2,"terms":` + terms + "}")
+  expect (choices is not none) == (terms == `{}`)
+}

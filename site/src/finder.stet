@@ -13,6 +13,7 @@ import ./published { published_table }
 import ./report { Report }
 import ./seasons { driest_years, seasons_of }
 import ./sites { Soil }
+import ./terms { GrainPrice, SeedCost, WheatLimit }
 import ./varieties { Disease, Resistance, Ripening, Variety }
 
 pub live archive = made_up_archive()
@@ -148,6 +149,14 @@ pub fn ask_for_height(tallest: Int?) { change(it => it.needs.tallest = tallest) 
 pub fn ask_for_ripening(ripening: Ripening?) { change(it => it.needs.ripening = ripening) }
 
 pub fn clear_filters() { change(it => it.needs = Needs {}) }
+
+pub fn limit_wheats(limit: WheatLimit) { change(it => it.terms.limit = limit) }
+
+pub fn set_grain_price(price: GrainPrice) { change(it => it.terms.grain_price = price) }
+
+pub fn set_seed_cost(cost: SeedCost) { change(it => it.terms.seed_cost = cost) }
+
+pub fn ask_for_proven(is_asked: Bool) { change(it => it.terms.only_proven = is_asked) }
 
 pub fn grow(variety: Variety) { change(it => it.grow(variety)) }
 

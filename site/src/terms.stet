@@ -1,4 +1,5 @@
 // The settings of the sowing plan.
+import unicode
 
 pub const least_price = 50
 pub const most_price = 500
@@ -20,3 +21,12 @@ pub data Terms {
   seed_cost: SeedCost = 40,
   only_proven: Bool = false,
 }
+
+pub fn read_grain_price(typed: Str) -> GrainPrice? {
+  GrainPrice.of(try unicode.trim(typed).to_int())
+}
+
+pub fn read_seed_cost(typed: Str) -> SeedCost? { SeedCost.of(try unicode.trim(typed).to_int()) }
+
+expect read_grain_price("50") == 50 and read_grain_price(" 500 ") == 500
+expect read_seed_cost("0") == 0 and read_seed_cost("300") == 300

@@ -8,6 +8,7 @@ import ./finalist_board { FinalistBoard }
 import ./published_chart { PublishedChart }
 import ./ranking_tables { RankingTables }
 import ./sowing_plan { SowingPlan }
+import ./terms_form { TermsForm }
 
 type Section = ranking | finalists | plan | published
 
@@ -43,7 +44,10 @@ pub view Sections() {
         if not @picked.is_empty() { <Tray/> }
       }
       :finalists => <FinalistBoard/>
-      :plan => <SowingPlan/>
+      :plan => {
+        <TermsForm/>
+        <SowingPlan/>
+      }
       :published => <PublishedChart/>
     }
   </tabs.Panel>

@@ -15,7 +15,7 @@ pub view ShareButton() {
     link = finder.link_to(finder.chosen.with_ids_from(0))
     if await Clipboard.write("{window.origin}{link}") {
       toasts.show(
-        "Copied a link to this farm, with its fields, filters and finalists.",
+        "Copied a link to this farm, with its fields, filters, finalists and plan.",
         kind: :success,
       )
     } else {
@@ -34,7 +34,7 @@ fn may_replace(own: Choices) -> Bool {
   )
   await dialog.confirm(
     "Replace your saved farm?",
-    detail: "Yours has {joined(described)}, with {own.rain} mm of rain, growing {own.current.label}. Its match, filters and finalists would go too, and there's no undo.",
+    detail: "Yours has {joined(described)}, with {own.rain} mm of rain, growing {own.current.label}. Its match, filters, finalists and plan would go too, and there's no undo.",
     accept: "Replace it",
     is_destructive: true,
   )

@@ -1,6 +1,7 @@
 import json
 import test_tabs { BrowserTab, css, open_tab }
 import ../samples { four_fields }
+import ../terms { Terms }
 import ./steps { choose, enter, open_farm, open_saved }
 
 with test_tabs
@@ -9,6 +10,12 @@ fn open_plan() -> BrowserTab {
   tab = open_saved(four_fields())
   tab.click("Sowing plan")
   tab
+}
+
+fn open_copied_link(tab: BrowserTab) -> BrowserTab {
+  tab.click("Copy a link to this farm")
+  link = tab.copied() else panic("nothing was copied")
+  open_tab("/?{link.cut('?').1 else panic("the link has no query")}", browser: "friend")
 }
 
 fn orders(tab: BrowserTab) -> List<Text> { tab.texts(css(".orders li")) }
@@ -44,9 +51,7 @@ test "the four fields share two wheats, after a reload and by a link too" {
   expect tab.texts(css(".sowings td:nth-child(2) b")) == ["Drover", "Drover", "Marlpit", "Drover"]
   expect tab.texts(css(".sowings td:nth-child(7) b")) == ["€320", "€2,100", "€3,760", "€1,080"]
 
-  tab.click("Copy a link to this farm")
-  link = tab.copied() else panic("nothing was copied")
-  friend = open_tab("/?{link.cut('?').1 else panic("the link has no query")}", browser: "friend")
+  friend = open_copied_link(tab)
   tab.reload()
   for reader in [tab, friend] {
     reader.click("Sowing plan")
@@ -81,4 +86,105 @@ test "a field where nothing has a rank keeps its wheat" {
     "Brook 40 ha Candlemas It has no dry-year figure here. 1 +0.40 5 16.00 t €1,600 None",
     "Church 30 ha Keep Sunspire Nothing has a rank here.",
   ]
+}
+
+const price_box = "Grain price, €/t"
+const seed_box = "Extra seed cost, €/ha"
+
+fn headline(tab: BrowserTab) -> Text { tab.texts(css(".totals h2"))[0] }
+
+// Each new wheat, and then its worth.
+fn sown(tab: BrowserTab) -> Text {
+  tab.texts(css(".sowings td:nth-child(2) b, .sowings td:nth-child(7) b")).join(" ")
+}
+
+test "the plan follows the limit, and whether wheats must be proven in a drought" {
+  tab = open_plan()
+  tab.click("1")
+  expect headline(tab) == "This plan is worth €4,540" and orders(tab) == ["Order 90 ha of Goldspur"]
+  expect sown(tab) == "Goldspur €1,360 Goldspur €1,440 Goldspur €1,740"
+  expect rows(tab)[1]
+    == "Heath 25 ha Keep Bellwether What qualifies here would go over your limit of 1 new wheat."
+
+  tab.click("3")
+  expect headline(tab) == "This plan is worth €8,960"
+  expect sown(tab) == "Goldspur €1,360 Drover €2,100 Marlpit €3,760 Goldspur €1,740"
+
+  tab.click("Only wheats proven in a drought")
+  tab.reload()
+  tab.click("Sowing plan")
+  expect headline(tab) == "This plan is worth €8,220"
+  expect sown(tab) == "Fieldfare €920 Drover €2,100 Marlpit €3,760 Fieldfare €1,440"
+}
+
+test "the plan follows the prices, and the verdict doesn't" {
+  tab = open_plan()
+  tab.click("3")
+  enter(tab, price_box, "185")
+  enter(tab, seed_box, "100")
+  expect headline(tab) == "This plan is worth €1,326" and sown(tab) == "Drover €368 Marlpit €958"
+  expect rows(tab)[0] == "Home 20 ha Keep Bellwether Nothing qualifies here."
+  expect rows(tab)[3] == "Church 30 ha Keep Bellwether Nothing qualifies here."
+  for field in ["Church", "Home"] {
+    choose(tab, field)
+    expect tab.is_visible("Goldspur leads")
+  }
+
+  enter(tab, price_box, "100")
+  enter(tab, seed_box, "67")
+  expect headline(tab) == "There's nothing to order" and orders(tab) == []
+  expect tab.texts(css(".keeping")) == List.filled(4, "Keep Bellwether")
+}
+
+test "after a bad entry, the plan is worth what it was" {
+  set_time_limit(120s)
+  tab = open_plan()
+  choose(tab, "Heath")
+  for (label, typed, words) in [
+    ("Field name", " brook ", "already has that name"),
+    ("Field name", "", "1 to 24 characters"),
+    ("Hectares", "0", "1 to 500"),
+    ("Hectares", "501", "1 to 500"),
+    ("Hectares", "12.5", "whole hectares"),
+    (price_box, "49", "The grain price must be €50 to €500 a tonne, in whole euros."),
+    (price_box, "501", "€50 to €500"),
+    (price_box, "185.5", "whole euros"),
+    (seed_box, "-1", "The extra seed cost must be €0 to €300 a hectare, in whole euros."),
+    (seed_box, "301", "€0 to €300"),
+    (seed_box, "", "€0 to €300"),
+  ] {
+    last_good = tab.value(label)
+    enter(tab, label, typed)
+    expect tab.has_text(css(".toast"), words) and tab.value(label) == last_good
+    expect headline(tab) == "This plan is worth €7,260"
+    tab.click("Dismiss")
+  }
+}
+
+test "each setting changes only itself in the newest saved choices, and goes in a link" {
+  set_time_limit(120s)
+  tab = open_plan()
+  for control in ["1", price_box, seed_box, "Only wheats proven in a drought"] {
+    var wanted = four_fields()
+    tab.store(:local, "choices", json.encode(wanted))
+    wanted.terms = Terms { limit: 3, grain_price: 300, seed_cost: 10, only_proven: true }
+    tab.store(:local, "choices", json.encode(wanted), is_heard: false)
+
+    if control == price_box or control == seed_box {
+      enter(tab, control, "99")
+    } else {
+      tab.click(control)
+    }
+
+    if control == "1" { wanted.terms.limit = 1 }
+    if control == price_box { wanted.terms.grain_price = 99 }
+    if control == seed_box { wanted.terms.seed_cost = 99 }
+    expect tab.stored(:local, "choices") == json.encode(wanted)
+  }
+
+  friend = open_copied_link(tab)
+  friend.click("Sowing plan")
+  expect friend.value(price_box) == "300" and friend.value(seed_box) == "10"
+  expect friend.attribute("3", "aria-pressed") == "true"
+  expect friend.is_checked("Only wheats proven in a drought")
 }
