@@ -2,8 +2,11 @@
 import json
 import test_tabs { BrowserTab, css, in_row, open_tab }
 import ./choices { Choices }
+import ./field { Field, FieldName }
 import ./needs { Needs }
-import ./sites { Site }
+import ./samples { farm_of, four_fields }
+import ./sites { Site, Soil }
+import ./views/steps { open_saved }
 
 with test_tabs
 
@@ -51,7 +54,7 @@ test "every tab fits a phone, a tablet and a laptop" {
   tab.click("Compare the leaders")
   for width in [340, 390, 700, 820, 1024, 1140, 1200, 1280] {
     tab.resize(width, 800)
-    for section in ["Finalists (3)", "Why averages mislead", "Ranking"] {
+    for section in ["Finalists (3)", "Sowing plan", "Why averages mislead", "Ranking"] {
       tab.click(section)
       expect not tab.overflows_horizontally(css("html"))
     }
@@ -63,6 +66,43 @@ test "every tab fits a phone, a tablet and a laptop" {
 test "random use never breaks the page" {
   set_time_limit(120s)
   open_tab("/").run_random_steps(80)
+}
+
+test "random use never breaks a plan for several fields" {
+  set_time_limit(240s)
+  tab = open_saved(four_fields())
+  tab.click("Sowing plan")
+  tab.run_random_steps(80)
+}
+
+test "eight of the largest fields, with the widest names, fit a phone, a tablet and a laptop" {
+  set_time_limit(240s)
+  tab = open_saved(farm_of(List.filled_by(8, id => Field {
+    id,
+    name: FieldName("{"W".repeat(23)}{id}"),
+    area: 500,
+    soil: Soil.all[id % 4],
+    sown: 25,
+  })))
+
+  tab.click("Finalists")
+  tab.click("Compare the leaders")
+  for width in [340, 390, 730, 970, 1200] {
+    tab.resize(width, 800)
+    for section in ["Finalists (3)", "Why averages mislead", "Ranking", "Sowing plan"] {
+      tab.click(section)
+      expect not tab.overflows_horizontally(css("html"))
+    }
+
+    for part in ["aside", "[role=tablist]", ".terms", ".sowings"] {
+      expect not tab.overflows_horizontally(css(part))
+    }
+  }
+
+  tab.resize(340, 800)
+  expect tab.bounding_boxes(css(".fields button"))
+    .all(box => box.width >= 44.0 and box.height >= 44.0)
+  expect tab.bounding_box(css(".fields")).height < 150.0
 }
 
 test "the page describes the current wheat, and states its rules" {
@@ -208,7 +248,7 @@ test "every tip can be focused, or is also written where the keyboard can get to
   set_time_limit(120s)
   tab = open_tab("/")
   tab.click("Make Drover a finalist")
-  for section in ["Why averages mislead", "Finalists (1)", "Ranking"] {
+  for section in ["Why averages mislead", "Finalists (1)", "Sowing plan", "Ranking"] {
     tab.click(section)
     expect tab.count(css(`[data-tip]:not(button, [tabindex="0"], .wheel, .plot circle)`)) == 0
   }

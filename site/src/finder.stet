@@ -66,7 +66,7 @@ pub fn keep_visited_farm() -> Bool {
   own = copy @saved.value
 
   // With new ids, another tab can't take one of these fields for one that they replace.
-  kept = if own.looks_like(@chosen) { own } else { @chosen.with_ids_from(new_id()) }
+  kept = if own.looks_like(@chosen) { copy own } else { @chosen.with_ids_from(new_id()) }
   @saved.set(kept)
   if @saved.has_failed {
     // A slot holds on to what it failed to save, which would hide the family's own farm.

@@ -23,7 +23,7 @@ pub view FieldPicker() {
         aria-pressed={field.id == finder.chosen_field.id}
         on.click={finder.choose_field(field.id)}
       >
-        {field.name}
+        <span>{field.name}</span>
       </button>
     }
   </div>

@@ -1,6 +1,5 @@
 import json
 import test_tabs { BrowserTab, css, open_blank_tab, open_tab }
-import ../choices { Choices }
 import ../samples { four_fields }
 import ./steps { choose, enter, open_saved, saved_fields }
 

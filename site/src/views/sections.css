@@ -18,3 +18,9 @@
 }
 .tray small { display: block; color: inherit; opacity: 0.8; }
 .tray button { flex: none; }
+
+/* The labels wrap, so that all four tabs stay in sight on a phone. */
+@media (max-width: 32rem) {
+  .tabs { gap: 0.75rem; font-size: 0.875rem; }
+  .tabs :global([role="tab"]) { flex: 1 1 auto; height: auto; min-height: 2.75rem; padding-inline: 0; line-height: 1.15; white-space: normal; }
+}
