@@ -1,9 +1,14 @@
 // Checks the figures on the page against a slow, plain model, which shares no code with it.
+import json
 import test_tabs { BrowserTab, css, open_tab }
+import ./choices { Choices }
 import ./farm { Farm, Likeness, Rainfall }
+import ./field { Field, FieldName, Hectares }
 import ./made_up { made_up_archive }
 import ./needs { Needs }
+import ./samples { farm_of }
 import ./sites { Site, Soil }
+import ./terms { GrainPrice, SeedCost, Terms, WheatLimit }
 import ./trials { SowingDay }
 import ./varieties { Resistance, Variety }
 
@@ -485,4 +490,164 @@ test "with a similar match, the finalists and their trials agree with the model"
 test "with a broad match, the finalists and their trials agree with the model" with test_tabs {
   set_time_limit(300s)
   try_finalists_of_farms(:broad)
+}
+
+data Qualifier { wheat: Tried, rank: Int, extra: F64, worth: Int }
+data Prospect { field: Field, has_ranks: Bool, qualifiers: List<Qualifier> }
+
+fn prospect_of(field: Field, choices: Choices) -> Prospect {
+  farm = Farm { soil: field.soil, rain: choices.rain, sown: field.sown }
+  model = model_of(Setup {
+    farm,
+    likeness: choices.likeness,
+    current: choices.current,
+    needs: choices.needs,
+  })
+
+  var qualifiers = List<Qualifier>()
+  for wheat in model.ranked {
+    extra = F64(field.area) * mean(wheat.all)
+    income = extra * F64(choices.terms.grain_price) / 100.0
+    worth = (income - F64(field.area * choices.terms.seed_cost) + 0.5).floor().to_int()
+      else panic("it's finite")
+    is_proven = wheat.dry.size >= 3 and mean(wheat.dry) >= -10.0
+    if mean(wheat.all) > 10.0 and worth > 0 and (is_proven or not choices.terms.only_proven) {
+      qualifiers.push(Qualifier { wheat, rank: model.rank(wheat), extra, worth })
+    }
+  }
+
+  Prospect { field, has_ranks: not model.ranked.is_empty(), qualifiers }
+}
+
+// A position in each field's qualifiers, where one past the end keeps the current wheat.
+data Attempt { positions: List<Int> = [], wheats: List<Variety> = [], worth: Int = 0 }
+
+// Tries every way to sow the remaining fields, in their lists' order, and keeps the first of
+// equals.
+fn best_after(so_far: Attempt, remaining: [Prospect], limit: Int) -> Attempt {
+  next = remaining.first() else return so_far
+  var best = Attempt { worth: -1 }
+  for position in 0..=next.qualifiers.size {
+    var longer = Attempt { ..so_far, positions: so_far.positions + [position] }
+    if next.qualifiers.get(position) is some(it) {
+      longer.worth += it.worth
+      if not longer.wheats.has(it.wheat.variety) { longer.wheats.push(it.wheat.variety) }
+    }
+
+    if longer.wheats.size > limit { continue }
+    whole = best_after(longer, remaining[1..], limit)
+    if whole.worth > best.worth
+        or (whole.worth == best.worth and whole.wheats.size < best.wheats.size) {
+      best = whole
+    }
+  }
+
+  best
+}
+
+fn Prospect.line(self, position: Int, choices: Choices) -> Text {
+  start = "{@field.name} {@field.area} ha"
+  if @qualifiers.get(position) is some(it) {
+    (all, dry) = (it.wheat.all, it.wheat.dry)
+    (warning, figure) = if dry.size < 3 {
+      (" It has no dry-year figure here.", "None")
+    } else {
+      (
+        if mean(dry) < -10.0 { " It fell behind in the driest years." } else { "" },
+        shown(mean(dry)),
+      )
+    }
+
+    return "{start} {it.wheat.variety.label}{warning} {it.rank} {shown(mean(all))} {all.size} {unsigned(it.extra)} t €{it.worth.with_commas()} {figure}"
+  }
+
+  reason = if not @has_ranks {
+    "Nothing has a rank here."
+  } else if @qualifiers.is_empty() {
+    "Nothing qualifies here."
+  } else {
+    "What qualifies here would go over your limit of {choices.terms.limit.with_noun("new wheat", "new wheats")}."
+  }
+
+  ours = choices.current
+  failing = if passes(ours, choices.needs) { "" } else { " {ours.label} fails your filters." }
+  "{start} Keep {ours.label} {reason}{failing}"
+}
+
+// The totals, the orders, and then a line for each field.
+fn plan_lines(choices: Choices) -> List<Text> {
+  prospects = choices.fields.map(it => prospect_of(it, choices))
+  best = best_after(Attempt {}, prospects, choices.terms.limit)
+  var rows = List<Text>(), areas = Map<Text, Int>(), extra = 0.0
+  for i, prospect in prospects {
+    rows.push(prospect.line(best.positions[i], choices))
+    it = prospect.qualifiers.get(best.positions[i]) else continue
+    areas.get_or_insert(it.wheat.variety.label, 0) += prospect.field.area
+    extra += it.extra
+  }
+
+  totals: List<Text> = if areas.is_empty() {
+    [
+      "There's nothing to order",
+      "Every field keeps {choices.current.label}, so the plan is worth €0.",
+    ]
+  } else {
+    [
+      "This plan is worth €{best.worth.with_commas()}",
+      "That's from {unsigned(extra)} t of extra grain, after paying for the seed.",
+    ]
+  }
+
+  totals
+    + areas.keys().sorted().map(wheat => "Order {areas[wheat].with_commas()} ha of {wheat}")
+    + rows
+}
+
+// Each of the farms above, with 1 to 8 fields and its own settings.
+fn planned_farms() -> List<Choices> {
+  var all = List<Choices>()
+  for i, setup in farms() {
+    var choices = farm_of(List.filled_by(1 + i % 8, id => Field {
+      id,
+      name: FieldName("Strip {id}"),
+      area: Hectares(1 + (37 * i + 111 * id) % 500),
+      soil: Soil.all[(i + id) % 4],
+      sown: SowingDay((setup.farm.sown + 17 * id) % 61),
+    }))
+
+    (choices.rain, choices.likeness) = (setup.farm.rain, setup.likeness)
+    choices.grow(setup.current)
+    if i % 5 < 2 { choices.needs = setup.needs }
+    choices.terms = Terms {
+      limit: WheatLimit(1 + i / 2 % 3),
+      grain_price: GrainPrice(500 - 17 * i),
+      seed_cost: SeedCost(13 * i % 70),
+      only_proven: i % 7 == 3,
+    }
+
+    all.push(choices)
+  }
+
+  all
+}
+
+test "the planned farms reach every reason and warning" {
+  set_time_limit(120s)
+  lines = planned_farms().flat_map(plan_lines)
+  for words in [
+    "nothing to order", "has a rank", "Nothing qualifies", "your limit", "your filters",
+    "no dry-year", "fell behind",
+  ] {
+    expect lines.count(it => it.contains(words)) >= 2
+  }
+}
+
+test "the sowing plan agrees with the model" with test_tabs {
+  set_time_limit(300s)
+  tab = open_tab("/")
+  tab.click("Sowing plan")
+  for choices in planned_farms() {
+    tab.store(:local, "choices", json.encode(choices))
+    expect tab.texts(css(".totals :is(h2, p, li), .sowings tbody tr")) == plan_lines(choices)
+  }
 }
