@@ -75,11 +75,12 @@ pub fn keep_visited_farm() -> Bool {
   }
 
   // A slot leaves unreadable text in place if it's given the value that it already shows.
-  if @saved.is_unreadable and not Storage.set(:local, saved_key, json.encode(kept)) {
-    return false
+  if @saved.is_unreadable and not Storage.set(:local, saved_key, json.encode(kept)) { return false }
+
+  if kept.fields.first_where(it => it.name == @chosen_field.name) is some(it) {
+    choose_field(it.id)
   }
 
-  if kept.fields.first_where(it => it.name == @chosen_field.name) is some(it) { choose_field(it.id) }
   go_home()
   true
 }
@@ -91,9 +92,9 @@ fn change<E>(make_change: pure fn(edit Choices) fails E) fails E {
 }
 
 table sentence_for(refusal: FieldRefusal) -> Text {
-  :gone => "That field was removed in another tab."
+  :gone       => "That field was removed in another tab."
   :name_taken => "Another field already has that name."
-  :no_room => "A farm can't have more than {most_fields} fields."
+  :no_room    => "A farm can't have more than {most_fields} fields."
   :only_field => "A farm's only field can't be removed."
 }
 

@@ -37,7 +37,12 @@ pub fn farm_of(fields: List<Field>) -> Choices {
   var choices = Choices()
   for id, field in fields {
     if id > 0 { choices.add_field(0, id) }
-    changes: List<FieldChange> = [:name(field.name), :area(field.area), :soil(field.soil), :sown(field.sown)]
+    changes: List<FieldChange> = [
+      :name(field.name),
+      :area(field.area),
+      :soil(field.soil),
+      :sown(field.sown),
+    ]
     for change in changes { choices.change_field(id, change) }
   }
 

@@ -42,7 +42,9 @@ pub view EvidenceDialog() {
   if @examined is some(variety) {
     <dialog.Dialog class="evidence" aria-labelledby="evidence-title" on.close={@examined = none}>
       <header>
-        <h2 id="evidence-title">"{variety.label} beside {finder.found.current.label}{finder.on_field}"</h2>
+        <h2 id="evidence-title">
+          "{variety.label} beside {finder.found.current.label}{finder.on_field}"
+        </h2>
         <button class="ghost icon" aria-label="Close dialog" on.click={@examined = none}>
           <Icon name={icons.x}/>
         </button>

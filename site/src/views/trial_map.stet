@@ -27,11 +27,17 @@ fn rain_at(fraction: F64) -> Rainfall {
 pub view TrialMap() {
   live matched = finder.found.trials
   live site_count = Site.all.count(site => @matched.any(trial => trial.site == site))
-  live click_effect = if finder.field_name is some(name) { "set the soil of {name}, and the whole farm's rain" } else { "move your farm" }
+  live click_effect = if finder.field_name is some(name) {
+    "set the soil of {name}, and the whole farm's rain"
+  } else {
+    "move your farm"
+  }
 
   <section class="panel atlas">
     <hgroup>
-      <h2>"{finder.field_name else "Your farm"} resembles {@matched.size} of {finder.archive.trials.size} trials"</h2>
+      <h2>
+        "{finder.field_name else "Your farm"} resembles {@matched.size} of {finder.archive.trials.size} trials"
+      </h2>
       <p>
         "Each wheel is a site, and each slice a year. The green ones, at {@site_count.with_noun("site", "sites")}, match your soil, rain and sowing time. Click the ground to {@click_effect}."
       </p>
