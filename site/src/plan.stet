@@ -1,5 +1,7 @@
 // The sowing plan: what each field gets, and what there is to order.
 import ./choices { Choices }
+import ./comparison { mean_gain, shared_count }
+import ./farm { Farm }
 import ./field { Field }
 import ./offers { Offer, offers_on }
 import ./report { Report }
@@ -20,10 +22,31 @@ pub fn plan_for(archive: Archive, dry_years: [Year], choices: Choices) -> Plan {
       and it.has_ranks == any standing in report.standings { standing.rank is not none }
   }
 
-  claim is_best(result.sowings.map(it => it.pick), result.sowings.map(it => it.offers), choices.terms.limit)
+  claim is_best(
+    result.sowings.map(it => it.pick),
+    result.sowings.map(it => it.offers),
+    choices.terms.limit,
+  )
+
+  // No field is given a wheat on thin evidence, by another field's trials, or at a loss.
+  claim every it in result.sowings {
+    if it.pick is some(offer) {
+      ground = Farm { soil: it.field.soil, rain: choices.rain, sown: it.field.sown }
+      alike = archive.trials.filter(trial => ground.is_like(trial, choices.likeness))
+      gain = mean_gain(alike, offer.variety, choices.current)
+      shared_count(alike, offer.variety, choices.current) >= 5
+        and gain > 10
+        and gain * choices.terms.grain_price > 100 * choices.terms.seed_cost
+        and choices.needs.are_met_by(offer.variety)
+    }
+  }
+
+  // The family is never sent more wheats than it can store.
+  claim result.orders().size <= choices.terms.limit
 
   reports = choices.fields.map(field => Report(archive, dry_years, choices, field))
-  menus = List.filled_by(reports.size, i => offers_on(reports[i], choices.fields[i].area, choices.terms))
+  menus =
+    List.filled_by(reports.size, i => offers_on(reports[i], choices.fields[i].area, choices.terms))
   picks = best_picks(menus, choices.terms.limit)
   Plan {
     sowings: List.filled_by(reports.size, i => Sowing {
@@ -38,7 +61,13 @@ pub fn plan_for(archive: Archive, dry_years: [Year], choices: Choices) -> Plan {
 pub type Reason = nothing_ranked | nothing_qualifies | limit
 
 pub fn Sowing.reason_to_keep(self) -> Reason {
-  if not @has_ranks { :nothing_ranked } else if @offers.is_empty() { :nothing_qualifies } else { :limit }
+  if not @has_ranks {
+    :nothing_ranked
+  } else if @offers.is_empty() {
+    :nothing_qualifies
+  } else {
+    :limit
+  }
 }
 
 pub fn Plan.worth(self) -> Int { @sowings.map(it => it.pick).sum(worth_of) }

@@ -15,12 +15,19 @@ fn place_of(pick: Offer?) -> Int {
 }
 
 pub fn wheats_in(picks: [Offer?]) -> List<Variety> {
+  claim result == used_of(Variety.all, picks)
+  claim every variety: Variety {
+    result.has(variety) == picks.any(pick => pick?.variety == variety)
+  }
+
   Variety.all.filter(variety => picks.any(pick => pick?.variety == variety))
 }
 
-pub spec fn wheat_count(picks: [Offer?]) -> Int {
-  Variety.all.count(variety => picks.any(pick => pick?.variety == variety))
+spec fn used_of(varieties: [Variety], picks: [Offer?]) -> [Variety] {
+  varieties.filter(variety => picks.any(pick => pick?.variety == variety))
 }
+
+pub spec fn wheat_count(picks: [Offer?]) -> Int { used_of(Variety.all, picks).size }
 
 pub spec fn is_allowed(picks: [Offer?], menus: [List<Offer>], limit: Int) -> Bool {
   picks.size == menus.size
@@ -30,12 +37,14 @@ pub spec fn is_allowed(picks: [Offer?], menus: [List<Offer>], limit: Int) -> Boo
     and wheat_count(picks) <= limit
 }
 
+spec fn agree_before(end: Int, one: [Offer?], other: [Offer?]) -> Bool {
+  end <= min(one.size, other.size) and every i in 0..end { place_of(one[i]) == place_of(other[i]) }
+}
+
 // At the first field where the two differ, if any, `one` has the wheat that's higher in the list.
 spec fn is_listed_first(one: [Offer?], other: [Offer?]) -> Bool {
   one.size == other.size and every i in 0..one.size {
-    if (every earlier in 0..i { place_of(one[earlier]) == place_of(other[earlier]) }) {
-      place_of(one[i]) <= place_of(other[i])
-    }
+    if agree_before(i, one, other) { place_of(one[i]) <= place_of(other[i]) }
   }
 }
 
@@ -58,8 +67,26 @@ pub spec fn is_best(picks: [Offer?], menus: [List<Offer>], limit: Int) -> Bool {
 pub fn best_picks(menus: [List<Offer>], limit: WheatLimit) -> List<Offer?> {
   claim is_best(result, menus, limit)
 
-  candidates = baskets(limit).map(basket => menus.map(menu => pick_from(menu, basket)))
-  candidates.min_by(plan_order) else panic("there's always the empty basket")
+  all = baskets(limit)
+  candidates = all.map(basket => picks_from(menus, basket))
+  best = candidates.min_by(plan_order) else panic("there's always the empty basket")
+  prove every it in candidates { is_allowed(it, menus, limit) }
+  prove every it in candidates { is_as_good(best, it) } by { the_order_is_the_rule(best, it) }
+
+  // Any other plan's wheats make up a basket, whose own picks are at least as good.
+  prove every rival: List<Offer?> {
+    if is_allowed(rival, menus, limit) { is_as_good(best, rival) }
+  } by {
+    if is_allowed(rival, menus, limit) {
+      basket = wheats_in(rival)
+      prove all.has(basket)
+      prove is_as_good(best, picks_from(menus, basket))
+      a_basket_is_used_well(rival, menus, limit)
+      as_good_carries_over(best, picks_from(menus, basket), rival)
+    }
+  }
+
+  best
 }
 
 fn plan_order(picks: List<Offer?>) -> (Int, Int, List<Int>) {
@@ -68,14 +95,122 @@ fn plan_order(picks: List<Offer?>) -> (Int, Int, List<Int>) {
 
 // Every set of up to `limit` wheats.
 fn baskets(limit: WheatLimit) -> List<List<Variety>> {
+  claim every basket in result { basket.size <= limit }
+  claim every picks: List<Offer?> {
+    if wheat_count(picks) <= limit { result.has(used_of(Variety.all, picks)) }
+  }
+
   var found: List<List<Variety>> = [[]]
-  for variety in Variety.all {
+  for done, variety in Variety.all {
+    invariant every basket in found { basket.size <= limit }
+    invariant every picks: List<Offer?> {
+      used = used_of(Variety.all[..done], picks)
+      if used.size <= limit { found.has(used) }
+    }
+
     found += found.filter(basket => basket.size < limit).map(basket => basket + [variety])
   }
 
   found
 }
 
+fn picks_from(menus: [List<Offer>], basket: [Variety]) -> List<Offer?> {
+  claim is_allowed(result, menus, basket.size)
+  claim every pick in result {
+    if pick is some(it) { basket.has(it.variety) }
+  }
+
+  claim every i, menu in menus {
+    every offer in menu {
+      if basket.has(offer.variety) { is_no_worse(result[i], offer) }
+    }
+  }
+
+  picks = menus.map(menu => pick_from(menu, basket))
+  proof only_the_basket_is_used(Variety.all, picks, basket)
+  proof a_basket_holds_no_more_than_its_size(basket)
+  picks
+}
+
 fn pick_from(menu: [Offer], basket: [Variety]) -> Offer? {
+  claim if result is some(it) { menu.has(it) and basket.has(it.variety) }
+  claim every offer in menu {
+    if basket.has(offer.variety) { is_no_worse(result, offer) }
+  }
+
   menu.filter(it => basket.has(it.variety)).min_by(it => (-it.worth, it.place))
+}
+
+spec fn is_no_worse(one: Offer?, other: Offer?) -> Bool {
+  worth_of(one) > worth_of(other)
+    or (worth_of(one) == worth_of(other) and place_of(one) <= place_of(other))
+}
+
+proof fn the_order_is_the_rule(one: List<Offer?>, other: List<Offer?>) {
+  require one.size == other.size and plan_order(one) <= plan_order(other)
+  claim is_as_good(one, other)
+}
+
+proof fn as_good_carries_over(first: [Offer?], second: [Offer?], third: [Offer?]) {
+  require is_as_good(first, second) and is_as_good(second, third)
+  claim is_as_good(first, third)
+
+  if is_listed_first(first, second) and is_listed_first(second, third) {
+    prove every end in 0..=first.size {
+      if agree_before(end, first, third) { agree_before(end, first, second) }
+    } by {
+      the_middle_one_agrees(end, first, second, third)
+    }
+  }
+}
+
+proof fn the_middle_one_agrees(end: Int, first: [Offer?], second: [Offer?], third: [Offer?]) {
+  require 0 <= end <= first.size
+    and is_listed_first(first, second)
+    and is_listed_first(second, third)
+  claim if agree_before(end, first, third) { agree_before(end, first, second) }
+
+  if end > 0 { the_middle_one_agrees(end - 1, first, second, third) }
+}
+
+proof fn only_the_basket_is_used(varieties: [Variety], picks: [Offer?], basket: [Variety]) {
+  require every pick in picks {
+    if pick is some(it) { basket.has(it.variety) }
+  }
+
+  claim used_of(varieties, picks).size <= varieties.count(it => basket.has(it))
+
+  if varieties.size > 0 {
+    only_the_basket_is_used(varieties[..varieties.size - 1], picks, basket)
+  }
+}
+
+proof fn a_basket_holds_no_more_than_its_size(basket: [Variety]) {
+  claim Variety.all.count(it => basket.has(it)) <= basket.size
+
+  if basket.size > 0 {
+    a_basket_holds_no_more_than_its_size(basket[1..])
+    count_differs_at(Variety.all, Int(basket[0]), it => basket.has(it), it => basket[1..].has(it))
+  }
+}
+
+proof fn a_basket_is_used_well(rival: [Offer?], menus: [List<Offer>], limit: Int) {
+  require is_allowed(rival, menus, limit)
+
+  spec picks = picks_from(menus, wheats_in(rival))
+  claim is_as_good(picks, rival)
+
+  prove every i in 0..rival.size { is_no_worse(picks[i], rival[i]) }
+  worths_add_up(picks, rival)
+}
+
+proof fn worths_add_up(one: [Offer?], other: [Offer?]) {
+  require one.size == other.size
+  require every i in 0..one.size { worth_of(one[i]) >= worth_of(other[i]) }
+  claim one.sum(worth_of) >= other.sum(worth_of)
+  claim if one.sum(worth_of) == other.sum(worth_of) {
+    every i in 0..one.size { worth_of(one[i]) == worth_of(other[i]) }
+  }
+
+  if one.size > 0 { worths_add_up(one[..one.size - 1], other[..one.size - 1]) }
 }
