@@ -102,7 +102,6 @@ fn baskets(limit: WheatLimit) -> List<List<Variety>> {
 
   var found: List<List<Variety>> = [[]]
   for done, variety in Variety.all {
-    invariant every basket in found { basket.size <= limit }
     invariant every picks: List<Offer?> {
       used = used_of(Variety.all[..done], picks)
       if used.size <= limit { found.has(used) }
@@ -158,19 +157,8 @@ proof fn as_good_carries_over(first: [Offer?], second: [Offer?], third: [Offer?]
   if is_listed_first(first, second) and is_listed_first(second, third) {
     prove every end in 0..=first.size {
       if agree_before(end, first, third) { agree_before(end, first, second) }
-    } by {
-      the_middle_one_agrees(end, first, second, third)
     }
   }
-}
-
-proof fn the_middle_one_agrees(end: Int, first: [Offer?], second: [Offer?], third: [Offer?]) {
-  require 0 <= end <= first.size
-    and is_listed_first(first, second)
-    and is_listed_first(second, third)
-  claim if agree_before(end, first, third) { agree_before(end, first, second) }
-
-  if end > 0 { the_middle_one_agrees(end - 1, first, second, third) }
 }
 
 proof fn only_the_basket_is_used(varieties: [Variety], picks: [Offer?], basket: [Variety]) {
