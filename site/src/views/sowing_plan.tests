@@ -1,7 +1,10 @@
 import json
 import test_tabs { BrowserTab, css, open_tab }
-import ../samples { four_fields }
+import ../field { Field, FieldName }
+import ../samples { farm_of, four_fields }
+import ../sites { Soil }
 import ../terms { Terms }
+import ../trials { SowingDay }
 import ./steps { choose, enter, open_farm, open_saved }
 
 with test_tabs
@@ -187,4 +190,26 @@ test "each setting changes only itself in the newest saved choices, and goes in 
   expect friend.value(price_box) == "300" and friend.value(seed_box) == "10"
   expect friend.attribute("3", "aria-pressed") == "true"
   expect friend.is_checked("Only wheats proven in a drought")
+}
+
+test "the largest plan keeps up with the rain's slider" {
+  set_time_limit(120s)
+  var choices = farm_of(List.filled_by(8, id => Field {
+    id,
+    name: FieldName("Strip {id}"),
+    area: 500,
+    soil: Soil.all[id % 4],
+    sown: SowingDay(20 + 2 * id),
+  }))
+
+  choices.likeness = :broad
+  choices.terms = Terms { limit: 3, grain_price: 500, seed_cost: 0 }
+  choices.grow(:quern)
+  tab = open_saved(choices)
+  tab.click("Sowing plan")
+  for rain in ["650", "700", "750", "800"] {
+    earlier = headline(tab)
+    tab.type("Rain in a usual year", rain)
+    expect headline(tab) != earlier and rows(tab).size == 8 and tab.count(css(".keeping")) == 0
+  }
 }
