@@ -10,10 +10,11 @@ It's a web page with no server, written in Stet. Stet's pages are experimental, 
 
 ## Using it
 
-1. Give your soil, usual rainfall, sowing time and current wheat. The map shows which trials count, and the card beside it has the short answer. A click on the map's ground moves your farm, and a click or a tap on a site only shows its tip.
+1. Give each field's name, area, soil and sowing time, and the farm's usual rainfall and current wheat. The map shows which trials count for the chosen field, and the card beside it has the short answer. A click on the map's ground sets that field's soil and the farm's rain, and a click or a tap on a site only shows its tip.
 2. In **Ranking**, filter by disease resistance, height and ripening. Click a name to see every trial behind its figures. That list closes if its variety becomes your wheat, as it can in another tab.
 3. Check up to three **Finalists**, and compare them by average gain, wins and losses, and the driest years. They also meet each other head to head.
-4. **Why averages mislead** sets the usual published table against your ranking.
+4. **Sowing plan** takes your prices and a limit on new wheats, and says what to order and what to sow on each field. Click a field's name to choose it.
+5. **Why averages mislead** sets the usual published table against your ranking.
 
 Your choices are saved in the browser. A copied link shows them to someone else, without replacing that person's own. Changes to a linked farm are kept in the address.
 
@@ -78,7 +79,7 @@ These hold for any trial results, and not just the made-up ones. They're about t
 
 **The ranking and its figures** (`farm.stet`, `needs.stet`, `ranking.stet`, `report.stet`)
 
-- A report uses just the trials that match the farm, within the limits above. How a year turned out has no say in that, and a looser match never loses a trial.
+- A report uses just the trials that match its field's soil and sowing time and the farm's rain, within the limits above. How a year turned out has no say in that, and a looser match never loses a trial.
 - Each variety that passes the filters is listed once, apart from the current one, and no other is. It has no rank just when it shared fewer than 5 trials.
 - A rank is one more than the number of ranked varieties that gained more. Ranked varieties come first, from the best down, and then the rest. More shared trials break a tie, and then the alphabet.
 - The averages, the wins, ties and losses, and the lists of trials are from those same trials, in the ranking and for a finalist alike. A dry-year gain is from those of them in the years that the report was given as dry, and there is one just when 3 were shared.
@@ -97,9 +98,22 @@ These hold for any trial results, and not just the made-up ones. They're about t
 **The finalists** (`choices.stet`, `finalists.stet`)
 
 - There are at most three, all different, and none is the current variety. A new one is accepted whenever that allows.
-- Adding or dropping one, or changing the current wheat, keeps the others in their order, and keeps the farm, the match and the filters.
+- Adding or dropping one, or changing the current wheat, keeps the others in their order, and keeps the fields, the rain, the match, the filters and the plan's settings.
 - "Best" goes to just the finalists that the rule above gives it to. For wins and losses, among finalists with 5 shared trials, it never goes to one that lost more than it won over one that did the opposite, or over one that won as large a share of its trials and lost a smaller one.
 - Each two finalists meet once, in just the similar trials that grew both. There's a margin just when they shared 5.
+
+**The fields** (`choices.stet`, `field.stet`)
+
+- A farm always has 1 to 8 fields, and no two names differ only in their capitals, letter for letter.
+- Changing or removing a field leaves the others, their order and the rest of the choices as they were. It's refused just when the field is gone, its new name is taken, or it's the only one and would be removed. A refusal changes nothing.
+- A new field comes last, with the area, soil and sowing time of the one that it copies. It's accepted whenever that one exists and there's room.
+
+**The sowing plan** (`offers.stet`, `search.stet`, `plan.stet`)
+
+- The wheats that are considered for a field are just those that qualify there. Each one's rank, gain, shared trials, extra tonnes, worth and dry-year figure follow the rules above, from the trials like that field that grew both wheats.
+- The plan has every field, in order, and gives each one of its own qualifying wheats or none. So no field gets a wheat that fails the filters, or whose extra grain doesn't pay for its seed.
+- It never buys more wheats than the limit, and no plan within the limit is worth more. Of equals, none has fewer wheats, and none with as few comes before it by the fields' lists.
+- The wheats to order are just those that some field gets, each with the hectares of those fields.
 
 **The years and the published table** (`seasons.stet`, `published.stet`)
 
@@ -108,19 +122,21 @@ These hold for any trial results, and not just the made-up ones. They're about t
 
 ## What's checked as the page runs
 
-Choices that come from storage or a link are checked against the finalists' rules and the ranges of rainfall, sowing time and resistance, and are refused if they break one. Any height is accepted. The page says when it has refused some.
+Choices that come from storage or a link are checked against the rules for fields and finalists and the ranges of rainfall, sowing time, resistance and the plan's settings, and are refused if they break one. Any height is accepted. A typed name is held to a little more than one in a link, since "Große" then counts as "GROSSE", and an accent is the same however it was typed. The page says when it has refused some.
 
 ## What's only tested
 
 - That the page hands the rules the family's choices and the driest years, and all that it then draws or says. That includes its warnings, the verdict's lines on who beat the leader, the fallback and the newcomer, whether a finalist is said to fail the filters, the wording of a finalist's place, its worst trial, and sorting by a column.
+- Adding up the plan's total worth and tonnes for display, its drought warnings, and the reason that it gives for keeping a wheat.
+- That a control changes the right part of the field that it shows, with one tab open or two. Reading typed entries, and opening older saves and links.
 - Which comes first of two equally dry years, or of two equal varieties in the published table.
 - "Compare the leaders", saving and its question, links, clicks on the map, and several tabs at once.
 - The years and yearly harvests in the published chart, and the made-up data.
 
-`model.tests` compares the page with a separate, plain model, for 26 farms. It reads back the ranking and the verdict, with and without filters, and then three finalists' cards, their head-to-head results and one list of trials. Other page tests read back the map and the charts, check eight screen widths, reach the tips by keyboard, click and tap every site, and use the page at random.
+`model.tests` compares the page with a separate, plain model, for 26 farms. It reads back the ranking and the verdict, with and without filters, and then three finalists' cards, their head-to-head results and one list of trials. It also gives each farm 1 to 8 fields, and compares the whole plan with one found by trying every way to sow them. Other page tests read back the map and the charts, check eight screen widths, reach the tips by keyboard, click and tap every site, and use the page at random.
 
 ## The code
 
-The rules are the plain modules in site/src/, and `report.stet` puts them together. `finder.stet` has the state, and site/src/views/ has each view with its styles and tests.
+The rules are the plain modules in site/src/, and `report.stet` puts them together for one field, and `plan.stet` for all of them. `finder.stet` has the state, and site/src/views/ has each view with its styles and tests.
 
-It uses Stet's look, data_table, tabs, dialog, tooltips, floating, toasts and icons. A clicked site's tip is a floating panel, since a press hides a tooltip, and a popover would make each of the 40 sites a stop for the keyboard. The published chart is drawn by hand and not as a data_table, since its rows have to stay in place to meet its lines. range_slider was left because each slider here has one value.
+It uses Stet's look, data_table, tabs, dialog, tooltips, floating, toasts and icons. A clicked site's tip is a floating panel, since a press hides a tooltip, and a popover would make each of the 40 sites a stop for the keyboard. The published chart is drawn by hand and not as a data_table, since its rows have to stay in place to meet its lines. range_slider was left because each slider here has one value. The fields are chosen by a grid of buttons and not by tabs, since eight don't fit a row on a phone, and the choice governs the whole page and not one panel.
