@@ -46,6 +46,8 @@ From the owner:
 - **A wheat qualifies** on a field if it has a rank there, gains more than a tie and is worth more than €0. "Proven in a drought" also takes a dry-year figure there of −0.10 or better.
 - **The plan** gives each field a qualifying wheat, or keeps the current one, which is worth €0 and isn't counted in the limit. It has the greatest total worth within the limit. Of equals, it has the fewest new wheats, and then, at the first field where they differ, the wheat that's higher in that field's list, with keeping last.
 - **In the plan,** a new wheat has a warning if its dry-year figure is missing or below −0.10. A field that keeps its wheat says whether nothing has a rank there, nothing qualifies, or the limit is why, and says if that wheat fails the filters. The verdict stays about yield alone.
+- **A field's leader** is the wheat that its verdict's headline says "leads", if any. Where the plan gives the field another wheat, new or current, its row names the leader. It gives the difference in yield between the two in t/ha, and in tonnes, which are the hectares times the t/ha as shown.
+- **The plan says when any filter is set.**
 - **Older saves and links** open as one field, "Home", of 20 hectares, as the example does.
 
 Where both were silent:
@@ -58,6 +60,7 @@ Where both were silent:
 - **The driest years** are the three with the least rain across all the sites, as a whole percent of what's usual there. Of two equally dry years, the earlier counts. They're the same for every variety, and a figure for them takes 3 shared trials.
 - **"Best"** on a finalist's card is among the finalists with 5 shared trials, and for the driest years, 3 dry ones too. It takes two such finalists, and equals share it. For wins and losses, it goes by wins less losses, as an exact share of the trials, and so does that column's sort.
 - **Head to head** uses the similar trials that grew both finalists, and takes 5 of them.
+- **What a field gives up** is the leader's margin head to head over the wheat that the field gets, as the brief's first rule requires. It's never one gain less another, since those may come from different trials. So the leader may yield the same or less, and the row says so. If the two shared fewer than 5 similar trials, the row names the leader and gives that count, with no difference.
 - **When first place is shared,** the years, the fallback and the head-to-head warning are about the wheat in the headline.
 - **If another tab saves** while "Save it as mine" is asking, a yes brings a new question, about the newer farm.
 - **Each tab has its own chosen field,** which outlasts a reload and isn't in a link. If that field goes, the first is chosen.
