@@ -3,14 +3,16 @@ import ./choices { Choices }
 import ./comparison { mean_gain, shared_count }
 import ./farm { Farm }
 import ./field { Field }
+import ./forgone { Forgone, forgone_on }
 import ./offers { Offer, offers_on }
 import ./report { Report }
 import ./search { best_picks, is_best, wheat_count, wheats_in, worth_of }
 import ./trials { Archive, Year }
 import ./varieties { Variety }
+import ./verdict { verdict_of }
 
 // `offers` has the wheats that qualify on the field. With no `pick`, it keeps the current one.
-pub data Sowing { field: Field, has_ranks: Bool, offers: List<Offer>, pick: Offer? }
+pub data Sowing { field: Field, has_ranks: Bool, offers: List<Offer>, pick: Offer?, forgone: Forgone? }
 
 pub data Plan { sowings: List<Sowing> }
 
@@ -20,6 +22,11 @@ pub fn plan_for(archive: Archive, dry_years: [Year], choices: Choices) -> Plan {
     report = Report(archive, dry_years, choices, it.field)
     it.offers == offers_on(report, it.field.area, choices.terms)
       and it.has_ranks == any standing in report.standings { standing.rank is not none }
+  }
+
+  claim every it in result.sowings {
+    report = Report(archive, dry_years, choices, it.field)
+    it.forgone == forgone_on(report, it.field.area, it.pick?.variety else choices.current)
   }
 
   claim is_best(
@@ -44,6 +51,13 @@ pub fn plan_for(archive: Archive, dry_years: [Year], choices: Choices) -> Plan {
   // The family is never sent more wheats than it can store.
   claim result.orders().size <= choices.terms.limit
 
+  // No field goes without the wheat that its own verdict leads with, unless the plan says so.
+  claim every it in result.sowings {
+    if verdict_of(Report(archive, dry_years, choices, it.field)) is :change(leader, _) {
+      it.pick?.variety == leader.variety or it.forgone?.leader == leader.variety
+    }
+  }
+
   reports = choices.fields.map(field => Report(archive, dry_years, choices, field))
   menus =
     List.filled_by(reports.size, i => offers_on(reports[i], choices.fields[i].area, choices.terms))
@@ -54,6 +68,7 @@ pub fn plan_for(archive: Archive, dry_years: [Year], choices: Choices) -> Plan {
       has_ranks: reports[i].standings.any(it => it.rank is not none),
       offers: menus[i],
       pick: picks[i],
+      forgone: forgone_on(reports[i], choices.fields[i].area, picks[i]?.variety else choices.current),
     }),
   }
 }
