@@ -6,7 +6,7 @@ import ./farm { Farm, Likeness, Rainfall }
 import ./field { Field, FieldName, Hectares }
 import ./made_up { made_up_archive }
 import ./needs { Needs }
-import ./samples { farm_of }
+import ./samples { farm_of, four_fields }
 import ./sites { Site, Soil }
 import ./terms { GrainPrice, SeedCost, Terms, WheatLimit }
 import ./trials { SowingDay }
@@ -493,7 +493,7 @@ test "with a broad match, the finalists and their trials agree with the model" w
 }
 
 data Qualifier { wheat: Tried, rank: Int, extra: F64, worth: Int }
-data Prospect { field: Field, has_ranks: Bool, qualifiers: List<Qualifier> }
+data Prospect { field: Field, model: Model, has_ranks: Bool, qualifiers: List<Qualifier> }
 
 fn prospect_of(field: Field, choices: Choices) -> Prospect {
   farm = Farm { soil: field.soil, rain: choices.rain, sown: field.sown }
@@ -516,7 +516,7 @@ fn prospect_of(field: Field, choices: Choices) -> Prospect {
     }
   }
 
-  Prospect { field, has_ranks: not model.ranked.is_empty(), qualifiers }
+  Prospect { field, has_ranks: not model.ranked.is_empty(), qualifiers, model }
 }
 
 // A position in each field's qualifiers, where one past the end keeps the current wheat.
@@ -545,6 +545,31 @@ fn best_after(so_far: Attempt, remaining: [Prospect], limit: Int) -> Attempt {
   best
 }
 
+// The line about the leader, with a space before it, or nothing.
+fn Prospect.given_up(self, sown: Variety) -> Text {
+  if not @model.headline().ends_with("leads") { return "" }
+  leader = @model.ranked[0].variety
+  if leader == sown { return "" }
+  start = " {leader.label} leads here"
+  met = gaps(@model.plots, leader, sown)
+  trials = if met.size == 1 { "1 trial" } else { "{met.size} trials" }
+  if met.size < 5 {
+    return "{start}. It shared {trials} with {sown.label}, which is too few to say how their yields differ."
+  }
+
+  (rate, whole) = (unsigned(mean(met)), unsigned(mean(met) * F64(@field.area)))
+  figures = if mean(met) == 0.0 {
+    "but yields the same as {sown.label}, with a gap of 0.00 t/ha: 0.00 t"
+  } else if mean(met) < 0.0 {
+    "but yields {rate} t/ha less than {sown.label}: {whole} t less"
+  } else {
+    "and yields {rate} t/ha more than {sown.label}: {whole} t"
+  }
+
+  basis = if sown == @model.setup.current { "" } else { " That's head to head, in {trials}." }
+  "{start}, {figures} on this field.{basis}"
+}
+
 fn Prospect.line(self, position: Int, choices: Choices) -> Text {
   start = "{@field.name} {@field.area} ha"
   if @qualifiers.get(position) is some(it) {
@@ -558,7 +583,7 @@ fn Prospect.line(self, position: Int, choices: Choices) -> Text {
       )
     }
 
-    return "{start} {it.wheat.variety.label}{warning} {it.rank} {shown(mean(all))} {all.size} {unsigned(it.extra)} t €{it.worth.with_commas()} {figure}"
+    return "{start} {it.wheat.variety.label}{warning}{@given_up(it.wheat.variety)} {it.rank} {shown(mean(all))} {all.size} {unsigned(it.extra)} t €{it.worth.with_commas()} {figure}"
   }
 
   reason = if not @has_ranks {
@@ -571,7 +596,7 @@ fn Prospect.line(self, position: Int, choices: Choices) -> Text {
 
   ours = choices.current
   failing = if passes(ours, choices.needs) { "" } else { " {ours.label} fails your filters." }
-  "{start} Keep {ours.label} {reason}{failing}"
+  "{start} Keep {ours.label} {reason}{failing}{@given_up(ours)}"
 }
 
 // The totals, the orders, and then a line for each field.
@@ -628,6 +653,15 @@ fn planned_farms() -> List<Choices> {
     all.push(choices)
   }
 
+  // On these, some field's wheat beat its leader, was level with it, or seldom met it.
+  all.push(four_fields())
+  rains: List<(Rainfall, WheatLimit)> = [(450, 1), (550, 2), (600, 1)]
+  for (rain, limit) in rains {
+    var choices = four_fields()
+    (choices.rain, choices.terms) = (rain, Terms { limit, only_proven: true })
+    all.push(choices)
+  }
+
   all
 }
 
@@ -636,7 +670,8 @@ test "the planned farms reach every reason and warning" {
   lines = planned_farms().flat_map(plan_lines)
   for words in [
     "nothing to order", "has a rank", "Nothing qualifies", "your limit", "your filters",
-    "no dry-year", "fell behind",
+    "no dry-year", "fell behind", "more than", "less than", "the same as", "head to head",
+    "too few to say",
   ] {
     expect lines.count(it => it.contains(words)) >= 2
   }

@@ -12,7 +12,13 @@ import ./varieties { Variety }
 import ./verdict { verdict_of }
 
 // `offers` has the wheats that qualify on the field. With no `pick`, it keeps the current one.
-pub data Sowing { field: Field, has_ranks: Bool, offers: List<Offer>, pick: Offer?, forgone: Forgone? }
+pub data Sowing {
+  field: Field,
+  has_ranks: Bool,
+  offers: List<Offer>,
+  pick: Offer?,
+  forgone: Forgone?,
+}
 
 pub data Plan { sowings: List<Sowing> }
 
@@ -68,7 +74,11 @@ pub fn plan_for(archive: Archive, dry_years: [Year], choices: Choices) -> Plan {
       has_ranks: reports[i].standings.any(it => it.rank is not none),
       offers: menus[i],
       pick: picks[i],
-      forgone: forgone_on(reports[i], choices.fields[i].area, picks[i]?.variety else choices.current),
+      forgone: forgone_on(
+        reports[i],
+        choices.fields[i].area,
+        picks[i]?.variety else choices.current,
+      ),
     }),
   }
 }

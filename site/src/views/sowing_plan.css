@@ -7,6 +7,8 @@
 small { display: block; font-size: 0.78rem; font-weight: 400; white-space: normal; }
 .field-name { max-width: 12rem; height: auto; color: inherit; font-size: 1rem; font-weight: 600; text-align: start; text-decoration: underline dotted var(--input); white-space: normal; overflow-wrap: anywhere; }
 .field-name[aria-current="true"] { text-decoration: underline solid var(--straw) 3px; }
+.forgone { max-width: 26rem; margin-block: 0.3rem; padding-inline-start: 0.5rem; border-inline-start: 3px solid var(--straw); font-size: 0.875rem; white-space: normal; }
+.forgone span { font-weight: 600; white-space: nowrap; }
 
 /* At this width the table turns its rows into cards, with the figures in two lines of three. */
 @container (width <= 48rem) {
@@ -16,6 +18,8 @@ small { display: block; font-size: 0.78rem; font-weight: 400; white-space: norma
   .sowings :global(td::before) { position: static; display: block; float: none; width: auto; margin: 0; font-size: 0.75rem; }
   .sowings :global(td:nth-child(-n + 2)::before) { display: none; }
   .sowings :global(td:nth-child(1)) { grid-area: 1 / 1; }
-  .sowings :global(td:nth-child(2)) { grid-area: 1 / 2 / auto / -1; font-size: 1rem; }
+  .sowings :global(td:nth-child(2)) { display: contents; }
+  .wheat { grid-area: 1 / 2 / auto / -1; font-size: 1rem; }
+  .forgone { grid-column: 1 / -1; order: 1; max-width: none; }
   .sowings :global(tr:has(.keeping) td:nth-child(n + 3)) { display: none; }
 }

@@ -3,6 +3,7 @@ import icons { Icon }
 import extra/data_table
 import ../comparison { tie_margin }
 import ../finder
+import ../forgone { Forgone }
 import ../offers { Offer }
 import ../plan { Plan, Sowing, plan_for }
 import ../wording { euros, tonnes }
@@ -89,11 +90,43 @@ view Cell(sowing: Sowing, column: Str) {
       {sowing.field.name}
     </button>
     <small class="muted">" {sowing.field.area} ha"</small>
+  } else if column == "wheat" {
+    <div class="wheat">
+      if sowing.pick is some(offer) {
+        <OfferCell offer={offer} column={column}/>
+      } else {
+        <Keeping sowing={sowing}/>
+      }
+    </div>
+    if sowing.forgone is some(it) { <ForgoneLine forgone={it}/> }
   } else if sowing.pick is some(offer) {
     <OfferCell offer={offer} column={column}/>
-  } else if column == "wheat" {
-    <Keeping sowing={sowing}/>
   }
+}
+
+view ForgoneLine(forgone: Forgone) {
+  live sown = forgone.sown.label
+  live trials = forgone.shared.with_noun("trial", "trials")
+
+  <p class="forgone">
+    "{forgone.leader.label} leads here"
+    if forgone.gain is some(gain) and forgone.extra is some(extra) {
+      if gain > 0 {
+        ", and yields "<span>"{tonnes(gain)} t/ha"</span>" more than {@sown}: "
+      } else if gain < 0 {
+        ", but yields "<span>"{tonnes(gain)} t/ha"</span>" less than {@sown}: "
+      } else {
+        ", but yields the same as {@sown}, with a gap of "<span>"{tonnes(gain)} t/ha"</span>": "
+      }
+      <span>"{tonnes(extra)} t"</span>
+      if gain < 0 { " less on this field." } else { " on this field." }
+
+      // A new wheat's row has its own gain and trials, which this figure doesn't follow from.
+      if forgone.sown != @current { " That's head to head, in {@trials}." }
+    } else {
+      ". It shared {@trials} with {@sown}, which is too few to say how their yields differ."
+    }
+  </p>
 }
 
 view OfferCell(offer: Offer, column: Str) {

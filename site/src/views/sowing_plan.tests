@@ -25,6 +25,8 @@ fn orders(tab: BrowserTab) -> List<Text> { tab.texts(css(".orders li")) }
 
 fn rows(tab: BrowserTab) -> List<Text> { tab.texts(css(".sowings tbody tr")) }
 
+fn forgone(tab: BrowserTab) -> List<Text> { tab.texts(css(".forgone")) }
+
 test "an older link opens as Home, and its plan warns of a missing dry-year figure" {
   tab = open_tab(
     "/?farm=%7B%22farm%22%3A%7B%22soil%22%3A%22loam%22%2C%22rain%22%3A600%2C%22sown%22%3A25%7D%2C%22likeness%22%3A%22similar%22%2C%22needs%22%3A%7B%7D%2C%22current%22%3A%22bellwether%22%2C%22finalists%22%3A%5B%5D%7D"
@@ -50,7 +52,8 @@ test "the four fields share two wheats, after a reload and by a link too" {
   expect tab.has_text(css(".totals"), "from 59.30 t of extra grain")
   expect orders(tab) == ["Order 75 ha of Drover", "Order 40 ha of Marlpit"]
   planned = rows(tab)
-  expect planned[0] == "Home 20 ha Drover 3 +0.28 23 5.60 t €320 +0.53"
+  expect planned[0]
+    == "Home 20 ha Drover Goldspur leads here, and yields 0.06 t/ha more than Drover: 1.20 t on this field. That's head to head, in 5 trials. 3 +0.28 23 5.60 t €320 +0.53"
   expect tab.texts(css(".sowings td:nth-child(2) b")) == ["Drover", "Drover", "Marlpit", "Drover"]
   expect tab.texts(css(".sowings td:nth-child(7) b")) == ["€320", "€2,100", "€3,760", "€1,080"]
 
@@ -76,7 +79,8 @@ test "a field that keeps a wheat that fails the filters says so" {
   tab.click("Sowing plan")
   expect orders(tab) == ["Order 75 ha of Drover"] and tab.is_visible("This plan is worth €3,500")
   expect rows(tab)[2]
-    == "Brook 40 ha Keep Bellwether Nothing qualifies here. Bellwether fails your filters."
+    == "Brook 40 ha Keep Bellwether Nothing qualifies here. Bellwether fails your filters. Candlemas leads here, and yields 0.15 t/ha more than Bellwether: 6.00 t on this field."
+  expect forgone(tab).size == 1
 }
 
 test "a field where nothing has a rank keeps its wheat" {
@@ -107,11 +111,12 @@ test "the plan follows the limit, and whether wheats must be proven in a drought
   expect headline(tab) == "This plan is worth €4,540" and orders(tab) == ["Order 90 ha of Goldspur"]
   expect sown(tab) == "Goldspur €1,360 Goldspur €1,440 Goldspur €1,740"
   expect rows(tab)[1]
-    == "Heath 25 ha Keep Bellwether What qualifies here would go over your limit of 1 new wheat."
+    == "Heath 25 ha Keep Bellwether What qualifies here would go over your limit of 1 new wheat. Drover leads here, and yields 0.62 t/ha more than Bellwether: 15.50 t on this field."
 
   tab.click("3")
   expect headline(tab) == "This plan is worth €8,960"
   expect sown(tab) == "Goldspur €1,360 Drover €2,100 Marlpit €3,760 Goldspur €1,740"
+  expect forgone(tab) == []
 
   tab.click("Only wheats proven in a drought")
   tab.reload()
@@ -126,8 +131,11 @@ test "the plan follows the prices, and the verdict doesn't" {
   enter(tab, price_box, "185")
   enter(tab, seed_box, "100")
   expect headline(tab) == "This plan is worth €1,326" and sown(tab) == "Drover €368 Marlpit €958"
-  expect rows(tab)[0] == "Home 20 ha Keep Bellwether Nothing qualifies here."
-  expect rows(tab)[3] == "Church 30 ha Keep Bellwether Nothing qualifies here."
+  expect rows(tab)[0]
+    == "Home 20 ha Keep Bellwether Nothing qualifies here. Goldspur leads here, and yields 0.54 t/ha more than Bellwether: 10.80 t on this field."
+  expect rows(tab)[3]
+    == "Church 30 ha Keep Bellwether Nothing qualifies here. Goldspur leads here, and yields 0.49 t/ha more than Bellwether: 14.70 t on this field."
+  expect forgone(tab).size == 2
   for field in ["Church", "Home"] {
     choose(tab, field)
     expect tab.is_visible("Goldspur leads")
@@ -137,6 +145,75 @@ test "the plan follows the prices, and the verdict doesn't" {
   enter(tab, seed_box, "67")
   expect headline(tab) == "There's nothing to order" and orders(tab) == []
   expect tab.texts(css(".keeping")) == List.filled(4, "Keep Bellwether")
+}
+
+test "the line about a leader follows the area and the limit, whichever field is chosen" {
+  tab = open_saved(farm_of(four_fields().fields[1..3]))
+  tab.click("Sowing plan")
+  tab.click("1")
+  expect headline(tab) == "This plan is worth €3,760" and orders(tab) == ["Order 40 ha of Marlpit"]
+  planned = rows(tab)
+  expect planned[0]
+    == "Heath 25 ha Keep Bellwether What qualifies here would go over your limit of 1 new wheat. Drover leads here, and yields 0.62 t/ha more than Bellwether: 15.50 t on this field."
+  expect forgone(tab).size == 1
+  choose(tab, "Brook")
+  expect tab.is_visible("Marlpit leads") and rows(tab) == planned
+
+  choose(tab, "Heath")
+  enter(tab, "Hectares", "30")
+  expect forgone(tab)
+    == ["Drover leads here, and yields 0.62 t/ha more than Bellwether: 18.60 t on this field."]
+  tab.click("2")
+  expect orders(tab) == ["Order 30 ha of Drover", "Order 40 ha of Marlpit"] and forgone(tab) == []
+}
+
+test "a field gives up a leader that isn't proven in a drought" {
+  tab = open_farm("Sand", 850, 51, "Bellwether")
+  tab.click("Sowing plan")
+  expect sown(tab) == "Redshank €2,720" and forgone(tab) == []
+  tab.click("Only wheats proven in a drought")
+  expect sown(tab) == "Candlemas €1,840"
+  expect forgone(tab) == [
+    "Redshank leads here, and yields 0.22 t/ha more than Candlemas: 4.40 t on this field. That's head to head, in 9 trials.",
+  ]
+}
+
+// On Church, Goldspur's gain is 0.49 and Drover's is 0.38, but they're from different trials.
+test "a leader that did worse beside the field's wheat is said to yield less, as it is as a finalist" {
+  tab = open_plan()
+  expect forgone(tab)[1]
+    == "Goldspur leads here, but yields 0.06 t/ha less than Drover: 1.80 t less on this field. That's head to head, in 5 trials."
+  choose(tab, "Church")
+  tab.click("Ranking")
+  for wheat in ["Goldspur", "Drover"] { tab.click("Make {wheat} a finalist") }
+  tab.click("Compare finalists")
+  expect tab.has_text(css(".matchups"), "Goldspur averaged 0.06 t/ha less than Drover in 5 trials.")
+}
+
+test "a leader that seldom met the field's wheat is named, but no difference is made up" {
+  tab = open_plan()
+  tab.type("Rain in a usual year", "500")
+  tab.click("Only wheats proven in a drought")
+  expect forgone(tab).has(
+    "Goldspur leads here. It shared 1 trial with Drover, which is too few to say how their yields differ."
+  )
+}
+
+test "a field that's told to stay has no leader to give up" {
+  tab = open_saved(farm_of(four_fields().fields[2..3]))
+  tab.type("The wheat you grow now", "Marlpit")
+  tab.click("Sowing plan")
+  expect tab.is_visible("Stay with Marlpit")
+  expect rows(tab) == ["Brook 40 ha Keep Marlpit Nothing qualifies here."]
+}
+
+test "on a phone, the line about a leader has the whole width of its row" {
+  set_time_limit(120s)
+  tab = open_plan()
+  tab.resize(340, 800)
+  row = tab.bounding_boxes(css(".sowings tbody tr"))[0]
+  expect tab.bounding_boxes(css(".forgone")).map(box => box.width.round()) == [row.width, row.width]
+  expect not tab.overflows_horizontally(css(".sowings"))
 }
 
 test "after a bad entry, the plan is worth what it was" {
