@@ -623,7 +623,14 @@ fn plan_lines(choices: Choices) -> List<Text> {
     ]
   }
 
+  notice: List<Text> = if choices.needs == Needs {} {
+    []
+  } else {
+    ["Filters are set, so a new wheat has to pass them. They're in the Ranking tab."]
+  }
+
   totals
+    + notice
     + areas.keys().sorted().map(wheat => "Order {areas[wheat].with_commas()} ha of {wheat}")
     + rows
 }

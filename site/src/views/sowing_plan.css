@@ -1,5 +1,6 @@
 .totals { display: flex; flex-wrap: wrap; align-items: center; justify-content: space-between; gap: 0.75rem 1.5rem; }
 .totals h2 { font-size: 1.7rem; }
+.totals .filtered { margin-block-start: 0.35rem; color: var(--foreground); }
 .orders { display: flex; flex-wrap: wrap; gap: 0.5rem; margin: 0; padding: 0; list-style: none; }
 .orders li { margin: 0; padding: 0.2rem 0.6rem; border-inline-start: 4px solid var(--straw); font-size: 1.05rem; }
 .basis { font-size: 0.8rem; }

@@ -4,6 +4,7 @@ import extra/data_table
 import ../comparison { tie_margin }
 import ../finder
 import ../forgone { Forgone }
+import ../needs { Needs }
 import ../offers { Offer }
 import ../plan { Plan, Sowing, plan_for }
 import ../wording { euros, tonnes }
@@ -37,6 +38,12 @@ view Summary(plan: Plan) {
       } else {
         <h2>"This plan is worth {euros(plan.worth())}"</h2>
         <p>"That's from {tonnes(plan.extra())} t of extra grain, after paying for the seed."</p>
+      }
+      if finder.chosen.needs != Needs {} {
+        <p class="filtered">
+          <Icon name={icons.funnel}/>
+          " Filters are set, so a new wheat has to pass them. They're in the Ranking tab."
+        </p>
       }
     </hgroup>
     if not @orders.is_empty() {

@@ -1,6 +1,7 @@
 import json
 import test_tabs { BrowserTab, css, open_tab }
 import ../field { Field, FieldName }
+import ../needs { Needs }
 import ../samples { farm_of, four_fields }
 import ../sites { Soil }
 import ../terms { Terms }
@@ -80,7 +81,24 @@ test "a field that keeps a wheat that fails the filters says so" {
   expect orders(tab) == ["Order 75 ha of Drover"] and tab.is_visible("This plan is worth €3,500")
   expect rows(tab)[2]
     == "Brook 40 ha Keep Bellwether Nothing qualifies here. Bellwether fails your filters. Candlemas leads here, and yields 0.15 t/ha more than Bellwether: 6.00 t on this field."
-  expect forgone(tab).size == 1
+  expect forgone(tab).size == 1 and tab.has_text(css(".totals"), "Filters are set")
+}
+
+test "the plan says when any one filter is set, even one that hides nothing or everything" {
+  tab = open_plan()
+  for needs in [
+    Needs { rust: 1 },
+    Needs { septoria: 7 },
+    Needs { fusarium: 9 },
+    Needs { tallest: 90 },
+    Needs { ripening: :late },
+    Needs {},
+  ] {
+    var choices = four_fields()
+    choices.needs = needs
+    tab.store(:local, "choices", json.encode(choices))
+    expect tab.has_text(css(".totals"), "Filters are set") == (needs != Needs {})
+  }
 }
 
 test "a field where nothing has a rank keeps its wheat" {
@@ -116,7 +134,7 @@ test "the plan follows the limit, and whether wheats must be proven in a drought
   tab.click("3")
   expect headline(tab) == "This plan is worth €8,960"
   expect sown(tab) == "Goldspur €1,360 Drover €2,100 Marlpit €3,760 Goldspur €1,740"
-  expect forgone(tab) == []
+  expect forgone(tab) == [] and tab.count(css(".filtered")) == 0
 
   tab.click("Only wheats proven in a drought")
   tab.reload()
