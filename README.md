@@ -8,12 +8,16 @@ It's a web page with no server, written in Stet. Stet's pages are experimental, 
     stet test
     stet prove
 
+## An open question for the owner
+
+Should the plan give a difference between a field's leader and its new wheat when the two shared only 1 to 4 trials? Today it says that's too few, as the Finalists tab does for the same two. It could give the figure with a warning instead.
+
 ## Using it
 
 1. Give each field's name, area, soil and sowing time, and the farm's usual rainfall and current wheat. The map shows which trials count for the chosen field, and the card beside it has the short answer. A click on the map's ground sets that field's soil and the farm's rain, and a click or a tap on a site only shows its tip.
 2. In **Ranking**, filter by disease resistance, height and ripening. Click a name to see every trial behind its figures. That list closes if its variety becomes your wheat, as it can in another tab.
 3. Check up to three **Finalists**, and compare them by average gain, wins and losses, and the driest years. They also meet each other head to head.
-4. **Sowing plan** takes your prices and a limit on new wheats, and says what to order and what to sow on each field. Click a field's name to choose it.
+4. **Sowing plan** takes your prices and a limit on new wheats, and says what to order and what to sow on each field. A field that doesn't get its leader says what it gives up. Click a field's name to choose it.
 5. **Why averages mislead** sets the usual published table against your ranking.
 
 Your choices are saved in the browser. A copied link shows them to someone else, without replacing that person's own. Changes to a linked farm are kept in the address.
@@ -111,12 +115,14 @@ These hold for any trial results, and not just the made-up ones. They're about t
 - Changing or removing a field leaves the others, their order and the rest of the choices as they were. It's refused just when the field is gone, its new name is taken, or it's the only one and would be removed. A refusal changes nothing.
 - A new field comes last, with the area, soil and sowing time of the one that it copies. It's accepted whenever that one exists and there's room.
 
-**The sowing plan** (`offers.stet`, `search.stet`, `plan.stet`)
+**The sowing plan** (`offers.stet`, `search.stet`, `plan.stet`, `forgone.stet`)
 
 - The wheats that are considered for a field are just those that qualify there. Each one's rank, gain, shared trials, extra tonnes, worth and dry-year figure follow the rules above, from the trials like that field that grew both wheats.
 - The plan has every field, in order, and gives each one of its own qualifying wheats or none. So no field gets a wheat that fails the filters, or whose extra grain doesn't pay for its seed.
 - It never buys more wheats than the limit, and no plan within the limit is worth more. Of equals, none has fewer wheats, and none with as few comes before it by the fields' lists.
 - The wheats to order are just those that some field gets, each with the hectares of those fields.
+- A field is found to give up a leader just when its own verdict has one and the plan gives it another wheat, and the leader is that verdict's.
+- The difference is the leader's average gain over the field's wheat, in the trials like that field that grew both, and the tonnes are the hectares times that. There's a difference just when they shared 5. A field that keeps its wheat and has a leader always gets one, and it's the gain in its verdict.
 
 **The years and the published table** (`seasons.stet`, `published.stet`)
 
@@ -130,13 +136,13 @@ Choices that come from storage or a link are checked against the rules for field
 ## What's only tested
 
 - That the page hands the rules the family's choices and the driest years, and all that it then draws or says. That includes its warnings, the verdict's lines on who beat the leader, the fallback and the newcomer, whether a finalist is said to fail the filters, the wording of a finalist's place, its worst trial, and sorting by a column.
-- Adding up the plan's total worth and tonnes for display, its drought warnings, and the reason that it gives for keeping a wheat.
+- Adding up the plan's total worth and tonnes for display, its drought warnings, the reason that it gives for keeping a wheat, the wording of its line about a leader, and its notice of filters.
 - That a control changes the right part of the field that it shows, with one tab open or two. Reading typed entries, and opening older saves and links.
 - Which comes first of two equally dry years, or of two equal varieties in the published table.
 - "Compare the leaders", saving and its question, links, clicks on the map, and several tabs at once.
 - The years and yearly harvests in the published chart, and the made-up data.
 
-`model.tests` compares the page with a separate, plain model, for 26 farms. It reads back the ranking and the verdict, with and without filters, and then three finalists' cards, their head-to-head results and one list of trials. It also gives each farm 1 to 8 fields, and compares the whole plan with one found by trying every way to sow them. Other page tests read back the map and the charts, check eight screen widths, reach the tips by keyboard, click and tap every site, and use the page at random.
+`model.tests` compares the page with a separate, plain model, for 26 farms. It reads back the ranking and the verdict, with and without filters, and then three finalists' cards, their head-to-head results and one list of trials. It also gives each farm 1 to 8 fields, and compares the whole plan with one found by trying every way to sow them. Four more farms reach each wording of the line about a leader. Other page tests read back the map and the charts, check eight screen widths, reach the tips by keyboard, click and tap every site, and use the page at random.
 
 ## The code
 
