@@ -76,7 +76,7 @@ Where both were silent:
 
 ## What's proved
 
-These hold for any trial results, and not just the made-up ones. They're about the functions that work out the figures, whenever those return: it isn't proved that they never panic. No proof says what the page draws.
+These hold for any trial results, and not just the made-up ones. They're about the functions that work out the figures, whenever those return: it isn't proved that they never panic. No proof says what the page draws, or what a click or a key does.
 
 **Comparing two varieties** (`comparison.stet`, `trials.stet`)
 
@@ -86,10 +86,10 @@ These hold for any trial results, and not just the made-up ones. They're about t
 
 **The ranking and its figures** (`farm.stet`, `needs.stet`, `ranking.stet`, `report.stet`)
 
-- A report uses just the trials that match its field's soil and sowing time and the farm's rain, within the limits above. How a year turned out has no say in that, and a looser match never loses a trial.
-- Each variety that passes the filters is listed once, apart from the current one, and no other is. It has no rank just when it shared fewer than 5 trials.
+- A field's figures use just the trials that match its soil and sowing time and the farm's rain, within the limits above. How a year turned out has no say in that, and a looser match never loses a trial.
+- Each variety that passes the filters is listed once, apart from the current one, and no other is. It has a rank if it shared 5 or more trials, and otherwise none.
 - A rank is one more than the number of ranked varieties that gained more. Ranked varieties come first, from the best down, and then the rest. More shared trials break a tie, and then the alphabet.
-- The averages, the wins, ties and losses, and the lists of trials are from those same trials, in the ranking and for a finalist alike. A dry-year gain is from those of them in the years that the report was given as dry, and there is one just when 3 were shared.
+- The averages, the wins, ties and losses, and the lists of trials are from those same trials, in the ranking and for a finalist alike. A dry-year figure uses only those from the dry years, and there's one if 3 or more were shared, and otherwise none. That the page passes in the right dry years is only tested.
 
 **The verdict** (`verdict.stet`)
 
@@ -97,36 +97,36 @@ These hold for any trial results, and not just the made-up ones. They're about t
 - Otherwise, if a ranked variety gains more than a tie, the family is told of the first in the list, whose average gain no ranked variety exceeds. If none does, it's told to stay just when its own wheat passes the filters, and else that there's no gain within them.
 - The answer never advises a wheat that fails the filters.
 - For any leader, those found to beat it head to head are just the ranked varieties that the rule above names, in the list's order. Each margin and count is from the similar trials that grew both.
-- A fallback is found just when the rule above calls for one and a variety qualifies, and it's the first that does. It's never the leader, and never did worse than a leader that has a dry-year figure.
+- A fallback is found just when the rule above calls for one and a variety qualifies, and it's the first that does. It's never the leader. If the leader has a dry-year figure, the fallback's is better, though its average gain may be lower.
 - The newcomer is the first unranked variety that gains more than a tie, and is found whenever there is one.
 - The figures of a fallback or a newcomer are from the similar trials that it shared with the current wheat, and neither fails the filters.
-- The best in dry years are all the ranked varieties with the greatest dry-year gain, of those that have one. They're named just when that's more than a tie.
+- The best in dry years are all the ranked varieties with the greatest dry-year gain, of those that have one. There are none unless that gain is more than a tie.
 
 **The finalists** (`choices.stet`, `finalists.stet`)
 
 - There are at most three, all different, and none is the current variety. A new one is accepted whenever that allows.
-- Adding or dropping one, or changing the current wheat, keeps the others in their order, and keeps the fields, the rain, the match, the filters and the plan's settings.
-- "Best" goes to just the finalists that the rule above gives it to. For wins and losses, among finalists with 5 shared trials, it never goes to one that lost more than it won over one that did the opposite, or over one that won as large a share of its trials and lost a smaller one.
+- Adding or dropping one, or changing the current wheat, keeps the others in their order, and keeps the fields, the rain, the match, the filters and the plan's settings. A finalist that becomes the current wheat is dropped.
+- "Best" goes to just the finalists that the rule above gives it to. For wins and losses, it never passes over a plainly better record from 5 or more trials. A winning record is plainly better than a losing one, and so is one with as large a share of wins and a smaller share of losses.
 - Each two finalists meet once, in just the similar trials that grew both. There's a margin just when they shared 5.
 
 **The fields** (`choices.stet`, `field.stet`)
 
-- A farm always has 1 to 8 fields, and no two names differ only in their capitals, letter for letter.
-- Changing or removing a field leaves the others, their order and the rest of the choices as they were. It's refused just when the field is gone, its new name is taken, or it's the only one and would be removed. A refusal changes nothing.
+- A farm always has 1 to 8 fields, and no two have the same name, even as "Brook" and "BROOK".
+- Changing or removing a field leaves the others, their order and the rest of the choices as they were. It's refused just when the field is gone, its new name is taken, or it's the only one and would be removed. A refusal changes nothing. Which other names count as taken, and what a change does to the field itself, are only tested.
 - A new field comes last, with the area, soil and sowing time of the one that it copies. It's accepted whenever that one exists and there's room.
 
 **The sowing plan** (`offers.stet`, `search.stet`, `plan.stet`, `forgone.stet`)
 
 - The wheats that are considered for a field are just those that qualify there. Each one's rank, gain, shared trials, extra tonnes, worth and dry-year figure follow the rules above, from the trials like that field that grew both wheats.
-- The plan has every field, in order, and gives each one of its own qualifying wheats or none. So no field gets a wheat that fails the filters, or whose extra grain doesn't pay for its seed.
-- It never buys more wheats than the limit, and no plan within the limit is worth more. Of equals, none has fewer wheats, and none with as few comes before it by the fields' lists.
+- The plan has every field, in order, and each gets a wheat that qualifies there or keeps the current one. So a new wheat always passes the filters, and its extra grain pays for its seed. A wheat that's kept may fail the filters.
+- It never buys more wheats than the limit, and no plan within the limit is worth more. Of equal plans, it has the fewest new wheats, and then the fields' lists decide. That keeping a wheat counts as €0, and comes last in a list, is only tested.
 - The wheats to order are just those that some field gets, each with the hectares of those fields.
-- A field is found to give up a leader just when its own verdict has one and the plan gives it another wheat, and the leader is that verdict's.
-- The difference is the leader's average gain over the field's wheat, in the trials like that field that grew both, and the tonnes are the hectares times that. There's a difference just when they shared 5. A field that keeps its wheat and has a leader always gets one, and it's the gain in its verdict.
+- If a field's verdict has a leader and the plan gives it another wheat, that leader is the one that it's found to give up. Any other field gives up none.
+- The difference is the leader's average gain over the field's wheat, in the trials like that field that grew both, and the tonnes are the hectares times that. There's a difference if they shared 5 or more, and otherwise none. A field that keeps its wheat and has a leader always gets one, and it's the gain in its verdict.
 
 **The years and the published table** (`seasons.stet`, `published.stet`)
 
-- The driest years are three different years that had trials, or all of them if there are fewer. No year that's left out was drier, by the rain that its trials recorded.
+- The driest years are three different years that had trials, or all of them if there are fewer. No year that's left out was drier, as a whole percent of the usual rain.
 - The published table has just the varieties that were grown, from the highest average down, each with the average of all its plots and the place that this gives it.
 
 ## What's checked as the page runs
