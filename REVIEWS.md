@@ -1,5 +1,43 @@
 # Reviews
 
+## 2027-01-09, a second look, at 44d3cd9
+
+This looked where the review below didn't, and again found no wrong figure. There are three more bugs, each seen in the built page in Chromium, with touch and high contrast emulated. No code has changed since that review, so its three are still open. "The four fields" are those of TICKET.md, with its other settings.
+
+### Bugs, worst first
+
+**1. Scrolling on a phone changes the farm, if the finger comes down on a slider.**
+
+- Input: on a 390 × 800 touch screen with the four fields, put a finger on the rain slider's track, 300 px from the screen's left, and swipe straight up.
+- Right answer: the page scrolls, and the rain is still 600 mm. The family only meant to get to the results, which lie below both sliders.
+- What it did: it scrolled, and also saved the rain as **870 mm**. The order went from 75 ha of Drover to 75 ha of Redshank. That outlasts a reload, with no message or Undo. The same swipe on the other slider moves the example farm's sowing from Oct 15 to Nov 9. A bare slider does this in Chromium too, so it isn't peculiar to this page. A swipe on the map's ground changes nothing.
+
+**2. Text typed for a linked farm can be saved into the family's own.** This takes an unusual route.
+
+- Input: with Home saved at 20 ha, open a link whose first field also has 20 ha. Press "Back to mine", and then the browser's Back, to see the link again. Type 300 in Hectares, without Enter. Go Forward with the focus still in the box, and click "Sowing plan".
+- Right answer: the family's Home is still 20 ha. The 300 was typed under "Your own hasn't been changed", and README.md keeps changes to a linked farm in the address.
+- What it did: the 300 stayed in the box, and the family's own Home was saved as **300 ha**. The field's name and the grain price cross over in the same way. It happened only where both farms had the same value in that box, as they do for a price that neither has changed.
+
+**3. With a high-contrast theme, the chosen soil has no name, and the published chart has no years.** This one is only about looks.
+
+- Input: the example farm with forced colors on, light or dark, and "Why averages mislead" open.
+- Right answer: the chosen soil reads "Loam", and the chart has the dots, bars and shading that its key describes.
+- What it did: only the three soils that aren't chosen have names. Every year's dot, bar and shading is invisible, so nothing in the chart shows which years a wheat missed. In the light theme, the map's other 34 sites are invisible too.
+
+### For the owner to decide
+
+- **Two fields can have names that look the same.** Beside "Long Acre", the page accepts that name with two spaces, a no-break space, or a zero-width space at its end. With two spaces, and the fields on sand and clay, the plan has two rows that read "Long Acre", one with Drover and one with Marlpit. README.md's rule speaks only of capitals. Should spacing be ignored too?
+- **A tap doesn't show a year's harvest and rain.** A bar in "Why averages mislead" has a tip for a mouse and the keyboard, but a tap shows nothing, and those figures are written nowhere else. Should it answer a tap, as the map's sites do?
+
+### What was tried
+
+- **Figures.** 300 random farms, each sent from a second tab to a page that stayed open, were compared with a new model written from README.md. That covered 600 finalists' cards, 400 head-to-head lines, 7,320 dots in the year charts, 3,580 rows of trials read by scrolling, sorting by each column, the verdict's footnotes, the map's slices and tips, and the published chart. None differed.
+- **Links.** Names with `&`, `#`, `%`, quotes, emoji or Hebrew come back the same from a copied link. Also tried: extra parameters, odd heights, "Große" beside "GROSSE", and 330 quick slider steps on a linked farm.
+- **Using it.** Where the keyboard's focus goes after a dialog or a removal, and whether the finalists' tray hides it. Returning to a cached page after another tab has saved, typing while another tab saves, double taps on a finalist's cross, taps outside a dialog, and the phone's "Sort by".
+- **Looks.** Dark mode, a 320 px phone, dialogs on a phone held sideways, and large text. With text at 150% on a 390 px phone, Ranking and Finalists scroll sideways by about 40 px.
+
+The issue left out the check of what README.md calls proved.
+
 ## 2027-01-09, at c356010
 
 No wrong figure was found. There are three bugs in how the page is used or drawn, each seen in the built page in Chromium. "The four fields" are those of TICKET.md, with its other settings.
