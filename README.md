@@ -52,6 +52,7 @@ From the owner:
 - **In the plan,** a new wheat has a warning if its dry-year figure is missing or below −0.10. A field that keeps its wheat says whether nothing has a rank there, nothing qualifies, or the limit is why, and says if that wheat fails the filters. The verdict stays about yield alone.
 - **A field's leader** is the wheat that its verdict's headline says "leads", if any. Where the plan gives the field another wheat, new or current, its row names the leader. It gives the difference in yield between the two in t/ha, and in tonnes, which are the hectares times the t/ha as shown.
 - **The plan says when any filter is set.**
+- **Scrolling the page never changes the farm,** wherever the finger comes down. Dragging a slider sideways sets it.
 - **Older saves and links** open as one field, "Home", of 20 hectares, as the example does.
 
 Where both were silent:
@@ -71,6 +72,7 @@ Where both were silent:
 - **A change to a field that another tab has removed** is refused with a sentence. "Save it as mine" removes all the fields that it replaces. If a field is renamed while its removal is being asked about, a yes brings a new question.
 - **A new field's name** is "Field 2" if it's the second, or the next number that's free. A name's characters are counted as Unicode code points.
 - **A typed entry** counts at Enter, or on leaving its box.
+- **A tap on a slider** sets it when the finger lifts. A touch never sets it if it comes down while the page is still moving, or if it sets off up or down.
 - **The wheats to order** are listed by the alphabet.
 - **Published averages** are shown, but one is never subtracted from another.
 

@@ -3,10 +3,7 @@ header { display: flex; align-items: center; justify-content: space-between; gap
 h3 { padding-top: 0.75rem; border-top: 1px solid var(--border); font-size: 1.05rem; }
 fieldset { display: grid; gap: 0.5rem; }
 legend { font-size: inherit; font-weight: 500; }
-input[type="range"], select { width: 100%; }
-
-.reading { display: flex; justify-content: space-between; }
-.reading b { color: var(--primary-text); font-variant-numeric: tabular-nums; }
+select { width: 100%; }
 
 .soils { display: grid; grid-template-columns: repeat(4, minmax(0, 1fr)); gap: 0.4rem; }
 .soils button { display: grid; grid-template-columns: 100%; gap: 0.35rem; padding: 0; background: none; font-size: 0.8rem; text-align: center; white-space: nowrap; }

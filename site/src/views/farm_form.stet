@@ -1,10 +1,11 @@
-import ../farm { Likeness, least_rain, most_rain }
+import ../farm { Likeness, Rainfall, least_rain, most_rain }
 import ../finder
 import ../sites { Soil }
-import ../trials { last_sowing_day }
+import ../trials { SowingDay, last_sowing_day }
 import ../varieties { Variety }
 import ../wording { sowing_date }
 import ./field_form { AddField, FieldDetails, FieldPicker }
+import ./slider { Slider }
 
 pub view FarmForm() {
   live ours = finder.ours
@@ -29,32 +30,24 @@ pub view FarmForm() {
         }
       </div>
     </fieldset>
-    <label>
-      <span class="reading">"Sowing time" <b>{sowing_date(@ours.sown)}</b></span>
-      <input
-        type="range"
-        aria-label="Sowing time"
-        aria-valuetext={sowing_date(@ours.sown)}
-        min="0"
-        max={last_sowing_day}
-        value={@ours.sown}
-        on.input={finder.change_field(@id, :sown(value))}
-      />
-    </label>
+    <Slider
+      label="Sowing time"
+      reading={sowing_date(@ours.sown)}
+      min="0"
+      max={last_sowing_day}
+      position={@ours.sown}
+      on.slide={finder.change_field(@id, :sown(SowingDay(value)))}
+    />
     if finder.has_several_fields { <h3>"For all your fields"</h3> }
-    <label>
-      <span class="reading">"Rain in a usual year" <b>"{@ours.rain} mm"</b></span>
-      <input
-        type="range"
-        aria-label="Rain in a usual year"
-        aria-valuetext="{@ours.rain} mm"
-        min={least_rain}
-        max={most_rain}
-        step="10"
-        value={@ours.rain}
-        on.input={finder.set_rain(value)}
-      />
-    </label>
+    <Slider
+      label="Rain in a usual year"
+      reading="{@ours.rain} mm"
+      min={least_rain}
+      max={most_rain}
+      step="10"
+      position={@ours.rain}
+      on.slide={finder.set_rain(Rainfall(value))}
+    />
     <label>
       "The wheat you grow now"
       <select
