@@ -135,3 +135,12 @@ test "a tap on a site's tip leaves the farm alone, and a tap elsewhere hides the
   tab.tap(css(".atlas h2"))
   expect tab.count(role(:tooltip)) == 0
 }
+
+test "a click on the farm's own house leaves it where it is" {
+  tab = open_tab("/")
+  (map, house) = (tab.bounding_box(css(".map")), tab.bounding_box(css(".home")))
+  tab.point_at(css(".map"), house.x - map.x + 12.0, house.y - map.y + 12.0)
+  tab.pointer_down()
+  tab.pointer_up()
+  expect tab.stored(:local, "choices") is none and tab.is_visible("Goldspur leads")
+}
