@@ -1,4 +1,7 @@
+import json
 import test_tabs { BrowserTab, css, open_blank_tab, open_tab, role, wait }
+import ../samples { four_fields }
+import ./steps { choose, four_fields_plan, open_on_phone, open_saved, plan_of, saved_fields }
 
 with test_tabs
 
@@ -136,11 +139,63 @@ test "a tap on a site's tip leaves the farm alone, and a tap elsewhere hides the
   expect tab.count(role(:tooltip)) == 0
 }
 
+// Presses whatever is this many pixels from the middle of the house.
+fn press_near_house(tab: BrowserTab, right: F64, down: F64, by_finger: Bool = false) {
+  (atlas, house) = (tab.bounding_box(css(".atlas")), tab.bounding_box(css(".home")))
+  x = house.x + house.width / 2.0 + right - atlas.x
+  y = house.y + house.height / 2.0 + down - atlas.y
+  if by_finger {
+    tab.finger_down(css(".atlas"), x, y)
+    tab.finger_up()
+  } else {
+    tab.point_at(css(".atlas"), x, y)
+    tab.pointer_down()
+    tab.pointer_up()
+  }
+}
+
 test "a click on the farm's own house leaves it where it is" {
   tab = open_tab("/")
-  (map, house) = (tab.bounding_box(css(".map")), tab.bounding_box(css(".home")))
-  tab.point_at(css(".map"), house.x - map.x + 12.0, house.y - map.y + 12.0)
-  tab.pointer_down()
-  tab.pointer_up()
+  press_near_house(tab, 0.0, 0.0)
   expect tab.stored(:local, "choices") is none and tab.is_visible("Goldspur leads")
+}
+
+// The house is 24 pixels across. These are its middle, and eight points just inside its rim.
+const house_points = [
+  (0.0, 0.0), (0.0, -10.5), (0.0, 10.5), (-10.5, 0.0), (10.5, 0.0),
+  (-7.5, -7.5), (7.5, -7.5), (-7.5, 7.5), (7.5, 7.5),
+]
+
+test "no click or tap on any part of the house changes the farm, wherever it stands" {
+  set_time_limit(300s)
+  by_finger = each(false, true)
+  tab = if by_finger { open_on_phone(four_fields()) } else { open_saved(four_fields()) }
+  if by_finger { tab.resize(390, 1800) }
+  choose(tab, "Brook")
+  for (soil, rain) in [(Soil.sand, 450), (:loam, 950), (:clay_loam, 730), (:clay, 600)] {
+    var farm = four_fields()
+    farm.change_field(2, :soil(soil))
+    farm.rain = Rainfall(rain)
+    tab.store(:local, "choices", json.encode(farm))
+    wait(1s)
+    for (right, down) in house_points {
+      press_near_house(tab, right, down, by_finger: by_finger)
+      expect tab.stored(:local, "choices") == json.encode(farm)
+    }
+  }
+
+  expect plan_of(tab) == four_fields_plan
+}
+
+test "the bare ground above the house still moves the farm" {
+  set_time_limit(120s)
+  by_finger = each(false, true)
+  tab = if by_finger { open_on_phone(four_fields()) } else { open_saved(four_fields()) }
+  if by_finger { tab.resize(390, 1800) }
+  choose(tab, "Brook")
+  wait(1s)
+  press_near_house(tab, 0.0, -36.0, by_finger: by_finger)
+  expect saved_fields(tab)[2] == "Brook 40 clay_loam Oct 25"
+  expect tab.value("Rain in a usual year") == "600"
+  expect plan_of(tab)[1..] == ["Order 25 ha of Drover", "Order 90 ha of Fieldfare"]
 }
