@@ -53,6 +53,7 @@ From the owner:
 - **A field's leader** is the wheat that its verdict's headline says "leads", if any. Where the plan gives the field another wheat, new or current, its row names the leader. It gives the difference in yield between the two in t/ha, and in tonnes, which are the hectares times the t/ha as shown.
 - **The plan says when any filter is set.**
 - **Scrolling the page never changes the farm,** wherever the finger comes down. Dragging a slider sideways sets it.
+- **A click or a tap on the house** on the map changes nothing. The bare ground around it moves the farm.
 - **Older saves and links** open as one field, "Home", of 20 hectares, as the example does.
 
 Where both were silent:

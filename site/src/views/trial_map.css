@@ -34,7 +34,6 @@ circle { fill: none; stroke: light-dark(#ffffff80, #ffffff26); stroke-width: 7; 
   color: var(--background);
   translate: -50% -70%;
   transition: left 0.2s;
-  pointer-events: none;
 }
 
 .axis { position: relative; grid-column: 2; height: 1.3rem; color: var(--muted-foreground); }

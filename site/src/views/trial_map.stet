@@ -126,7 +126,8 @@ view Band(soil: Soil) {
     ></div>
     for site in Site.all if site.soil == soil { <Wheel site={site}/> }
     if soil == @ours.soil {
-      <span class="home" style.left="{percent_across(@ours.rain)}%">
+      // Without a handler of its own, a phone would pass a tap on its rim to the ground nearby.
+      <span class="home" role="presentation" style.left="{percent_across(@ours.rain)}%" on.click={}>
         <Icon name={icons.house}/>
       </span>
     }
