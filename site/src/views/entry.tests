@@ -1,0 +1,98 @@
+import json
+import test_tabs { BrowserTab, css }
+import ../choices { Choices }
+import ../samples { four_fields }
+import ./steps { open_saved, saved_choices }
+
+with test_tabs
+
+const boxes = ["Field name", "Hectares", "Grain price, €/t", "Extra seed cost, €/ha"]
+
+fn link_to(farm: Choices) -> Href { "/?farm={json.encode(farm)}" }
+
+// Each way that the page can turn to another farm while the focus stays in a box.
+type Turn = to_own | to_linked | between_links | replaced | replaced_unheard
+
+// Leaves the tab on another farm than `farm`, ready to turn to it.
+fn prepare(tab: BrowserTab, turn: Turn, farm: Choices) {
+  tab.store(:local, "choices", json.encode(if turn == :to_own { farm } else { four_fields() }))
+  match turn {
+    :to_own => {
+      tab.visit(link_to(four_fields()))
+      tab.click("Back to mine")
+      tab.back()
+    }
+    :to_linked => {
+      tab.visit(link_to(farm))
+      tab.click("Back to mine")
+    }
+    :between_links => {
+      tab.visit(link_to(farm))
+      tab.visit("{link_to(farm)}#copy")
+      tab.click("Clay")
+    }
+    :replaced | :replaced_unheard => tab.visit("/")
+  }
+
+  tab.click("Sowing plan")
+}
+
+fn take_turn(tab: BrowserTab, turn: Turn, farm: Choices) {
+  match turn {
+    :to_own => tab.forward()
+    :to_linked | :between_links => tab.back()
+    :replaced | :replaced_unheard => {
+      // This is what "Save it as mine" writes in another tab.
+      tab.store(:local, "choices", json.encode(farm.with_ids_from(7)), is_heard: turn == :replaced)
+    }
+  }
+}
+
+test "whenever the page turns to another farm, each box has its value, and nothing typed counts" {
+  set_time_limit(300s)
+  turn = each(Turn.all)
+  var farm = four_fields()
+  farm.rain = 700
+  var values: List<Text> = ["Home", "20", "200", "40"]
+  if each(false, true) {
+    farm.change_field(0, :name("Far"))
+    farm.change_field(0, :area(35))
+    (farm.terms.grain_price, farm.terms.seed_cost) = (250, 60)
+    values = ["Far", "35", "250", "60"]
+  }
+
+  tab = open_saved(four_fields())
+  for box in boxes {
+    prepare(tab, turn, farm)
+    expect tab.count(css("input:not([type])")) == boxes.size
+    tab.type(box, "300")
+    take_turn(tab, turn, farm)
+    (saved, address) = (tab.stored(:local, "choices"), tab.address())
+    if turn != :replaced_unheard { expect boxes.map(it => tab.value(it)) == values }
+
+    tab.press("enter")
+    tab.click("Sowing plan")
+    expect tab.stored(:local, "choices") == saved and tab.address() == address
+    expect boxes.map(it => tab.value(it)) == values and tab.is_visible("700 mm")
+  }
+}
+
+test "half-typed text outlasts a change that another tab makes to the same farm" {
+  tab = open_saved(four_fields())
+  tab.click("Sowing plan")
+  tab.type("Grain price, €/t", "300")
+  var newer = four_fields()
+  newer.remove_field(0)
+  tab.store(:local, "choices", json.encode(newer), is_heard: each(true, false))
+  tab.press("enter")
+  newer.terms.grain_price = 300
+  expect saved_choices(tab) == newer
+}
+
+test "a box on a linked farm keeps the focus after Enter" {
+  tab = open_saved(four_fields())
+  tab.visit(link_to(four_fields()))
+  tab.type("Hectares", "300")
+  tab.press("enter")
+  expect tab.is_focused("Hectares") and tab.value("Hectares") == "300"
+}
