@@ -54,6 +54,7 @@ From the owner:
 - **The plan says when any filter is set.**
 - **Scrolling the page never changes the farm,** wherever the finger comes down. Dragging a slider sideways sets it.
 - **A click or a tap on the house** on the map changes nothing. The bare ground around it moves the farm.
+- **What's typed for one farm never changes another.** When the page turns to another farm, every box shows that farm's own value.
 - **Older saves and links** open as one field, "Home", of 20 hectares, as the example does.
 
 Where both were silent:
@@ -72,7 +73,7 @@ Where both were silent:
 - **Each tab has its own chosen field,** which outlasts a reload and isn't in a link. If that field goes, the first is chosen.
 - **A change to a field that another tab has removed** is refused with a sentence. "Save it as mine" removes all the fields that it replaces. If a field is renamed while its removal is being asked about, a yes brings a new question.
 - **A new field's name** is "Field 2" if it's the second, or the next number that's free. A name's characters are counted as Unicode code points.
-- **A typed entry** counts at Enter, or on leaving its box.
+- **A typed entry** counts at Enter, or on leaving its box. It's dropped if the page first turns to another farm, by Back or Forward, or by "Save it as mine" in another tab.
 - **A tap on a slider** sets it when the finger lifts. A touch never sets it if it comes down while the page is still moving, or if it sets off up or down.
 - **The wheats to order** are listed by the alphabet.
 - **Published averages** are shown, but one is never subtracted from another.

@@ -165,6 +165,10 @@ pub fn Choices.looks_like(self, other: Choices) -> Bool {
   @with_ids_from(0) == other.with_ids_from(0)
 }
 
+pub fn Choices.shares_a_field(self, other: Choices) -> Bool {
+  @fields.any(it => other.field(it.id) is not none)
+}
+
 // A variety can't be a finalist against itself.
 pub fn Choices.grow(edit self, variety: Variety) {
   claim @current == variety

@@ -13,7 +13,7 @@ import ./published { published_table }
 import ./report { Report }
 import ./seasons { driest_years, seasons_of }
 import ./sites { Soil }
-import ./terms { GrainPrice, SeedCost, WheatLimit }
+import ./terms { GrainPrice, SeedCost, Terms, WheatLimit }
 import ./varieties { Disease, Resistance, Ripening, Variety }
 
 pub live archive = made_up_archive()
@@ -46,6 +46,25 @@ pub live on_field = if @field_name is some(name) { " on {name}" } else { "" }
 
 pub live ours = @chosen.farm_at(@chosen_field)
 pub live found = Report(@archive, @dry_years, @chosen, @chosen_field)
+
+// This goes up whenever the page turns to another farm, so that a control can drop what it holds.
+pub var turns = 0
+
+task count_moves {
+  restart on router.url
+
+  // Only a change to a linked farm replaces the address.
+  if router.arrival != :replaced { @turns += 1 }
+}
+
+// "Save it as mine" in another tab leaves none of the fields that were here.
+task count_replacements {
+  loop {
+    shown = copy @chosen
+    await until @chosen != shown
+    if not @chosen.shares_a_field(shown) { @turns += 1 }
+  }
+}
 
 fn linked_choices() -> Choices? { json.try_decode<Choices>(try router.query("farm")) }
 
@@ -153,9 +172,15 @@ pub fn clear_filters() { change(it => it.needs = Needs {}) }
 
 pub fn limit_wheats(limit: WheatLimit) { change(it => it.terms.limit = limit) }
 
-pub fn set_grain_price(price: GrainPrice) { change(it => it.terms.grain_price = price) }
+// A price that was typed for this farm isn't for one that another tab has just put in its place.
+fn change_price(make_change: pure fn(edit Terms)) {
+  shown = copy @chosen
+  change(it => if it.shares_a_field(shown) { make_change(edit it.terms) })
+}
 
-pub fn set_seed_cost(cost: SeedCost) { change(it => it.terms.seed_cost = cost) }
+pub fn set_grain_price(price: GrainPrice) { change_price(it => it.grain_price = price) }
+
+pub fn set_seed_cost(cost: SeedCost) { change_price(it => it.seed_cost = cost) }
 
 pub fn ask_for_proven(is_asked: Bool) { change(it => it.terms.only_proven = is_asked) }
 

@@ -1,11 +1,20 @@
 import widgets/toasts
+import ../finder
 
 // A box whose text only counts at Enter, or on leaving it, so that typing 501 never saves 50 on the
 // way. It then shows `text` again, which is the last good value if the entry was refused.
 pub view Entry(label: Str, text: Str, on.entry: Text, ...input) {
   <label>
     {label}
-    <input autocomplete="off" enterkeyhint="done" value={text} on.change={on.entry(value)} .../>
+    // The key drops half-typed text when the page turns to another farm.
+    <input
+      key={finder.turns}
+      autocomplete="off"
+      enterkeyhint="done"
+      value={text}
+      on.change={on.entry(value)}
+      ...
+    />
   </label>
 }
 
