@@ -1,5 +1,5 @@
 import json
-import test_tabs { BrowserTab, css }
+import test_tabs { BrowserTab, css, open_tab }
 import ../samples { four_fields }
 import ./steps { four_fields_plan, open_on_phone, plan_of, saved_choices, saved_fields }
 
@@ -113,4 +113,39 @@ test "a key or the mouse sets a slider at once, even after a swipe on it" {
   tab.point_at(rain, 0.0, 80.0)
   expect saved_choices(tab).rain == 450
   tab.pointer_up()
+}
+
+const wheat = "The wheat you grow now"
+
+fn open_leaders() -> BrowserTab {
+  tab = open_tab("/")
+  tab.click("Finalists")
+  tab.click("Compare the leaders")
+  tab
+}
+
+fn press_in_list(tab: BrowserTab, keys: [Text]) {
+  tab.focus(wheat)
+  for key in keys { tab.press(key) }
+}
+
+fn finalists(tab: BrowserTab) -> List<Text> { tab.texts(css(".finalist h3")) }
+
+test "finalists that the keyboard passes in the list of wheats keep their places" {
+  tab = open_leaders()
+  (keys, ended_on): (List<Text>, Text) =
+    each((List.filled(9, "down"), "marlpit"), (["d", "u", "n", "n", "o", "c", "k"], "dunnock"))
+  press_in_list(tab, keys + ["tab"])
+  expect finalists(tab) == ["Goldspur", "Fieldfare", "Drover"]
+  tab.reload()
+  tab.click("Finalists (3)")
+  expect tab.value(wheat) == ended_on and finalists(tab) == ["Goldspur", "Fieldfare", "Drover"]
+}
+
+test "the finalist that the list is left on loses its place for good" {
+  tab = open_leaders()
+  press_in_list(tab, List.filled(7, "down") + ["tab"])
+  expect tab.value(wheat) == "goldspur" and finalists(tab) == ["Fieldfare", "Drover"]
+  tab.type(wheat, "Bellwether")
+  expect finalists(tab) == ["Fieldfare", "Drover"]
 }
