@@ -1,6 +1,10 @@
 import json
+import random
 import test_tabs { BrowserTab, css, open_tab }
+import ../choices { Choices }
 import ../samples { four_fields }
+import ../varieties { Variety }
+import ../wording { joined }
 import ./steps { four_fields_plan, open_on_phone, plan_of, saved_choices, saved_fields }
 
 with test_tabs
@@ -148,4 +152,55 @@ test "the finalist that the list is left on loses its place for good" {
   expect tab.value(wheat) == "goldspur" and finalists(tab) == ["Fieldfare", "Drover"]
   tab.type(wheat, "Bellwether")
   expect finalists(tab) == ["Fieldfare", "Drover"]
+}
+
+test "after any keys in the list, only the wheat that it's left on has lost its place" {
+  set_time_limit(300s)
+  is_linked = each(false, true)
+  var rng = random.new(if is_linked { 1 } else { 2 })
+  keys: List<Text> = ["down", "down", "down", "down", "up", "up", "home", "c"]
+  tab = open_tab("/")
+  for _ in 0..10 {
+    // The finalists are near the top of the list, so that the keys often pass them.
+    var farm = Choices(), near = List.filled_by(5, i => Variety.all[i])
+    rng.shuffle(edit near)
+    for variety in near { farm.add_finalist(variety) }
+    link: Href = "/?farm={json.encode(farm)}"
+    if is_linked { tab.visit(link) } else { tab.store(:local, "choices", json.encode(farm)) }
+
+    press_in_list(tab, List.filled_by(1 + rng.below(8), _ => keys[rng.below(keys.size)]) + ["tab"])
+    kept = farm.finalists.filter(it => it.name != tab.value(wheat))
+    expect tab.texts(css(".tray b")) == [joined(kept.map(it => copy it.label))]
+  }
+}
+
+test "a finalist that's passed comes back without undoing what another tab has done" {
+  set_time_limit(120s)
+  (theirs, current, wanted): (List<Variety>, Variety, List<Variety>) = each(
+    ([:drover], :fieldfare, [:fieldfare, :drover]),
+    ([:goldspur, :quern], :fieldfare, [:goldspur, :fieldfare, :quern]),
+    ([:goldspur, :drover, :quern], :fieldfare, [:goldspur, :drover, :quern]),
+    ([:goldspur, :drover], :quern, [:goldspur, :drover]),
+  )
+  tab = open_leaders()
+  press_in_list(tab, ["f"])
+  var newer = Choices()
+  newer.grow(current)
+  for variety in theirs { newer.add_finalist(variety) }
+  tab.store(:local, "choices", json.encode(newer), is_heard: each(true, false))
+  press_in_list(tab, ["home", "tab"])
+  expect saved_choices(tab).current == :amberley and saved_choices(tab).finalists == wanted
+}
+
+test "a finalist that's passed on one farm never joins another" {
+  tab = open_leaders()
+  var linked = Choices()
+  linked.grow(:fieldfare)
+  link: Href = "/?farm={json.encode(linked)}"
+  tab.visit(link)
+  tab.click("Back to mine")
+  press_in_list(tab, ["f"])
+  tab.back()
+  press_in_list(tab, ["down", "tab"])
+  expect tab.value(wheat) == "goldspur" and tab.is_visible("Finalists")
 }
