@@ -55,6 +55,7 @@ From the owner:
 - **Scrolling the page never changes the farm,** wherever the finger comes down. Dragging a slider sideways sets it.
 - **A click or a tap on the house** on the map changes nothing. The bare ground around it moves the farm.
 - **What's typed for one farm never changes another.** When the page turns to another farm, every box shows that farm's own value.
+- **On leaving the list of wheats,** only the wheat that it ended on may have lost its place as a finalist, and the others are in their old order.
 - **Older saves and links** open as one field, "Home", of 20 hectares, as the example does.
 
 Where both were silent:
@@ -74,6 +75,7 @@ Where both were silent:
 - **A change to a field that another tab has removed** is refused with a sentence. "Save it as mine" removes all the fields that it replaces. If a field is renamed while its removal is being asked about, a yes brings a new question.
 - **A new field's name** is "Field 2" if it's the second, or the next number that's free. A name's characters are counted as Unicode code points.
 - **A typed entry** counts at Enter, or on leaving its box. It's dropped if the page first turns to another farm, by Back or Forward, or by "Save it as mine" in another tab.
+- **A wheat is only passed until the focus leaves its list,** whether it was picked by a key, the mouse or a finger. The page follows each pick at once, and a finalist that was picked gets its place back at the next one, unless another tab has filled the places or changed the wheat. Going to another window or another farm counts as leaving.
 - **A tap on a slider** sets it when the finger lifts. A touch never sets it if it comes down while the page is still moving, or if it sets off up or down.
 - **The wheats to order** are listed by the alphabet.
 - **Published averages** are shown, but one is never subtracted from another.
@@ -110,6 +112,7 @@ These hold for any trial results, and not just the made-up ones. They're about t
 
 - There are at most three, all different, and none is the current variety. A new one is accepted whenever that allows.
 - Adding or dropping one, or changing the current wheat, keeps the others in their order, and keeps the fields, the rain, the match, the filters and the plan's settings. A finalist that becomes the current wheat is dropped.
+- Passing one wheat on the way to another leaves the same choices as picking that one at once, if nothing else changes them in between. That the page tells passing from leaving the list is only tested.
 - "Best" goes to just the finalists that the rule above gives it to. For wins and losses, it never passes over a plainly better record from 5 or more trials. A winning record is plainly better than a losing one, and so is one with as large a share of wins and a smaller share of losses.
 - Each two finalists meet once, in just the similar trials that grew both. There's a margin just when they shared 5.
 

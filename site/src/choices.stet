@@ -169,14 +169,55 @@ pub fn Choices.shares_a_field(self, other: Choices) -> Bool {
   @fields.any(it => other.field(it.id) is not none)
 }
 
-// A variety can't be a finalist against itself.
-pub fn Choices.grow(edit self, variety: Variety) {
+// A finalist that has become the current wheat, with the finalists that were ahead of it.
+pub data Displaced { variety: Variety, ahead: List<Variety> }
+
+// A variety can't be a finalist against itself, so this returns it if it was one. If it was only
+// passed on the way to another, hand it to the next call. It then gets its place back, unless
+// another tab has filled the places or changed the wheat.
+pub fn Choices.grow(
+  edit self,
+  variety: Variety,
+  passed: Displaced? = none,
+) -> ignorable Displaced? {
   claim @current == variety
-  claim @finalists == (old @finalists).filter(it => it != variety)
+  claim if passed is none { @finalists == (old @finalists).filter(it => it != variety) }
+  claim @finalists.filter(it => it != old @current) == (old @finalists).filter(it => it != variety)
   claim has_same_search(self, old self)
 
-  @drop_finalist(variety)
+  if passed is some(it) and it.variety == @current and @finalists.size < most_finalists {
+    place = @finalists.find_where(other => not it.ahead.has(other)) else @finalists.size
+    @finalists.insert(place, it.variety)
+  }
+
+  place = @finalists.find(variety)
+  displaced = place.map(it => Displaced { variety, ahead: @finalists[..it] })
+  if place is some(it) { _ = @finalists.remove(it) }
   @current = variety
+  displaced
+}
+
+spec fn grown(start: Choices, variety: Variety, passed: Displaced?) -> (Choices, Displaced?) {
+  var choices = start
+  displaced = choices.grow(variety, passed: passed)
+  (choices, displaced)
+}
+
+// However many wheats are passed, it's as if the last had been chosen at once.
+pub proof fn passing_a_wheat_leaves_no_trace(start: Choices, passed: Variety, last: Variety) {
+  midway = grown(start, passed, none)
+  claim grown(midway.0, last, midway.1) == grown(start, last, none)
+
+  if start.finalists.find(passed) is some(place) {
+    (ahead, left) = (start.finalists[..place], midway.0.finalists)
+    prove left == ahead + start.finalists[place + 1..]
+    prove every i in 0..left.size { ahead.has(left[i]) == (i < place) }
+    prove (left.find_where(other => not ahead.has(other)) else left.size) == place
+    prove left[..place] + [passed] + left[place..] == start.finalists
+  }
+
+  prove grown(midway.0, last, midway.1).0.finalists == grown(start, last, none).0.finalists
+  prove grown(midway.0, last, midway.1).1 == grown(start, last, none).1
 }
 
 // Does nothing if there's no room, or if the variety is already a finalist or is grown now.

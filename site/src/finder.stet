@@ -4,7 +4,7 @@ import json
 import router
 import storage
 import widgets/toasts
-import ./choices { Choices, FieldRefusal, most_fields }
+import ./choices { Choices, Displaced, FieldRefusal, most_fields }
 import ./farm { Likeness, Rainfall }
 import ./field { Field, FieldChange }
 import ./made_up { made_up_archive }
@@ -104,10 +104,11 @@ pub fn keep_visited_farm() -> Bool {
   true
 }
 
-fn change<E>(make_change: pure fn(edit Choices) fails E) fails E {
+fn change<R: Owned, E>(make_change: pure fn(edit Choices) -> R fails E) -> R fails E {
   var theirs = copy @visited else return @saved.change(make_change)
-  make_change(edit theirs)
+  answer = make_change(edit theirs)
   router.replace(link_to(theirs))
+  answer
 }
 
 table sentence_for(refusal: FieldRefusal) -> Text {
@@ -184,7 +185,9 @@ pub fn set_seed_cost(cost: SeedCost) { change_price(it => it.seed_cost = cost) }
 
 pub fn ask_for_proven(is_asked: Bool) { change(it => it.terms.only_proven = is_asked) }
 
-pub fn grow(variety: Variety) { change(it => it.grow(variety)) }
+pub fn grow(variety: Variety, passed: Displaced?) -> Displaced? {
+  change(it => it.grow(variety, passed: passed))
+}
 
 pub fn set_finalist(variety: Variety, is_picked: Bool) {
   change(it => if is_picked { it.add_finalist(variety) } else { it.drop_finalist(variety) })

@@ -1,3 +1,4 @@
+import ../choices { Displaced }
 import ../farm { Likeness, Rainfall, least_rain, most_rain }
 import ../finder
 import ../sites { Soil }
@@ -48,21 +49,36 @@ pub view FarmForm() {
       position={@ours.rain}
       on.slide={finder.set_rain(Rainfall(value))}
     />
-    <label>
-      "The wheat you grow now"
-      <select
-        aria-label="The wheat you grow now"
-        value={finder.chosen.current}
-        on.change={finder.grow(value)}
-      >
-        for variety in Variety.all {
-          <option value={variety.name}>{variety.label}</option>
-        }
-      </select>
-      <small class="current-traits">{finder.chosen.current.description()}</small>
-    </label>
+    <WheatChoice/>
     <LikenessChoice/>
   </section>
+}
+
+// A closed list picks each wheat that the keys pass. So a finalist only loses its place for good if
+// the focus leaves the list while it's picked.
+view WheatChoice() {
+  var passed: Displaced? = none
+
+  task forget_on_another_farm {
+    restart on finder.turns
+
+    @passed = none
+  }
+
+  <label>
+    "The wheat you grow now"
+    <select
+      aria-label="The wheat you grow now"
+      value={finder.chosen.current}
+      on.change={@passed = finder.grow(value, @passed)}
+      on.blur={@passed = none}
+    >
+      for variety in Variety.all {
+        <option value={variety.name}>{variety.label}</option>
+      }
+    </select>
+    <small class="current-traits">{finder.chosen.current.description()}</small>
+  </label>
 }
 
 view LikenessChoice() {
