@@ -308,3 +308,17 @@ test "the largest plan keeps up with the rain's slider" {
     expect headline(tab) != earlier and rows(tab).size == 8 and tab.count(css(".keeping")) == 0
   }
 }
+
+test "the four fields' names each take one line, on screen and in print" {
+  set_time_limit(120s)
+  var choices = four_fields()
+  choices.change_field(0, :name("Churchyard"))
+  tab = open_saved(choices)
+  tab.click("Sowing plan")
+  for width in [360, 860, 900, 1200, 1250, 720] {
+    tab.resize(width, 800)
+    tab.set_printing(width == 720)
+    expect tab.bounding_boxes(css(".field-name")).all(box => box.height < 30.0)
+    expect forgone(tab).size == 2 and not tab.overflows_horizontally(css("html"))
+  }
+}
