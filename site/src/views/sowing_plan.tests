@@ -322,3 +322,43 @@ test "the four fields' names each take one line, on screen and in print" {
     expect forgone(tab).size == 2 and not tab.overflows_horizontally(css("html"))
   }
 }
+
+// The last name has to break, and the largest figures leave the names the least room.
+test "a word of ten letters stays whole at any width and on paper, and nothing spills" {
+  set_time_limit(300s)
+  names: List<Text> = ["I", "Church", "Hammerwood", "Commonwood", "WOODMEADOW", "W".repeat(24)]
+  var choices = farm_of(List.filled_by(names.size, id => Field {
+    id,
+    name: FieldName(names[id]),
+    area: 500,
+    soil: Soil.all[id % 4],
+    sown: 25,
+  }))
+
+  choices.terms = Terms { grain_price: 500, seed_cost: 0 }
+  choices.grow(:thistledown)
+  tab = open_saved(choices)
+  tab.click("Sowing plan")
+  is_printing = each(false, true)
+  tab.set_printing(is_printing)
+
+  // The table is tightest just before it turns into cards, and just after the form moves beside it.
+  narrowest = if is_printing { 700 } else { 360 }
+  for width in List.filled_by(25, i => narrowest + 40 * i) + [844, 961, 1184] {
+    tab.resize(width, 800)
+    for part in [".field-name", ".fields span"] {
+      boxes = tab.bounding_boxes(css(part))
+      expect boxes[..5].all(box => (box.height / boxes[0].height).round() == 1.0)
+    }
+
+    for part in [
+      "html",
+      ".sowings",
+      ".sowings td:not(:nth-child(2))",
+      ".field-name",
+      ".fields span",
+    ] {
+      expect not tab.overflows_horizontally(css(part))
+    }
+  }
+}
