@@ -56,6 +56,7 @@ From the owner:
 - **A click or a tap on the house** on the map changes nothing. The bare ground around it moves the farm.
 - **What's typed for one farm never changes another.** When the page turns to another farm, every box shows that farm's own value.
 - **On leaving the list of wheats,** only the wheat that it ended on may have lost its place as a finalist, and the others are in their old order.
+- **An ordinary word of up to ten letters** in a field's name stays whole, from 360 px and in print. A name may wrap at a space, and a longer word may break.
 - **Older saves and links** open as one field, "Home", of 20 hectares, as the example does.
 
 Where both were silent:

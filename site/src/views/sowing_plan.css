@@ -6,14 +6,23 @@
 .basis { font-size: 0.8rem; }
 
 small { display: block; font-size: 0.78rem; font-weight: 400; white-space: normal; }
-.field-name { max-width: 12rem; height: auto; color: inherit; font-size: 1rem; font-weight: 600; text-align: start; text-decoration: underline dotted var(--input); white-space: normal; overflow-wrap: anywhere; }
+
+/* A name claims room for its longest word, up to the width of ten Ws, and only breaks a wider one. */
+.field-name { display: inline-block; max-width: 9.5em; height: auto; color: inherit; font-size: 1rem; font-weight: 600; text-align: start; text-decoration: underline dotted var(--input); white-space: normal; overflow-wrap: break-word; }
 .field-name[aria-current="true"] { text-decoration: underline solid var(--straw) 3px; }
 .forgone { max-width: 26rem; margin-block: 0.3rem; padding-inline-start: 0.5rem; border-inline-start: 3px solid var(--straw); font-size: 0.875rem; white-space: normal; }
 .forgone span { font-weight: 600; white-space: nowrap; }
 
+/* On paper the rows never turn into cards, so the table gives up some room instead. */
+@media print {
+  .field-name { font-size: 0.875rem; }
+  .sowings :global(th) { white-space: normal; }
+  .sowings :global(:is(th, td)) { padding-inline: 0.3rem; }
+}
+
 /* At this width the table turns its rows into cards, with the figures in two lines of three. */
 @container (width <= 48rem) {
-  .sowings :global(tbody tr) { display: grid; grid-template-columns: repeat(3, minmax(0, 1fr)); align-items: start; gap: 0.35rem 0.5rem; padding-inline: 0; }
+  .sowings :global(tbody tr) { display: grid; grid-template-columns: repeat(3, 1fr); align-items: start; gap: 0.35rem 0.5rem; padding-inline: 0; }
   .sowings :global(tbody tr::before), .sowings :global(tbody tr::after) { display: none; }
   .sowings :global(tbody td) { display: block; padding: 0; text-align: start; }
   .sowings :global(td::before) { position: static; display: block; float: none; width: auto; margin: 0; font-size: 0.75rem; }
