@@ -8,13 +8,9 @@ It's a web page with no server, written in Stet. Stet's pages are experimental, 
     stet test
     stet prove
 
-## An open question for the owner
-
-Should the plan give a difference between a field's leader and its new wheat when the two shared only 1 to 4 trials? Today it says that's too few, as the Finalists tab does for the same two. It could give the figure with a warning instead.
-
 ## Using it
 
-1. Give each field's name, area, soil and sowing time, and the farm's usual rainfall and current wheat. The map shows which trials count for the chosen field, and the card beside it has the short answer. A click on the map's ground sets that field's soil and the farm's rain, and a click or a tap on a site only shows its tip.
+1. Give each field's name, area, soil and sowing time, and the farm's usual rainfall and current wheat. The map shows which trials count for the chosen field, and the card beside it has the short answer. A click on the map's ground sets that field's soil and the farm's rain, a click or a tap on a site only shows its tip, and one on the house does nothing.
 2. In **Ranking**, filter by disease resistance, height and ripening. Click a name to see every trial behind its figures. That list closes if its variety becomes your wheat, as it can in another tab.
 3. Check up to three **Finalists**, and compare them by average gain, wins and losses, and the driest years. They also meet each other head to head.
 4. **Sowing plan** takes your prices and a limit on new wheats, and says what to order and what to sow on each field. A field that doesn't get its leader says what it gives up. Click a field's name to choose it.
@@ -51,6 +47,7 @@ From the owner:
 - **The plan** gives each field a qualifying wheat, or keeps the current one, which is worth €0 and isn't counted in the limit. It has the greatest total worth within the limit. Of equals, it has the fewest new wheats, and then, at the first field where they differ, the wheat that's higher in that field's list, with keeping last.
 - **In the plan,** a new wheat has a warning if its dry-year figure is missing or below −0.10. A field that keeps its wheat says whether nothing has a rank there, nothing qualifies, or the limit is why, and says if that wheat fails the filters. The verdict stays about yield alone.
 - **A field's leader** is the wheat that its verdict's headline says "leads", if any. Where the plan gives the field another wheat, new or current, its row names the leader. It gives the difference in yield between the two in t/ha, and in tonnes, which are the hectares times the t/ha as shown.
+- **A difference between a field's leader and its new wheat** takes 5 shared trials.
 - **The plan says when any filter is set.**
 - **Scrolling the page never changes the farm,** wherever the finger comes down. Dragging a slider sideways sets it.
 - **A click or a tap on the house** on the map changes nothing. The bare ground around it moves the farm.
@@ -69,7 +66,7 @@ Where both were silent:
 - **The driest years** are the three with the least rain across all the sites, as a whole percent of what's usual there. Of two equally dry years, the earlier counts. They're the same for every variety, and a figure for them takes 3 shared trials.
 - **"Best"** on a finalist's card is among the finalists with 5 shared trials, and for the driest years, 3 dry ones too. It takes two such finalists, and equals share it. For wins and losses, it goes by wins less losses, as an exact share of the trials, and so does that column's sort.
 - **Head to head** uses the similar trials that grew both finalists, and takes 5 of them.
-- **What a field gives up** is the leader's margin head to head over the wheat that the field gets, as the brief's first rule requires. It's never one gain less another, since those may come from different trials. So the leader may yield the same or less, and the row says so. If the two shared fewer than 5 similar trials, the row names the leader and gives that count, with no difference.
+- **What a field gives up** is the leader's margin head to head over the wheat that the field gets, as the brief's first rule requires. It's never one gain less another, since those may come from different trials. So the leader may yield the same or less, and the row says so. If the two shared too few similar trials, the row names the leader and gives that count, with no difference.
 - **When first place is shared,** the years, the fallback and the head-to-head warning are about the wheat in the headline.
 - **If another tab saves** while "Save it as mine" is asking, a yes brings a new question, about the newer farm.
 - **Each tab has its own chosen field,** which outlasts a reload and isn't in a link. If that field goes, the first is chosen.
@@ -80,6 +77,14 @@ Where both were silent:
 - **A tap on a slider** sets it when the finger lifts. A touch never sets it if it comes down while the page is still moving, or if it sets off up or down.
 - **The wheats to order** are listed by the alphabet.
 - **Published averages** are shown, but one is never subtracted from another.
+
+## Limits
+
+- The plan doesn't repeat a verdict's head-to-head warning.
+- Names that differ only in their inner spacing count as different.
+- A second tap, after a question has closed, lands on whatever is beneath.
+- A year's tip in the published chart takes a mouse or a keyboard.
+- The charts aren't made for a high-contrast theme.
 
 ## What's proved
 
@@ -148,6 +153,8 @@ Choices that come from storage or a link are checked against the rules for field
 - That a control changes the right part of the field that it shows, with one tab open or two. Reading typed entries, and opening older saves and links.
 - Which comes first of two equally dry years, or of two equal varieties in the published table.
 - "Compare the leaders", saving and its question, links, clicks on the map, and several tabs at once.
+- That a swipe, or a press on the house, leaves the farm alone, and that half-typed text never reaches another farm. Touch has only been emulated, and a finger that stops the page as it coasts was only tried by hand.
+- That the words of a field's name stay whole, which depends on the font.
 - The years and yearly harvests in the published chart, and the made-up data.
 
 `model.tests` compares the page with a separate, plain model, for 26 farms. It reads back the ranking and the verdict, with and without filters, and then three finalists' cards, their head-to-head results and one list of trials. It also gives each farm 1 to 8 fields, and compares the whole plan with one found by trying every way to sow them. Four more farms reach each wording of the line about a leader. Other page tests read back the map and the charts, check eight screen widths, reach the tips by keyboard, click and tap every site, and use the page at random.
