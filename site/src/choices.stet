@@ -210,8 +210,6 @@ pub proof fn passing_a_wheat_leaves_no_trace(start: Choices, passed: Variety, la
 
   if start.finalists.find(passed) is some(place) {
     (ahead, left) = (start.finalists[..place], midway.0.finalists)
-    prove left == ahead + start.finalists[place + 1..]
-    prove every i in 0..left.size { ahead.has(left[i]) == (i < place) }
     prove (left.find_where(other => not ahead.has(other)) else left.size) == place
     prove left[..place] + [passed] + left[place..] == start.finalists
   }
