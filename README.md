@@ -154,7 +154,7 @@ Choices that come from storage or a link are checked against the rules for field
 - Which comes first of two equally dry years, or of two equal varieties in the published table.
 - "Compare the leaders", saving and its question, links, clicks on the map, and several tabs at once.
 - That a swipe, or a press on the house, leaves the farm alone, and that half-typed text never reaches another farm. Touch has only been emulated, and a finger that stops the page as it coasts was only tried by hand.
-- That the words of a field's name stay whole, which depends on the font.
+- That the words of a field's name stay whole, which depends on the font. Print is tested from 700 px, about the width of A4.
 - The years and yearly harvests in the published chart, and the made-up data.
 
 `model.tests` compares the page with a separate, plain model, for 26 farms. It reads back the ranking and the verdict, with and without filters, and then three finalists' cards, their head-to-head results and one list of trials. It also gives each farm 1 to 8 fields, and compares the whole plan with one found by trying every way to sow them. Four more farms reach each wording of the line about a leader. Other page tests read back the map and the charts, check eight screen widths, reach the tips by keyboard, click and tap every site, and use the page at random.
