@@ -102,6 +102,18 @@ test "a sideways drag of the handle, or a tap on the track, sets the rain" {
   }
 }
 
+test "a drag of the sowing time's handle to its end sets that, and leaves the rain alone" {
+  set_time_limit(120s)
+  tab = open_on_phone(Choices())
+  width = tab.bounding_box(sowing).width
+  tab.finger_down(sowing, 0.42 * width, 12.0)
+  tab.finger_move(sowing, width, 12.0)
+  tab.finger_up()
+  tab.reload()
+  expect saved_fields(tab) == ["Home 20 loam Nov 19"] and tab.value(rain) == "600"
+  expect tab.texts(css(".answer > *"))[..2] == ["Candlemas leads", "+0.80 t/ha over Bellwether"]
+}
+
 test "a key or the mouse sets a slider at once, even after a swipe on it" {
   set_time_limit(120s)
   tab = open_on_phone(four_fields())

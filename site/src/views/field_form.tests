@@ -1,7 +1,7 @@
 import json
 import test_tabs { BrowserTab, css, open_blank_tab, open_tab }
 import ../samples { four_fields }
-import ./steps { choose, enter, open_saved, saved_fields }
+import ./steps { choose, enter, open_saved, plan_of, saved_fields }
 
 with test_tabs
 
@@ -32,6 +32,27 @@ test "the verdict follows the chosen field, which is the tab's own and outlasts 
   expect chosen_name(other) == "Home"
   choose(tab, "Home")
   expect tab.is_visible("Goldspur leads")
+}
+
+test "a new area changes the plan, and leaves the rest of its field alone" {
+  tab = open_saved(four_fields())
+  choose(tab, "Brook")
+  enter(tab, "Hectares", "55")
+  tab.reload()
+  expect saved_fields(tab)[2] == "Brook 55 clay Oct 25"
+  expect plan_of(tab)
+    == ["This plan is worth €8,670", "Order 75 ha of Drover", "Order 55 ha of Marlpit"]
+}
+
+test "when the chosen field is removed, the first is chosen" {
+  tab = open_saved(four_fields())
+  choose(tab, "Brook")
+  tab.click("Remove Brook")
+  tab.click("Remove it")
+  expect chosen_name(tab) == "Home"
+  expect tab.texts(css(".answer > *"))[..2] == ["Goldspur leads", "+0.54 t/ha over Bellwether"]
+  expect plan_of(tab)
+    == ["This plan is worth €5,200", "Order 25 ha of Drover", "Order 50 ha of Goldspur"]
 }
 
 test "a farm's only field can't go" {
@@ -187,6 +208,20 @@ test "a name that another tab has just used is refused" {
   tab.store(:local, "choices", json.encode(four_fields()), is_heard: false)
   enter(tab, "Field name", "Church")
   expect names(tab) == ["Home", "Heath", "Brook", "Church"]
+}
+
+test "GROSSE can't be typed beside Große, but a link may have both" {
+  tab = open_saved(four_fields())
+  enter(tab, "Field name", "Große")
+  choose(tab, "Heath")
+  enter(tab, "Field name", "GROSSE")
+  expect tab.is_visible("Another field already has that name.")
+  expect names(tab) == ["Große", "Heath", "Brook", "Church"]
+
+  link: Href =
+    "/?farm={json.encode(four_fields()).replace("Home", "Große").replace("Heath", "GROSSE")}"
+  tab.visit(link)
+  expect names(tab) == ["Große", "GROSSE", "Brook", "Church"]
 }
 
 // It was 548 pixels high before there were fields.

@@ -1,6 +1,9 @@
 import json
 import test_tabs { css, open_tab }
 import ../choices { Choices }
+import ../samples { four_fields }
+import ../terms { Terms }
+import ./steps { open_saved, plan_of }
 
 with test_tabs
 
@@ -37,6 +40,26 @@ test "filters that nothing passes can be cleared" {
   expect tab.is_visible("Nothing fits") and tab.count(css("table")) == 0
   tab.click("Clear filters")
   expect tab.is_visible("Goldspur leads") and tab.value("Fusarium") == ""
+}
+
+test "clearing the filters keeps the finalists and the plan's settings" {
+  var choices = four_fields()
+  choices.add_finalist(:goldspur)
+  choices.needs.rust = 7
+  choices.terms = Terms { limit: 3, grain_price: 250 }
+  tab = open_saved(choices)
+  expect plan_of(tab)
+    == ["This plan is worth €8,025", "Order 25 ha of Drover", "Order 90 ha of Fieldfare"]
+
+  tab.click("Ranking")
+  tab.click("Clear filters")
+  expect tab.texts(css(".tray b")) == ["Goldspur"]
+  expect plan_of(tab) == [
+    "This plan is worth €12,350",
+    "Order 25 ha of Drover",
+    "Order 50 ha of Goldspur",
+    "Order 40 ha of Marlpit",
+  ]
 }
 
 test "a filter from a link shows its value, even one that the list doesn't usually offer" {

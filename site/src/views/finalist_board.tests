@@ -1,5 +1,6 @@
 import test_tabs { BrowserTab, css, open_tab, role }
-import ./steps { open_farm }
+import ../samples { four_fields }
+import ./steps { choose, open_farm, open_saved }
 
 with test_tabs
 
@@ -75,6 +76,18 @@ test "with no finalists, the leaders are offered" {
   expect tab.texts(css(".finalist h3")) == ["Goldspur", "Fieldfare", "Drover"]
   tab.click("See Drover's trials")
   expect tab.is_visible(role(:dialog, "Drover beside Bellwether"))
+}
+
+test "the finalists stay when another field is chosen, and get its figures" {
+  tab = open_saved(four_fields())
+  choose(tab, "Brook")
+  tab.click("Finalists")
+  tab.click("Compare the leaders")
+  expect tab.texts(css(".finalist h3")) == ["Marlpit", "Goldspur", "Wainwright"]
+  choose(tab, "Heath")
+  expect tab.texts(css(".finalist h3")) == ["Marlpit", "Goldspur", "Wainwright"]
+  expect tab.texts(css(".place")) == ["Rank 13 of 16", "Rank 8 of 16", "Rank 8 of 16"]
+  expect tab.texts(css(".finalist .large")) == ["−0.34", "+0.02", "+0.02"]
 }
 
 test "the stalks are drawn to the two varieties' heights" {

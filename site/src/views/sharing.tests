@@ -2,7 +2,9 @@ import json
 import test_tabs { BrowserTab, css, open_tab, wait }
 import ../field { Field }
 import ../samples { farm_of, four_fields }
-import ./steps { choose, open_farm, open_saved, saved_choices, saved_fields }
+import ./steps {
+  choose, four_fields_plan, open_farm, open_saved, plan_of, saved_choices, saved_fields,
+}
 
 with test_tabs
 
@@ -78,6 +80,16 @@ test "a link whose choices break the rules is refused" {
   friend = open_tab(link)
   expect friend.has_text(css(".notice"), "That link couldn't be read")
   expect friend.is_visible("Goldspur leads") and friend.is_visible("Finalists")
+}
+
+test "entries in a link that the page doesn't know are ignored" {
+  edited = json.encode(four_fields())
+    .replace(`"rain":`, `"tractor":"green","rain":`)
+    .replace(`"name":"Home"`, `"name":"Home","hedge":true`)
+  expect edited.contains("tractor") and edited.contains("hedge")
+  link: Href = "/?farm={edited}"
+  tab = open_tab(link)
+  expect tab.is_visible("Save it as mine") and plan_of(tab) == four_fields_plan
 }
 
 test "changes to a linked farm outlast a reload" {

@@ -45,6 +45,14 @@ test "with too few trials, nothing is ranked and a broad match is offered" {
   expect tab.attribute("Broad", "aria-pressed") == "true"
 }
 
+test "a broad match isn't offered when the match is already broad" {
+  tab = open_farm("Sand", 450, 0, "Nightjar")
+  tab.click("Broad")
+  expect tab.is_visible("Your farm resembles 28 of 480 trials")
+  expect tab.is_visible("Too few trials to say") and not tab.is_visible("Try a broad match")
+  expect tab.count(css(".rank")) == 0 and tab.count(css(".unranked .name")) == 17
+}
+
 test "a verdict that rests on only some of the varieties says so" {
   tab = open_farm("Sand", 480, 25, "Bellwether")
   tab.click("Close")
