@@ -96,7 +96,7 @@ These hold for any trial results, and not just the made-up ones. They're about t
 - Wins, ties and losses are counted by the 0.10 t/ha rule, and add up to the number of those trials. The average gain is over just those trials, rounded as above, and the years that they cover are each listed once.
 - Adding a trial that lacks either variety changes no total or count, however good its harvest. Swapping the two varieties turns wins into losses, and the total and average gain into an equal loss.
 
-**The ranking and its figures** (`farm.stet`, `needs.stet`, `ranking.stet`, `report.stet`)
+**The ranking and its figures** (`conditions.stet`, `needs.stet`, `ranking.stet`, `report.stet`)
 
 - A field's figures use just the trials that match its soil and sowing time and the farm's rain, within the limits above. How a year turned out has no say in that, and a looser match never loses a trial.
 - Each variety that passes the filters is listed once, apart from the current one, and no other is. It has a rank if it shared 5 or more trials, and otherwise none.

@@ -1,7 +1,7 @@
-// Everything that a family has told the page.
+// A family's farm: its fields, and everything else that the family has told the page.
 import json { Json }
 import unicode
-import ./farm { Farm, Likeness, Rainfall }
+import ./conditions { Conditions, Likeness, Rainfall }
 import ./field { Field, FieldChange, home_field, is_same_name, unused_name }
 import ./needs { Needs }
 import ./terms { Terms }
@@ -57,7 +57,7 @@ pub Choices is Json {
 
 // What saves and links held before a farm had fields.
 type ChoicesV1 {
-  farm: Farm = Farm { soil: :loam, rain: 600, sown: 25 },
+  farm: Conditions = Conditions { soil: :loam, rain: 600, sown: 25 },
   likeness: Likeness = :similar,
   needs: Needs = Needs {},
   current: Variety = :bellwether,
@@ -85,10 +85,10 @@ spec fn has_same_search(one: Choices, other: Choices) -> Bool {
     and one.terms == other.terms
 }
 
-pub fn Choices.farm_at(self, field: Field) -> Farm {
+pub fn Choices.conditions_on(self, field: Field) -> Conditions {
   claim result.soil == field.soil and result.sown == field.sown and result.rain == @rain
 
-  Farm { soil: field.soil, rain: @rain, sown: field.sown }
+  Conditions { soil: field.soil, rain: @rain, sown: field.sown }
 }
 
 pub fn Choices.field(self, id: Int) -> Field? { @fields.first_where(it => it.id == id) }

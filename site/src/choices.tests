@@ -73,7 +73,7 @@ test "a list of fields with no version isn't taken for an older farm" {
 test "any older choices still open" (drawn: ChoicesV1) {
   older = ChoicesV1 { ..drawn, fields: none }
   choices = json.decode<Choices>(json.encode(older))
-  expect choices.fields.map(it => choices.farm_at(it)) == [older.farm]
+  expect choices.fields.map(it => choices.conditions_on(it)) == [older.farm]
   expect choices.likeness == older.likeness and choices.needs == older.needs
   expect choices.current == older.current and choices.finalists == older.finalists
 }

@@ -5,7 +5,7 @@ import router
 import storage
 import widgets/toasts
 import ./choices { Choices, Displaced, FieldRefusal, most_fields }
-import ./farm { Likeness, Rainfall }
+import ./conditions { Likeness, Rainfall }
 import ./field { Field, FieldChange }
 import ./made_up { made_up_archive }
 import ./needs { Needs }
@@ -44,8 +44,8 @@ pub live has_several_fields = @chosen.fields.size > 1
 pub live field_name: Text? = if @has_several_fields { @chosen_field.name } else { none }
 pub live on_field = if @field_name is some(name) { " on {name}" } else { "" }
 
-pub live ours = @chosen.farm_at(@chosen_field)
-pub live found = Report(@archive, @dry_years, @chosen, @chosen_field)
+pub live conditions = @chosen.conditions_on(@chosen_field)
+pub live report = Report(@archive, @dry_years, @chosen, @chosen_field)
 
 // This goes up whenever the page turns to another farm, so that a control can drop what it holds.
 pub var turns = 0
@@ -195,6 +195,6 @@ pub fn set_finalist(variety: Variety, is_picked: Bool) {
 
 // Fills the free places with the best of the ranked varieties.
 pub fn pick_leaders() {
-  ranked = @found.ranked()
+  ranked = @report.ranked()
   change(it => for standing in ranked { it.add_finalist(standing.variety) })
 }

@@ -2,7 +2,7 @@
 import json
 import test_tabs { BrowserTab, css, open_tab }
 import ./choices { Choices }
-import ./farm { Farm, Likeness, Rainfall }
+import ./conditions { Conditions, Likeness, Rainfall }
 import ./field { Field, FieldName, Hectares }
 import ./made_up { made_up_archive }
 import ./needs { Needs }
@@ -14,7 +14,7 @@ import ./varieties { Resistance, Variety }
 
 data Plot { site: Site, year: Int, rain: Int, variety: Variety, harvest: Int }
 
-fn plots_like(farm: Farm, likeness: Likeness) -> List<Plot> {
+fn plots_like(conditions: Conditions, likeness: Likeness) -> List<Plot> {
   (steps, millimeters, days) = match likeness {
     :close => (0, 75, 10)
     :similar => (0, 125, 15)
@@ -23,9 +23,9 @@ fn plots_like(farm: Farm, likeness: Likeness) -> List<Plot> {
 
   var plots = List<Plot>()
   for trial in made_up_archive().trials {
-    if (Int(trial.site.soil) - Int(farm.soil)).abs() > steps { continue }
-    if (trial.site.usual_rain - farm.rain).abs() > millimeters { continue }
-    if (trial.sown - farm.sown).abs() > days { continue }
+    if (Int(trial.site.soil) - Int(conditions.soil)).abs() > steps { continue }
+    if (trial.site.usual_rain - conditions.rain).abs() > millimeters { continue }
+    if (trial.sown - conditions.sown).abs() > days { continue }
     for variety, harvest in trial.yields {
       plots.push(Plot { site: trial.site, year: trial.year, rain: trial.rain, variety, harvest })
     }
@@ -82,7 +82,7 @@ fn passes(variety: Variety, needs: Needs) -> Bool {
   needs.ripening is none or needs.ripening == variety.ripening
 }
 
-data Setup { farm: Farm, likeness: Likeness, current: Variety, needs: Needs = Needs {} }
+data Setup { conditions: Conditions, likeness: Likeness, current: Variety, needs: Needs = Needs {} }
 
 // A variety's gaps over the current one, in all the trials and in the dry ones.
 data Tried { variety: Variety, all: List<Int>, dry: List<Int> }
@@ -95,7 +95,7 @@ fn tried(plots: [Plot], variety: Variety, current: Variety) -> Tried {
 }
 
 fn model_of(setup: Setup) -> Model {
-  plots = plots_like(setup.farm, setup.likeness)
+  plots = plots_like(setup.conditions, setup.likeness)
   others = Variety.all
     .filter(it => it != setup.current and passes(it, setup.needs))
     .map(it => tried(plots, it, setup.current))
@@ -116,9 +116,9 @@ fn Model.rank(self, one: Tried) -> Int {
 }
 
 fn describe_farm(tab: BrowserTab, setup: Setup) {
-  tab.click(setup.farm.soil.label)
-  tab.type("Rain in a usual year", "{setup.farm.rain}")
-  tab.type("Sowing time", "{setup.farm.sown}")
+  tab.click(setup.conditions.soil.label)
+  tab.type("Rain in a usual year", "{setup.conditions.rain}")
+  tab.type("Sowing time", "{setup.conditions.sown}")
   tab.type("The wheat you grow now", setup.current.label)
   tab.click(setup.likeness.label)
 }
@@ -282,18 +282,22 @@ const filter_sets = [
 fn farms() -> List<Setup> {
   climates: List<(Rainfall, SowingDay)> = [(450, 0), (600, 25), (950, 60), (740, 42), (860, 10)]
   spread = List.filled_by(24, i => Setup {
-    farm: Farm { soil: Soil.all[i % 4], rain: climates[i % 5].0, sown: climates[i % 5].1 },
+    conditions: Conditions {
+      soil: Soil.all[i % 4],
+      rain: climates[i % 5].0,
+      sown: climates[i % 5].1,
+    },
     likeness: Likeness.all[i % 3],
     current: Variety.all[i % 18],
     needs: filter_sets[i % filter_sets.size],
   })
 
   // Nothing beats the current wheat on these two. It passes the filters on the first alone.
-  sandy = Farm { soil: :sand, rain: 450, sown: 25 }
-  wet = Farm { soil: :loam, rain: 900, sown: 30 }
+  sandy = Conditions { soil: :sand, rain: 450, sown: 25 }
+  wet = Conditions { soil: :loam, rain: 900, sown: 30 }
   spread + [
-    Setup { farm: sandy, likeness: :similar, current: :fieldfare, needs: Needs { rust: 8 } },
-    Setup { farm: wet, likeness: :similar, current: :bellwether, needs: Needs { rust: 9 } },
+    Setup { conditions: sandy, likeness: :similar, current: :fieldfare, needs: Needs { rust: 8 } },
+    Setup { conditions: wet, likeness: :similar, current: :bellwether, needs: Needs { rust: 9 } },
   ]
 }
 
@@ -496,9 +500,9 @@ data Qualifier { wheat: Tried, rank: Int, extra: F64, worth: Int }
 data Prospect { field: Field, model: Model, has_ranks: Bool, qualifiers: List<Qualifier> }
 
 fn prospect_of(field: Field, choices: Choices) -> Prospect {
-  farm = Farm { soil: field.soil, rain: choices.rain, sown: field.sown }
+  conditions = Conditions { soil: field.soil, rain: choices.rain, sown: field.sown }
   model = model_of(Setup {
-    farm,
+    conditions,
     likeness: choices.likeness,
     current: choices.current,
     needs: choices.needs,
@@ -644,10 +648,10 @@ fn planned_farms() -> List<Choices> {
       name: FieldName("Strip {id}"),
       area: Hectares(1 + (37 * i + 111 * id) % 500),
       soil: Soil.all[(i + id) % 4],
-      sown: SowingDay((setup.farm.sown + 17 * id) % 61),
+      sown: SowingDay((setup.conditions.sown + 17 * id) % 61),
     }))
 
-    (choices.rain, choices.likeness) = (setup.farm.rain, setup.likeness)
+    (choices.rain, choices.likeness) = (setup.conditions.rain, setup.likeness)
     choices.grow(setup.current)
     if i % 5 < 2 { choices.needs = setup.needs }
     choices.terms = Terms {

@@ -1,7 +1,7 @@
 // The sowing plan: what each field gets, and what there is to order.
 import ./choices { Choices }
 import ./comparison { mean_gain, shared_count }
-import ./farm { Farm }
+import ./conditions { Conditions }
 import ./field { Field }
 import ./forgone { Forgone, forgone_on }
 import ./offers { Offer, offers_on }
@@ -44,8 +44,8 @@ pub fn plan_for(archive: Archive, dry_years: [Year], choices: Choices) -> Plan {
   // No field is given a wheat on thin evidence, by another field's trials, or at a loss.
   claim every it in result.sowings {
     if it.pick is some(offer) {
-      ground = Farm { soil: it.field.soil, rain: choices.rain, sown: it.field.sown }
-      alike = archive.trials.filter(trial => ground.is_like(trial, choices.likeness))
+      conditions = Conditions { soil: it.field.soil, rain: choices.rain, sown: it.field.sown }
+      alike = archive.trials.filter(trial => conditions.is_like(trial, choices.likeness))
       gain = mean_gain(alike, offer.variety, choices.current)
       shared_count(alike, offer.variety, choices.current) >= 5
         and gain > 10

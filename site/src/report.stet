@@ -30,7 +30,7 @@ pub type Report {
 pub fn Report.new(archive: Archive, dry_years: [Year], choices: Choices, field: Field) -> Report {
   claim result.current == choices.current and result.needs == choices.needs
   claim result.trials
-    == archive.trials.filter(trial => choices.farm_at(field).is_like(trial, choices.likeness))
+    == archive.trials.filter(trial => choices.conditions_on(field).is_like(trial, choices.likeness))
   claim result.dry_trials == result.trials.filter(trial => dry_years.has(trial.year))
 
   // No figure in the ranking comes from a trial that's unlike the field.
@@ -44,7 +44,7 @@ pub fn Report.new(archive: Archive, dry_years: [Year], choices: Choices, field: 
     choices.needs.candidates(choices.current),
   )
 
-  trials = choices.farm_at(field).similar_trials(archive, choices.likeness)
+  trials = choices.conditions_on(field).similar_trials(archive, choices.likeness)
   Report {
     current: choices.current,
     needs: choices.needs,

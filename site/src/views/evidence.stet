@@ -17,7 +17,7 @@ pub fn show_evidence(variety: Variety) { @examined = variety }
 
 // Another tab, or the Back button, can make the examined variety the current one.
 task close_when_grown {
-  run while @examined == finder.found.current
+  run while @examined == finder.report.current
 
   @examined = none
 }
@@ -43,7 +43,7 @@ pub view EvidenceDialog() {
     <dialog.Dialog class="evidence" aria-labelledby="evidence-title" on.close={@examined = none}>
       <header>
         <h2 id="evidence-title">
-          "{variety.label} beside {finder.found.current.label}{finder.on_field}"
+          "{variety.label} beside {finder.report.current.label}{finder.on_field}"
         </h2>
         <button class="ghost icon" aria-label="Close dialog" on.click={@examined = none}>
           <Icon name={icons.x}/>
@@ -55,7 +55,7 @@ pub view EvidenceDialog() {
 }
 
 view Evidence(variety: Variety) {
-  live overall = finder.found.overall(variety)
+  live overall = finder.report.overall(variety)
 
   if @overall.average_gain() is some(gain) {
     <p class="summary">
@@ -83,7 +83,7 @@ view PairTable(variety: Variety, pairs: [Pair]) {
     data_table.column("site", "Site", width: 128),
     data_table.column("gain", "Gain, t/ha", width: 100),
     data_table.column("theirs", variety.label, width: 108),
-    data_table.column("ours", finder.found.current.label, width: 108),
+    data_table.column("ours", finder.report.current.label, width: 108),
     data_table.column("outcome", "Result", width: 80),
     data_table.column("rain", "Rain", width: 84),
   ]

@@ -1,5 +1,5 @@
 import ../choices { Displaced }
-import ../farm { Likeness, Rainfall, least_rain, most_rain }
+import ../conditions { Likeness, Rainfall, least_rain, most_rain }
 import ../finder
 import ../sites { Soil }
 import ../trials { SowingDay, last_sowing_day }
@@ -9,8 +9,8 @@ import ./field_form { AddField, FieldDetails, FieldPicker }
 import ./slider { Slider }
 
 pub view FarmForm() {
-  live ours = finder.ours
-  live id = finder.chosen_field.id
+  live field = finder.chosen_field
+  live rain = finder.chosen.rain
 
   <section class="panel farm" aria-labelledby="farm-title">
     <header tabindex="-1"><h2 id="farm-title">"Your farm"</h2><AddField/></header>
@@ -22,8 +22,8 @@ pub view FarmForm() {
         for soil in Soil.all {
           <button
             class="plain soil-{soil.name}"
-            aria-pressed={soil == @ours.soil}
-            on.click={finder.change_field(@id, :soil(soil))}
+            aria-pressed={soil == @field.soil}
+            on.click={finder.change_field(@field.id, :soil(soil))}
           >
             <span class="swatch"></span>
             {soil.label}
@@ -33,20 +33,20 @@ pub view FarmForm() {
     </fieldset>
     <Slider
       label="Sowing time"
-      reading={sowing_date(@ours.sown)}
+      reading={sowing_date(@field.sown)}
       min="0"
       max={last_sowing_day}
-      position={@ours.sown}
-      on.slide={finder.change_field(@id, :sown(SowingDay(value)))}
+      position={@field.sown}
+      on.slide={finder.change_field(@field.id, :sown(SowingDay(value)))}
     />
     if finder.has_several_fields { <h3>"For all your fields"</h3> }
     <Slider
       label="Rain in a usual year"
-      reading="{@ours.rain} mm"
+      reading="{@rain} mm"
       min={least_rain}
       max={most_rain}
       step="10"
-      position={@ours.rain}
+      position={@rain}
       on.slide={finder.set_rain(Rainfall(value))}
     />
     <WheatChoice/>

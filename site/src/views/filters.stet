@@ -6,7 +6,7 @@ pub view Filters() {
   live wanted = finder.chosen.needs
 
   // The current variety is never listed, so it isn't among those that a filter hides.
-  live hidden = Variety.all.size - 1 - finder.found.standings.size
+  live hidden = Variety.all.size - 1 - finder.report.standings.size
 
   <section class="panel filters" aria-label="Filters" tabindex="-1">
     for disease in Disease.all { <ResistanceFilter disease={disease}/> }

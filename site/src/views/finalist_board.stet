@@ -9,14 +9,14 @@ import ./marks { reach_of }
 live picked = finder.chosen.finalists
 
 pub view FinalistBoard() {
-  live reach = reach_of(@picked.map(variety => finder.found.overall(variety)))
+  live reach = reach_of(@picked.map(variety => finder.report.overall(variety)))
   live dry_years = joined(finder.dry_years.map(year => "{year}"))
 
   if @picked.is_empty() {
     <NoFinalists/>
   } else {
     <p class="muted legend">
-      "Gains{finder.on_field} are in t/ha over {finder.found.current.label}, which is the gray stalk. The driest years were {@dry_years}."
+      "Gains{finder.on_field} are in t/ha over {finder.report.current.label}, which is the gray stalk. The driest years were {@dry_years}."
     </p>
     <div class="cards">
       for variety in @picked { <FinalistCard variety={variety} reach={@reach}/> }
@@ -31,7 +31,7 @@ view NoFinalists() {
     <p class="muted">
       "Check up to {most_finalists} varieties in the ranking to see them side by side{finder.on_field}."
     </p>
-    if not finder.found.ranked().is_empty() {
+    if not finder.report.ranked().is_empty() {
       <button class="primary" on.click={finder.pick_leaders()}>"Compare the leaders"</button>
     }
   </section>
@@ -42,7 +42,7 @@ view HeadToHead() {
     <hgroup>
       <h2>"Head to head{finder.on_field}"</h2>
       <p>
-        "Each finalist met {finder.found.current.label} in different trials. Here's how they did in the ones that they shared with each other."
+        "Each finalist met {finder.report.current.label} in different trials. Here's how they did in the ones that they shared with each other."
       </p>
     </hgroup>
     <ul class="matchups">
@@ -52,7 +52,7 @@ view HeadToHead() {
 }
 
 fn matchup_text(one: Variety, other: Variety) -> Text {
-  meeting = head_to_head(finder.found, one, other)
+  meeting = head_to_head(finder.report, one, other)
   met = meeting.record
   trials = met.shared().with_noun("trial", "trials")
   gain = meeting.gain

@@ -8,10 +8,10 @@ import ./marks { DryGain, Gain, Tally }
 import ./stalk { Stalk }
 import ./year_chart { YearChart }
 
-live current = finder.found.current
+live current = finder.report.current
 
 pub view FinalistCard(variety: Variety, reach: Int) {
-  live overall = finder.found.overall(variety)
+  live overall = finder.report.overall(variety)
 
   <article class="panel finalist" data-variety={variety.name}>
     <header>
@@ -64,12 +64,12 @@ pub view FinalistCard(variety: Variety, reach: Int) {
 }
 
 fn place_of(variety: Variety) -> Text {
-  if finder.found.rank_of(variety) is some(rank) {
-    return "Rank {rank} of {finder.found.ranked().size}"
+  if finder.report.rank_of(variety) is some(rank) {
+    return "Rank {rank} of {finder.report.ranked().size}"
   }
 
-  if finder.found.needs.allow(variety) { return "Too few trials to rank" }
-  if finder.found.overall(variety).shared() >= fewest_to_rank { return "Fails your filters" }
+  if finder.report.needs.allow(variety) { return "Too few trials to rank" }
+  if finder.report.overall(variety).shared() >= fewest_to_rank { return "Fails your filters" }
   "Fails your filters, with too few trials to rank"
 }
 
@@ -77,7 +77,7 @@ view Figure(label: Str, variety: Variety, measure: Measure, children: view()) {
   <div>
     <dt>
       {label}
-      if best_at(measure, finder.found, finder.chosen.finalists).has(variety) {
+      if best_at(measure, finder.report, finder.chosen.finalists).has(variety) {
         " "
         <span class="best">"Best"</span>
       }

@@ -50,10 +50,10 @@ pub view Tally(comparison: Comparison) {
 }
 
 pub view DryGain(variety: Variety) {
-  live shared = finder.found.in_dry_years(variety).shared()
+  live shared = finder.report.in_dry_years(variety).shared()
 
   <span class="dry">
-    if finder.found.dry_gain(variety) is some(gain) {
+    if finder.report.dry_gain(variety) is some(gain) {
       <Gain gain={gain}/>
       <small class="muted">" in {@shared} trials"</small>
     } else if @shared == 0 {

@@ -82,8 +82,8 @@ view Line(listing: Listing) {
 }
 
 fn rank_text(variety: Variety) -> Text {
-  if variety == finder.found.current { return "yours" }
-  if finder.found.rank_of(variety) is some(rank) { "{rank}" } else { "–" }
+  if variety == finder.report.current { return "yours" }
+  if finder.report.rank_of(variety) is some(rank) { "{rank}" } else { "–" }
 }
 
 view Slopes() {
@@ -97,7 +97,7 @@ view Slopes() {
       role="img"
       aria-label="Where each variety ranks on fields like yours"
     >
-      for row, standing in finder.found.ranked() key standing.variety {
+      for row, standing in finder.report.ranked() key standing.variety {
         from = finder.listings.find_where(it => it.variety == standing.variety) else continue
         <g class={emphasis(standing.variety)} on.pointerenter={@pointed_at = standing.variety}>
           <line x1="3%" y1={middle_of(from)} x2="58%" y2={middle_of(row)}/>
@@ -113,6 +113,6 @@ view Slopes() {
 
 fn emphasis(variety: Variety) -> Literal {
   if @pointed_at == variety { return "pointed" }
-  if finder.found.rank_of(variety) == 1 { return "leader" }
+  if finder.report.rank_of(variety) == 1 { return "leader" }
   if finder.listings.first()?.variety == variety { "favorite" } else { "ordinary" }
 }

@@ -19,17 +19,17 @@ fn row_for(standing: Standing) -> Row {
     gain: standing.comparison.average_gain(),
     net_wins: standing.comparison.net_wins(),
     shared: standing.comparison.shared(),
-    dry_gain: finder.found.dry_gain(standing.variety),
+    dry_gain: finder.report.dry_gain(standing.variety),
   }
 }
 
 // Both tables draw their dots to the same scale.
-live reach = reach_of(finder.found.standings.map(it => it.comparison))
+live reach = reach_of(finder.report.standings.map(it => it.comparison))
 
 pub view RankingTables() {
-  live ranked = finder.found.ranked()
-  live unranked = finder.found.unranked()
-  live current = finder.found.current.label
+  live ranked = finder.report.ranked()
+  live unranked = finder.report.unranked()
+  live current = finder.report.current.label
 
   if not @ranked.is_empty() {
     <section class="panel stack ranked">
@@ -73,7 +73,7 @@ view StandingsTable(standings: [Standing], label: Str) {
 }
 
 view Cell(row: Row, field: Str) {
-  live overall = finder.found.overall(row.variety)
+  live overall = finder.report.overall(row.variety)
 
   match field {
     "rank" => if row.rank is some(rank) {

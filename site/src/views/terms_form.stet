@@ -20,7 +20,7 @@ fn enter_seed_cost(typed: Str) {
 }
 
 pub view TermsForm() {
-  live ours = finder.chosen.terms
+  live terms = finder.chosen.terms
 
   <section class="panel terms" aria-label="The plan's settings">
     <fieldset>
@@ -28,7 +28,7 @@ pub view TermsForm() {
       <div class="segmented">
         for limit in 1..=highest_limit {
           <button
-            aria-pressed={limit == @ours.limit}
+            aria-pressed={limit == @terms.limit}
             on.click={finder.limit_wheats(WheatLimit(limit))}
           >
             "{limit}"
@@ -38,20 +38,20 @@ pub view TermsForm() {
     </fieldset>
     <Entry
       label="Grain price, €/t"
-      text="{@ours.grain_price}"
+      text="{@terms.grain_price}"
       inputmode="numeric"
       on.entry={enter_grain_price(value)}
     />
     <Entry
       label="Extra seed cost, €/ha"
-      text="{@ours.seed_cost}"
+      text="{@terms.seed_cost}"
       inputmode="numeric"
       on.entry={enter_seed_cost(value)}
     />
     <label class="proven">
       <input
         type="checkbox"
-        checked={@ours.only_proven}
+        checked={@terms.only_proven}
         on.change={finder.ask_for_proven(checked)}
       />
       "Only wheats proven in a drought"

@@ -1,7 +1,7 @@
 // The trial sites, laid out by soil and rainfall, with the trials that count picked out.
 import icons { Icon }
 import widgets/floating
-import ../farm { Rainfall, least_rain, most_rain }
+import ../conditions { Rainfall, least_rain, most_rain }
 import ../finder
 import ../sites { Site, Soil }
 import ../trials { Year }
@@ -25,7 +25,7 @@ fn rain_at(fraction: F64) -> Rainfall {
 }
 
 pub view TrialMap() {
-  live matched = finder.found.trials
+  live matched = finder.report.trials
   live site_count = Site.all.count(site => @matched.any(trial => trial.site == site))
   live click_effect = if finder.field_name is some(name) {
     "set the soil of {name}, and the whole farm's rain"
@@ -96,7 +96,7 @@ view SiteList() {
 }
 
 fn years_counted(site: Site) -> List<Year> {
-  finder.found.trials.filter(it => it.site == site).map(it => it.year)
+  finder.report.trials.filter(it => it.site == site).map(it => it.year)
 }
 
 fn summary_of(site: Site) -> Text {
@@ -108,15 +108,15 @@ fn summary_of(site: Site) -> Text {
 // Clicking the ground is a shortcut, and the form does the same from a keyboard. The wheels lie
 // over the ground and not inside it, so a press that begins on one never reaches it.
 view Band(soil: Soil) {
-  live ours = finder.ours
+  live conditions = finder.conditions
   live likeness = finder.chosen.likeness
 
   <div class="band soil-{soil.name}">
-    if @ours.is_like_soil(soil, @likeness) {
+    if @conditions.is_like_soil(soil, @likeness) {
       <span
         class="window"
-        style.left="{percent_across(@ours.rain - @likeness.rain_gap)}%"
-        style.right="{100.0 - percent_across(@ours.rain + @likeness.rain_gap)}%"
+        style.left="{percent_across(@conditions.rain - @likeness.rain_gap)}%"
+        style.right="{100.0 - percent_across(@conditions.rain + @likeness.rain_gap)}%"
       ></span>
     }
     <div
@@ -125,9 +125,14 @@ view Band(soil: Soil) {
       on.click={finder.move_farm(soil, rain_at(event.x / event.width))}
     ></div>
     for site in Site.all if site.soil == soil { <Wheel site={site}/> }
-    if soil == @ours.soil {
+    if soil == @conditions.soil {
       // Without a handler of its own, a phone would pass a tap on its rim to the ground nearby.
-      <span class="home" role="presentation" style.left="{percent_across(@ours.rain)}%" on.click={}>
+      <span
+        class="home"
+        role="presentation"
+        style.left="{percent_across(@conditions.rain)}%"
+        on.click={}
+      >
         <Icon name={icons.house}/>
       </span>
     }
@@ -141,7 +146,7 @@ view Wheel(site: Site) {
     id="site-{site.name}"
     class="wheel"
     role="presentation"
-    class.near={finder.ours.is_like_site(site, finder.chosen.likeness)}
+    class.near={finder.conditions.is_like_site(site, finder.chosen.likeness)}
     style.left="{percent_across(site.usual_rain)}%"
     data-tip={summary_of(site)}
     on.click={@pressed = site}

@@ -11,7 +11,7 @@ import ../wording { joined, signed_tonnes, tonnes }
 // A newcomer or two is always unranked, which isn't worth a warning.
 const many_unranked = 3
 
-live current = finder.found.current.label
+live current = finder.report.current.label
 
 pub view VerdictCard() {
   <section class="panel verdict">
@@ -20,7 +20,7 @@ pub view VerdictCard() {
       if finder.chosen.needs != Needs {} { ", with filters" }
     </p>
     <div class="answer" role="status">
-      match verdict_of(finder.found) {
+      match verdict_of(finder.report) {
         :change(leader, gain) => <Leader leader={leader} gain={gain}/>
         :stay => {
           <h2>"Stay with {@current}"</h2>
@@ -48,7 +48,7 @@ pub view VerdictCard() {
 view Leader(leader: Standing, gain: Int) {
   live record = leader.comparison
   live years = @record.years()
-  live equals = finder.found.standings.filter(it => it.rank == 1 and it.variety != leader.variety)
+  live equals = finder.report.standings.filter(it => it.rank == 1 and it.variety != leader.variety)
 
   <h2>"{leader.variety.label} leads"</h2>
   <p><b class="figure">"{signed_tonnes(gain)} t/ha"</b>" over {@current}"</p>
@@ -59,7 +59,7 @@ view Leader(leader: Standing, gain: Int) {
     if not @equals.is_empty() {
       " It shares first place with {joined(@equals.map(it => copy it.variety.label))}."
     }
-    if finder.found.dry_gain(leader.variety) is some(dry_gain) {
+    if finder.report.dry_gain(leader.variety) is some(dry_gain) {
       if dry_gain < -tie_margin {
         " But it fell {tonnes(dry_gain)} t/ha behind in the driest years."
       }
@@ -67,7 +67,7 @@ view Leader(leader: Standing, gain: Int) {
       " But too few were in dry years to say how it takes a drought."
     }
   </p>
-  if fallback_for(finder.found, leader.variety) is some(it) {
+  if fallback_for(finder.report, leader.variety) is some(it) {
     <p class="fallback">
       "The fallback is "
       <b>{it.variety.label}</b>
@@ -78,7 +78,7 @@ view Leader(leader: Standing, gain: Int) {
 }
 
 view Rivals(leader: Variety) {
-  live rivals = rivals_of(finder.found, leader)
+  live rivals = rivals_of(finder.report, leader)
 
   if not @rivals.is_empty() {
     <p class="rivals">
@@ -94,7 +94,7 @@ view Rivals(leader: Variety) {
 }
 
 view Newcomer() {
-  if newcomer_in(finder.found) is some(it) {
+  if newcomer_in(finder.report) is some(it) {
     <p class="newcomer">
       <b>{it.variety.label}</b>
       " averaged {signed_tonnes(it.gain)} t/ha in just {it.shared.with_noun("trial", "trials")}, which may be luck."
@@ -113,10 +113,10 @@ view TooFewTrials() {
 }
 
 view Caveats() {
-  live unranked = finder.found.unranked().size
+  live unranked = finder.report.unranked().size
 
   <ul>
-    if best_in_dry_years(finder.found) is some((varieties, gain)) {
+    if best_in_dry_years(finder.report) is some((varieties, gain)) {
       <li>
         <Icon name={icons.sun}/>
         <span>
@@ -126,16 +126,16 @@ view Caveats() {
         </span>
       </li>
     }
-    if finder.listings.first() is some(top) and finder.found.rank_of(top.variety) is some(rank) {
+    if finder.listings.first() is some(top) and finder.report.rank_of(top.variety) is some(rank) {
       <li>
         <Icon name={icons.newspaper}/>
         <span>
           <b>{top.variety.label}</b>
-          " tops the published averages. Here it ranks {rank} of {finder.found.ranked().size}."
+          " tops the published averages. Here it ranks {rank} of {finder.report.ranked().size}."
         </span>
       </li>
     }
-    if @unranked >= many_unranked and not finder.found.ranked().is_empty() {
+    if @unranked >= many_unranked and not finder.report.ranked().is_empty() {
       <li>
         <Icon name={icons.hourglass}/>
         <span>

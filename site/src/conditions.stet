@@ -1,4 +1,4 @@
-// A family's farm, and which trials resemble it.
+// The conditions that a wheat grows in on one field, and which trials resemble them.
 import ./sites { Site, Soil }
 import ./trials { Archive, SowingDay, Trial }
 
@@ -8,10 +8,10 @@ pub const most_rain = 950
 // Millimeters in a usual year. The range covers every trial site.
 pub type Rainfall = Int where least_rain <= it <= most_rain
 
-// The farm as trials are matched to it: its rain, with the soil and sowing time of one field.
-pub data Farm { soil: Soil, rain: Rainfall, sown: SowingDay }
+// One field's soil and sowing time, with the whole farm's rain.
+pub data Conditions { soil: Soil, rain: Rainfall, sown: SowingDay }
 
-// How far a trial may be from the farm, in each of the three ways, and still count.
+// How far a trial may be from a field, in each of the three ways, and still count.
 pub table Likeness | label: Str | soil_steps: Int | rain_gap: Int | day_gap: Int {
   close            | "Close"    | 0               | 75            | 10
   similar          | "Similar"  | 0               | 125           | 15
@@ -29,17 +29,17 @@ claim every it: Likeness {
 // "The next soil" goes by this order, in the code and in the claims alike.
 claim Soil.all == [Soil.sand, :loam, :clay_loam, :clay]
 
-pub fn Farm.is_like_soil(self, soil: Soil, likeness: Likeness) -> Bool {
+pub fn Conditions.is_like_soil(self, soil: Soil, likeness: Likeness) -> Bool {
   (Int(soil) - Int(@soil)).abs() <= likeness.soil_steps
 }
 
 // A site is matched by its usual rain, and not by the rain of one year. Otherwise a drought would
-// look unlike the farm, and the years that matter most would be left out.
-pub fn Farm.is_like_site(self, site: Site, likeness: Likeness) -> Bool {
+// look unlike the field, and the years that matter most would be left out.
+pub fn Conditions.is_like_site(self, site: Site, likeness: Likeness) -> Bool {
   @is_like_soil(site.soil, likeness) and (site.usual_rain - @rain).abs() <= likeness.rain_gap
 }
 
-pub fn Farm.is_like(self, trial: Trial, likeness: Likeness) -> Bool {
+pub fn Conditions.is_like(self, trial: Trial, likeness: Likeness) -> Bool {
   claim result
     == (Int(@soil) - likeness.soil_steps <= Int(trial.site.soil) <= Int(@soil) + likeness.soil_steps
       and @rain - likeness.rain_gap <= trial.site.usual_rain <= @rain + likeness.rain_gap
@@ -48,20 +48,25 @@ pub fn Farm.is_like(self, trial: Trial, likeness: Likeness) -> Bool {
   @is_like_site(trial.site, likeness) and (trial.sown - @sown).abs() <= likeness.day_gap
 }
 
-pub fn Farm.similar_trials(self, archive: Archive, likeness: Likeness) -> List<Trial> {
+pub fn Conditions.similar_trials(self, archive: Archive, likeness: Likeness) -> List<Trial> {
   archive.trials.filter(trial => @is_like(trial, likeness))
 }
 
 // Loosening the match never loses a trial.
-pub proof fn a_looser_match_keeps_every_trial(farm: Farm, trial: Trial) {
-  claim if farm.is_like(trial, :close) { farm.is_like(trial, :similar) }
-  claim if farm.is_like(trial, :similar) { farm.is_like(trial, :broad) }
+pub proof fn a_looser_match_keeps_every_trial(conditions: Conditions, trial: Trial) {
+  claim if conditions.is_like(trial, :close) { conditions.is_like(trial, :similar) }
+  claim if conditions.is_like(trial, :similar) { conditions.is_like(trial, :broad) }
 }
 
 // A trial is never picked or dropped for how its year turned out.
-pub proof fn the_harvest_has_no_say(farm: Farm, likeness: Likeness, one: Trial, other: Trial) {
+pub proof fn the_harvest_has_no_say(
+  conditions: Conditions,
+  likeness: Likeness,
+  one: Trial,
+  other: Trial,
+) {
   claim if one.site == other.site and one.sown == other.sown {
-    farm.is_like(one, likeness) == farm.is_like(other, likeness)
+    conditions.is_like(one, likeness) == conditions.is_like(other, likeness)
   }
 }
 

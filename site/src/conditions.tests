@@ -7,7 +7,7 @@ test "a trial at the very edge of the match counts, and one just past it doesn't
     (600, 10, true), (750, 30, true), (599, 20, false), (751, 20, false), (675, 9, false),
     (675, 31, false),
   ] {
-    expect Farm { soil: :loam, rain, sown }.is_like(at_millfield, :close) == counts
+    expect Conditions { soil: :loam, rain, sown }.is_like(at_millfield, :close) == counts
   }
 }
 
@@ -16,13 +16,13 @@ test "only a broad match takes in the next soil, and none goes further" {
     trial(:fir_covert, 2020), trial(:millfield, 2020), trial(:hare_park, 2020),
     trial(:stiff_furlong, 2020),
   ])
-  farm = Farm { soil: :sand, rain: 670, sown: 20 }
-  expect farm.similar_trials(archive, :similar).map(it => it.site) == [:fir_covert]
-  expect farm.similar_trials(archive, :broad).map(it => it.site) == [:fir_covert, :millfield]
+  conditions = Conditions { soil: :sand, rain: 670, sown: 20 }
+  expect conditions.similar_trials(archive, :similar).map(it => it.site) == [:fir_covert]
+  expect conditions.similar_trials(archive, :broad).map(it => it.site) == [:fir_covert, :millfield]
 }
 
 test "a drought at a similar site still counts" {
-  expect Farm { soil: :loam, rain: 675, sown: 20 }.is_like(
+  expect Conditions { soil: :loam, rain: 675, sown: 20 }.is_like(
     trial(:millfield, 2018, rain: 300),
     :close,
   )
