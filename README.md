@@ -161,6 +161,6 @@ Choices that come from storage or a link are checked against the rules for field
 
 ## The code
 
-The rules are the plain modules in site/src/, and `report.stet` puts them together for one field, and `plan.stet` for all of them. `finder.stet` has the state, and site/src/views/ has each view with its styles and tests.
+The rules are the plain modules in site/src/, and `report.stet` puts them together for one field, and `plan.stet` for all of them. site/src/state/ has the state, and site/src/views/ has each view with its styles and tests.
 
 It uses Stet's look, data_table, tabs, dialog, tooltips, floating, toasts and icons. A clicked site's tip is a floating panel, since a press hides a tooltip, and a popover would make each of the 40 sites a stop for the keyboard. The published chart is drawn by hand and not as a data_table, since its rows have to stay in place to meet its lines. range_slider was left because each slider here has one value. The fields are chosen by a grid of buttons and not by tabs, since eight don't fit a row on a phone, and the choice governs the whole page and not one panel.

@@ -1,4 +1,5 @@
-// How numbers, dates and lists are written on the page.
+// How numbers, dates, lists and refusals are written on the page.
+import ./choices { FieldRefusal, most_fields }
 import ./trials { SowingDay, Year }
 
 pub fn tonnes(hundredths: Int) -> Text {
@@ -25,6 +26,13 @@ pub fn short_year(year: Year) -> Text { "’{(year % 100).zero_pad(2)}" }
 pub fn joined(words: [Text], conjunction: Str = "and") -> Text {
   if words.size < 2 { return words.join("") }
   "{words[..words.size - 1].join(", ")} {conjunction} {words[words.size - 1]}"
+}
+
+pub table refusal_sentence(refusal: FieldRefusal) -> Text {
+  :gone       => "That field was removed in another tab."
+  :name_taken => "Another field already has that name."
+  :no_room    => "A farm can't have more than {most_fields} fields."
+  :only_field => "A farm's only field can't be removed."
 }
 
 expect [845, 5, 0, -5, -120].map(signed_tonnes) == ["+8.45", "+0.05", "0.00", "−0.05", "−1.20"]

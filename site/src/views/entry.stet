@@ -1,5 +1,5 @@
 import widgets/toasts
-import ../finder
+import ../state/same_farm
 
 // A box whose text only counts at Enter, or on leaving it, so that typing 501 never saves 50 on the
 // way. It then shows `text` again, which is the last good value if the entry was refused.
@@ -8,7 +8,7 @@ pub view Entry(label: Str, text: Str, on.entry: Text, ...input) {
     {label}
     // The key drops half-typed text when the page turns to another farm.
     <input
-      key={finder.turns}
+      key={same_farm.switch_count}
       autocomplete="off"
       enterkeyhint="done"
       value={text}

@@ -4,10 +4,12 @@ import icons { Icon }
 import extra/data_table
 import widgets/dialog
 import ../comparison { Outcome, Pair, tie_margin }
-import ../finder
 import ../ranking { fewest_to_rank }
+import ../state/finder
+import ../state/trial_data
 import ../varieties { Variety }
 import ../wording { signed_tonnes, tonnes }
+import ./field_naming
 import ./marks { Gain, reach_of }
 import ./year_chart { YearChart }
 
@@ -43,7 +45,7 @@ pub view EvidenceDialog() {
     <dialog.Dialog class="evidence" aria-labelledby="evidence-title" on.close={@examined = none}>
       <header>
         <h2 id="evidence-title">
-          "{variety.label} beside {finder.report.current.label}{finder.on_field}"
+          "{variety.label} beside {finder.report.current.label}{field_naming.on_field}"
         </h2>
         <button class="ghost icon" aria-label="Close dialog" on.click={@examined = none}>
           <Icon name={icons.x}/>
@@ -93,7 +95,7 @@ view PairTable(variety: Variety, pairs: [Pair]) {
   <data_table.Table table={@table} label="Shared trials" cards={false} style.max-height="45vh">
     view cell(row, field) {
       match field {
-        "year" => <span class.dry-year={finder.dry_years.any(year => year == row.year)}>
+        "year" => <span class.dry-year={trial_data.dry_years.any(year => year == row.year)}>
           "{row.year}"
         </span>
         "site" => "{row.site}"

@@ -1,7 +1,9 @@
 import ../choices { Displaced }
 import ../conditions { Likeness, Rainfall, least_rain, most_rain }
-import ../finder
 import ../sites { Soil }
+import ../state/edits
+import ../state/finder
+import ../state/same_farm
 import ../trials { SowingDay, last_sowing_day }
 import ../varieties { Variety }
 import ../wording { sowing_date }
@@ -23,7 +25,7 @@ pub view FarmForm() {
           <button
             class="plain soil-{soil.name}"
             aria-pressed={soil == @field.soil}
-            on.click={finder.change_field(@field.id, :soil(soil))}
+            on.click={edits.change_field(@field.id, :soil(soil))}
           >
             <span class="swatch"></span>
             {soil.label}
@@ -37,7 +39,7 @@ pub view FarmForm() {
       min="0"
       max={last_sowing_day}
       position={@field.sown}
-      on.slide={finder.change_field(@field.id, :sown(SowingDay(value)))}
+      on.slide={edits.change_field(@field.id, :sown(SowingDay(value)))}
     />
     if finder.has_several_fields { <h3>"For all your fields"</h3> }
     <Slider
@@ -47,7 +49,7 @@ pub view FarmForm() {
       max={most_rain}
       step="10"
       position={@rain}
-      on.slide={finder.set_rain(Rainfall(value))}
+      on.slide={edits.set_rain(Rainfall(value))}
     />
     <WheatChoice/>
     <LikenessChoice/>
@@ -60,7 +62,7 @@ view WheatChoice() {
   var passed: Displaced? = none
 
   task forget_on_another_farm {
-    restart on finder.turns
+    restart on same_farm.switch_count
 
     @passed = none
   }
@@ -70,7 +72,7 @@ view WheatChoice() {
     <select
       aria-label="The wheat you grow now"
       value={finder.chosen.current}
-      on.change={@passed = finder.grow(value, @passed)}
+      on.change={@passed = edits.grow(value, @passed)}
       on.blur={@passed = none}
     >
       for variety in Variety.all {
@@ -89,7 +91,7 @@ view LikenessChoice() {
     <legend>"How alike must a trial be?"</legend>
     <div class="segmented">
       for likeness in Likeness.all {
-        <button aria-pressed={likeness == @chosen} on.click={finder.match_by(likeness)}>
+        <button aria-pressed={likeness == @chosen} on.click={edits.match_by(likeness)}>
           {likeness.label}
         </button>
       }

@@ -3,12 +3,13 @@ import icons { Icon }
 import widgets/dialog
 import ../choices { most_fields }
 import ../field { Field, longest_name, most_hectares, read_area, read_name }
-import ../finder
+import ../state/edits
+import ../state/finder
 import ./entry { Entry, refuse }
 
 pub view AddField() {
   if finder.chosen.fields.size < most_fields {
-    <button class="small" on.click={finder.add_field()}>
+    <button class="small" on.click={edits.add_field()}>
       <Icon name={icons.plus}/>"Add a field"
     </button>
   } else {
@@ -45,19 +46,19 @@ action ask_and_remove(id: Int) {
     agreed = field.name
   }
 
-  finder.remove_field(id)
+  edits.remove_field(id)
 }
 
 fn rename(id: Int, typed: Str) {
   name =
     read_name(typed) else return refuse("A field's name must have 1 to {longest_name} characters.")
-  finder.change_field(id, :name(name))
+  edits.change_field(id, :name(name))
 }
 
 fn resize(id: Int, typed: Str) {
   area = read_area(typed)
     else return refuse("A field's area must be 1 to {most_hectares} whole hectares.")
-  finder.change_field(id, :area(area))
+  edits.change_field(id, :area(area))
 }
 
 pub view FieldDetails() {

@@ -1,5 +1,6 @@
-import ../finder
 import ../needs { Needs }
+import ../state/edits
+import ../state/finder
 import ../varieties { Disease, Ripening, Variety }
 
 pub view Filters() {
@@ -12,7 +13,7 @@ pub view Filters() {
     for disease in Disease.all { <ResistanceFilter disease={disease}/> }
     <label class.is-set={@wanted.tallest is not none}>
       "Height"
-      <select value={@wanted.tallest} on.change={finder.ask_for_height(value)}>
+      <select value={@wanted.tallest} on.change={edits.ask_for_height(value)}>
         <option value="">"Any"</option>
         for height in offered([80, 85, 90, 95, 100], @wanted.tallest) {
           <option value={height}>"Up to {height} cm"</option>
@@ -21,7 +22,7 @@ pub view Filters() {
     </label>
     <label class.is-set={@wanted.ripening is not none}>
       "Ripening"
-      <select value={@wanted.ripening} on.change={finder.ask_for_ripening(value)}>
+      <select value={@wanted.ripening} on.change={edits.ask_for_ripening(value)}>
         <option value="">"Any"</option>
         for ripening in Ripening.all { <option value={ripening.name}>{ripening.label}</option> }
       </select>
@@ -32,7 +33,7 @@ pub view Filters() {
         <b class="hidden-count">
           " Your filters hide {@hidden.with_noun("variety", "varieties")}. "
         </b>
-        <button class="link" on.click={finder.clear_filters()}>"Clear filters"</button>
+        <button class="link" on.click={edits.clear_filters()}>"Clear filters"</button>
       }
     </p>
   </section>
@@ -43,7 +44,7 @@ view ResistanceFilter(disease: Disease) {
 
   <label class.is-set={@least is not none}>
     {disease.label}
-    <select value={@least} on.change={finder.ask_for_resistance(disease, value)}>
+    <select value={@least} on.change={edits.ask_for_resistance(disease, value)}>
       <option value="">"Any"</option>
       for score in offered([5, 6, 7, 8, 9], @least.map(it => Int(it))) {
         <option value={score}>

@@ -1,8 +1,11 @@
 import ../choices { most_finalists }
 import ../finalists { head_to_head, matchups }
-import ../finder
+import ../state/edits
+import ../state/finder
+import ../state/trial_data
 import ../varieties { Variety }
 import ../wording { joined, tonnes }
+import ./field_naming
 import ./finalist_card { FinalistCard }
 import ./marks { reach_of }
 
@@ -10,13 +13,13 @@ live picked = finder.chosen.finalists
 
 pub view FinalistBoard() {
   live reach = reach_of(@picked.map(variety => finder.report.overall(variety)))
-  live dry_years = joined(finder.dry_years.map(year => "{year}"))
+  live dry_years = joined(trial_data.dry_years.map(year => "{year}"))
 
   if @picked.is_empty() {
     <NoFinalists/>
   } else {
     <p class="muted legend">
-      "Gains{finder.on_field} are in t/ha over {finder.report.current.label}, which is the gray stalk. The driest years were {@dry_years}."
+      "Gains{field_naming.on_field} are in t/ha over {finder.report.current.label}, which is the gray stalk. The driest years were {@dry_years}."
     </p>
     <div class="cards">
       for variety in @picked { <FinalistCard variety={variety} reach={@reach}/> }
@@ -29,10 +32,10 @@ view NoFinalists() {
   <section class="panel invitation">
     <h2>"No finalists yet"</h2>
     <p class="muted">
-      "Check up to {most_finalists} varieties in the ranking to see them side by side{finder.on_field}."
+      "Check up to {most_finalists} varieties in the ranking to see them side by side{field_naming.on_field}."
     </p>
     if not finder.report.ranked().is_empty() {
-      <button class="primary" on.click={finder.pick_leaders()}>"Compare the leaders"</button>
+      <button class="primary" on.click={edits.pick_leaders()}>"Compare the leaders"</button>
     }
   </section>
 }
@@ -40,7 +43,7 @@ view NoFinalists() {
 view HeadToHead() {
   <section class="panel stack">
     <hgroup>
-      <h2>"Head to head{finder.on_field}"</h2>
+      <h2>"Head to head{field_naming.on_field}"</h2>
       <p>
         "Each finalist met {finder.report.current.label} in different trials. Here's how they did in the ones that they shared with each other."
       </p>

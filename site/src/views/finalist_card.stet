@@ -1,7 +1,8 @@
 import icons { Icon }
 import ../finalists { Measure, best_at }
-import ../finder
 import ../ranking { fewest_to_rank }
+import ../state/edits
+import ../state/finder
 import ../varieties { Disease, Variety }
 import ./evidence { show_evidence }
 import ./marks { DryGain, Gain, Tally }
@@ -24,7 +25,7 @@ pub view FinalistCard(variety: Variety, reach: Int) {
       <button
         class="ghost icon small"
         aria-label="Remove {variety.label}"
-        on.click={finder.set_finalist(variety, false)}
+        on.click={edits.set_finalist(variety, false)}
       >
         <Icon name={icons.x}/>
       </button>

@@ -1,6 +1,6 @@
 // The small drawings of a comparison that several parts of the page share.
 import ../comparison { Comparison, tie_margin }
-import ../finder
+import ../state/finder
 import ../varieties { Variety }
 import ../wording { signed_tonnes }
 

@@ -1,7 +1,7 @@
 import ../comparison { tie_margin }
-import ../finder
 import ../ranking { fewest_to_rank }
 import ../report { fewest_dry_trials }
+import ../state/trial_data
 import ../wording { joined, tonnes }
 
 pub view Method() {
@@ -15,7 +15,7 @@ pub view Method() {
     <div>
       <h3>"Only with enough trials"</h3>
       <p>
-        "A rank takes {fewest_to_rank} shared trials. A figure for the driest years takes {fewest_dry_trials} shared trials from among {joined(finder.dry_years.map(year => "{year}"))}."
+        "A rank takes {fewest_to_rank} shared trials. A figure for the driest years takes {fewest_dry_trials} shared trials from among {joined(trial_data.dry_years.map(year => "{year}"))}."
       </p>
     </div>
     <div>

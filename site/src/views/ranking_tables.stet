@@ -1,10 +1,12 @@
 import fields
 import extra/data_table
 import ../choices { most_finalists }
-import ../finder
 import ../ranking { Standing, fewest_to_rank }
+import ../state/edits
+import ../state/finder
 import ../varieties { Variety }
 import ./evidence { show_evidence }
+import ./field_naming
 import ./marks { DryGain, Gain, GainStrip, Tally, reach_of }
 
 // What a table sorts by. Its cells draw more than this.
@@ -34,7 +36,7 @@ pub view RankingTables() {
   if not @ranked.is_empty() {
     <section class="panel stack ranked">
       <hgroup>
-        <h2>"Ranked against {@current}{finder.on_field}"</h2>
+        <h2>"Ranked against {@current}{field_naming.on_field}"</h2>
         <p>
           "Each dot is a trial that grew both. The thin line is {@current}, and the thick one is the average gain. Click a name to see its trials."
         </p>
@@ -45,7 +47,7 @@ pub view RankingTables() {
   if not @unranked.is_empty() {
     <section class="panel stack unranked">
       <hgroup>
-        <h2>"Too few trials to rank{finder.on_field}"</h2>
+        <h2>"Too few trials to rank{field_naming.on_field}"</h2>
         <p>
           "These grew beside {@current} in fewer than {fewest_to_rank} trials like yours, so their figures may be luck."
         </p>
@@ -111,6 +113,6 @@ view FinalistBox(variety: Variety) {
     aria-label="Make {variety.label} a finalist"
     checked={@is_picked}
     disabled={not @is_picked and finder.chosen.finalists.size == most_finalists}
-    on.change={finder.set_finalist(variety, checked)}
+    on.change={edits.set_finalist(variety, checked)}
   />
 }

@@ -1,7 +1,7 @@
 // The tabs under the verdict.
 import widgets/tabs
 import ../choices { most_finalists }
-import ../finder
+import ../state/finder
 import ../wording { joined }
 import ./filters { Filters }
 import ./finalist_board { FinalistBoard }

@@ -4,7 +4,9 @@ import icons { Icon }
 import widgets/dialog
 import widgets/toasts
 import ../choices { Choices }
-import ../finder
+import ../state/edits
+import ../state/finder
+import ../state/saves
 import ../wording { joined, sowing_date }
 
 pub view ShareButton() {
@@ -12,7 +14,7 @@ pub view ShareButton() {
     skip if running
 
     // Without its random ids, the same farm always has the same link.
-    link = finder.link_to(finder.chosen.with_ids_from(0))
+    link = saves.link_to(finder.chosen.with_ids_from(0))
     if await Clipboard.write("{window.origin}{link}") {
       toasts.show(
         "Copied a link to this farm, with its fields, filters, finalists and plan.",
@@ -45,29 +47,29 @@ action save_as_mine() {
 
   // If another tab saves while the question is open, the yes was about a different farm.
   var agreed: Choices? = none
-  while finder.choices_at_stake() is some(own) and own != agreed {
+  while saves.choices_at_stake() is some(own) and own != agreed {
     if not await may_replace(own) { return }
     agreed = own
   }
 
-  if not finder.keep_visited_farm() {
+  if not edits.keep_visited_farm() {
     toasts.show("This browser wouldn't save the farm, so keep its link.", kind: :error)
   }
 }
 
 pub view FarmNotice() {
-  if finder.is_visiting {
+  if saves.is_visiting {
     <div class="panel notice">
       <p>"This farm came from a link. Your own hasn't been changed."</p>
       <button class="small" on.click={save_as_mine()}>"Save it as mine"</button>
-      <button class="small" on.click={finder.go_home()}>"Back to mine"</button>
+      <button class="small" on.click={saves.go_home()}>"Back to mine"</button>
     </div>
-  } else if finder.is_link_broken {
+  } else if saves.is_link_broken {
     <div class="panel notice">
       <p>"That link couldn't be read, so this isn't the farm that was sent."</p>
-      <button class="small" on.click={finder.go_home()}>"Dismiss"</button>
+      <button class="small" on.click={saves.go_home()}>"Dismiss"</button>
     </div>
-  } else if finder.is_saved_unreadable {
+  } else if saves.is_saved_unreadable {
     <div class="panel notice">
       <p>"Your saved farm couldn't be read, so this is an example. Please describe yours again."</p>
     </div>

@@ -2,18 +2,19 @@ import fields
 import icons { Icon }
 import extra/data_table
 import ../comparison { tie_margin }
-import ../finder
 import ../forgone { Forgone }
 import ../needs { Needs }
 import ../offers { Offer }
 import ../plan { Plan, Sowing, plan_for }
+import ../state/finder
+import ../state/trial_data
 import ../wording { euros, tonnes }
 import ./marks { Gain }
 
 live current = finder.chosen.current
 
 pub view SowingPlan() {
-  live plan = plan_for(finder.archive, finder.dry_years, finder.chosen)
+  live plan = plan_for(trial_data.archive, trial_data.dry_years, finder.chosen)
 
   <section class="panel stack plan">
     <Summary plan={@plan}/>

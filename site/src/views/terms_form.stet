@@ -1,4 +1,5 @@
-import ../finder
+import ../state/edits
+import ../state/finder
 import ../terms {
   WheatLimit, highest_limit, least_price, most_price, most_seed_cost, read_grain_price,
   read_seed_cost,
@@ -9,14 +10,14 @@ fn enter_grain_price(typed: Str) {
   price = read_grain_price(typed) else return refuse(
     "The grain price must be €{least_price} to €{most_price} a tonne, in whole euros."
   )
-  finder.set_grain_price(price)
+  edits.set_grain_price(price)
 }
 
 fn enter_seed_cost(typed: Str) {
   cost = read_seed_cost(typed) else return refuse(
     "The extra seed cost must be €0 to €{most_seed_cost} a hectare, in whole euros."
   )
-  finder.set_seed_cost(cost)
+  edits.set_seed_cost(cost)
 }
 
 pub view TermsForm() {
@@ -29,7 +30,7 @@ pub view TermsForm() {
         for limit in 1..=highest_limit {
           <button
             aria-pressed={limit == @terms.limit}
-            on.click={finder.limit_wheats(WheatLimit(limit))}
+            on.click={edits.limit_wheats(WheatLimit(limit))}
           >
             "{limit}"
           </button>
@@ -52,7 +53,7 @@ pub view TermsForm() {
       <input
         type="checkbox"
         checked={@terms.only_proven}
-        on.change={finder.ask_for_proven(checked)}
+        on.change={edits.ask_for_proven(checked)}
       />
       "Only wheats proven in a drought"
     </label>

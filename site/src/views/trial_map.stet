@@ -2,10 +2,13 @@
 import icons { Icon }
 import widgets/floating
 import ../conditions { Rainfall, least_rain, most_rain }
-import ../finder
 import ../sites { Site, Soil }
+import ../state/edits
+import ../state/finder
+import ../state/trial_data
 import ../trials { Year }
 import ../wording { joined }
+import ./field_naming
 
 // The map reaches a little past the driest and wettest farms, so that nothing sits on its edge.
 const map_margin = 20
@@ -27,7 +30,7 @@ fn rain_at(fraction: F64) -> Rainfall {
 pub view TrialMap() {
   live matched = finder.report.trials
   live site_count = Site.all.count(site => @matched.any(trial => trial.site == site))
-  live click_effect = if finder.field_name is some(name) {
+  live click_effect = if field_naming.name is some(name) {
     "set the soil of {name}, and the whole farm's rain"
   } else {
     "move your farm"
@@ -36,7 +39,7 @@ pub view TrialMap() {
   <section class="panel atlas">
     <hgroup>
       <h2>
-        "{finder.field_name else "Your farm"} resembles {@matched.size} of {finder.archive.trials.size} trials"
+        "{field_naming.name else "Your farm"} resembles {@matched.size} of {trial_data.archive.trials.size} trials"
       </h2>
       <p>
         "Each wheel is a site, and each slice a year. The green ones, at {@site_count.with_noun("site", "sites")}, match your soil, rain and sowing time. Click the ground to {@click_effect}."
@@ -122,7 +125,7 @@ view Band(soil: Soil) {
     <div
       class="ground"
       role="presentation"
-      on.click={finder.move_farm(soil, rain_at(event.x / event.width))}
+      on.click={edits.move_farm(soil, rain_at(event.x / event.width))}
     ></div>
     for site in Site.all if site.soil == soil { <Wheel site={site}/> }
     if soil == @conditions.soil {
@@ -154,13 +157,13 @@ view Wheel(site: Site) {
   >
     <svg viewBox="-10 -10 20 20">
       // The years run clockwise from the top. Each slice is a dash of a thick circle.
-      for i, season in finder.years key i {
+      for i, season in trial_data.years key i {
         <circle
           class.counted={@matched.has(season.year)}
           r="6.5"
-          pathLength={finder.years.size}
-          stroke-dasharray="0.84 {finder.years.size}"
-          transform="rotate({360 * i / finder.years.size - 88})"
+          pathLength={trial_data.years.size}
+          stroke-dasharray="0.84 {trial_data.years.size}"
+          transform="rotate({360 * i / trial_data.years.size - 88})"
         />
       }
     </svg>

@@ -1,12 +1,15 @@
 import icons { Icon }
 import ../comparison { tie_margin }
-import ../finder
 import ../needs { Needs }
 import ../ranking { Standing, fewest_to_rank }
 import ../report { fewest_dry_trials }
+import ../state/edits
+import ../state/finder
+import ../state/trial_data
 import ../varieties { Variety }
 import ../verdict { best_in_dry_years, fallback_for, newcomer_in, rivals_of, verdict_of }
 import ../wording { joined, signed_tonnes, tonnes }
+import ./field_naming
 
 // A newcomer or two is always unranked, which isn't worth a warning.
 const many_unranked = 3
@@ -16,7 +19,7 @@ live current = finder.report.current.label
 pub view VerdictCard() {
   <section class="panel verdict">
     <p class="eyebrow">
-      "On fields like {finder.field_name else "yours"}"
+      "On fields like {field_naming.name else "yours"}"
       if finder.chosen.needs != Needs {} { ", with filters" }
     </p>
     <div class="answer" role="status">
@@ -108,7 +111,7 @@ view TooFewTrials() {
     "None of the listed varieties grew beside {@current} in {fewest_to_rank} trials like yours."
   </p>
   if finder.chosen.likeness != :broad {
-    <button class="straw" on.click={finder.match_by(:broad)}>"Try a broad match"</button>
+    <button class="straw" on.click={edits.match_by(:broad)}>"Try a broad match"</button>
   }
 }
 
@@ -126,7 +129,8 @@ view Caveats() {
         </span>
       </li>
     }
-    if finder.listings.first() is some(top) and finder.report.rank_of(top.variety) is some(rank) {
+    if trial_data.listings.first() is some(top)
+        and finder.report.rank_of(top.variety) is some(rank) {
       <li>
         <Icon name={icons.newspaper}/>
         <span>

@@ -1,14 +1,14 @@
 // Each shared trial's gain, in a column for its year. The years run from the driest to the wettest,
 // and one that the two varieties didn't share is left empty, so that the gap shows.
 import ../comparison { Comparison, Pair }
-import ../finder
+import ../state/trial_data
 import ../wording { short_year, signed_tonnes }
 
 // These are in pixels. Distances across are percentages, so the text keeps its size on a phone.
 const zero_line = 88.0
 const half_height = 64.0
 
-live years_by_rain = finder.years.sorted_by(season => season.rain_percent).map(it => it.year)
+live years_by_rain = trial_data.years.sorted_by(season => season.rain_percent).map(it => it.year)
 
 pub view YearChart(comparison: Comparison, reach: Int, label: Str) {
   live column_width = 100.0 / F64(@years_by_rain.size)
@@ -29,7 +29,7 @@ pub view YearChart(comparison: Comparison, reach: Int, label: Str) {
     <svg class="plot" height="176" role="img" aria-label={label}>
       <rect
         class="drought"
-        width="{@column_width * F64(finder.dry_years.size)}%"
+        width="{@column_width * F64(trial_data.dry_years.size)}%"
         height="176"
         rx="6"
       />
