@@ -165,7 +165,10 @@ pub fn Choices.looks_like(self, other: Choices) -> Bool {
   @with_ids_from(0) == other.with_ids_from(0)
 }
 
-pub fn Choices.shares_a_field(self, other: Choices) -> Bool {
+// Whether these are one farm at two moments, however much has changed between them. A farm is known
+// by its fields' ids: no one edit takes them all away, and a farm that's saved over another is
+// given new ones, by `as_replacement` in state/same_farm.stet.
+pub fn Choices.is_same_farm(self, other: Choices) -> Bool {
   @fields.any(it => other.field(it.id) is not none)
 }
 

@@ -1,3 +1,5 @@
+import ./samples { four_fields }
+
 test "there's room for three different finalists, besides the current variety" {
   var choices = Choices()
   for variety in [Variety.drover, :drover, :bellwether, :quern, :marlpit, :dunnock] {
@@ -7,6 +9,15 @@ test "there's room for three different finalists, besides the current variety" {
   expect choices.finalists == [:drover, :quern, :marlpit]
   choices.grow(:quern)
   expect choices.finalists == [:drover, :marlpit]
+}
+
+test "a farm that has lost a field is still the same farm, and a copy with new ids isn't" {
+  var smaller = four_fields()
+  smaller.remove_field(0)
+  expect smaller.is_same_farm(four_fields()) and not smaller.looks_like(four_fields())
+
+  renumbered = four_fields().with_ids_from(7)
+  expect renumbered.looks_like(four_fields()) and not renumbered.is_same_farm(four_fields())
 }
 
 test "saved choices that break the rules aren't loaded" {

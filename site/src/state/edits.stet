@@ -6,10 +6,11 @@ import ../conditions { Likeness, Rainfall }
 import ../field { FieldChange }
 import ../needs { Needs }
 import ../sites { Soil }
-import ../terms { GrainPrice, SeedCost, Terms, WheatLimit }
+import ../terms { GrainPrice, SeedCost, WheatLimit }
 import ../varieties { Disease, Resistance, Ripening, Variety }
 import ../wording { refusal_sentence }
 import ./finder
+import ./same_farm
 import ./saves
 
 // Says why, and returns false, if the change is refused.
@@ -22,11 +23,8 @@ fn try_change(make_change: pure fn(edit Choices) fails FieldRefusal) -> Bool {
   true
 }
 
-// Ids are random, so that a new field never gets that of one which another tab still shows.
-fn new_id() -> Int { Random.below(1_000_000_000_000_000) }
-
 pub fn add_field() {
-  (original, id) = (finder.chosen_field.id, new_id())
+  (original, id) = (finder.chosen_field.id, same_farm.new_field_id())
   if try_change(it => it.add_field(original, id)) { finder.choose_field(id) }
 }
 
@@ -59,14 +57,9 @@ pub fn clear_filters() { saves.change(it => it.needs = Needs {}) }
 pub fn limit_wheats(limit: WheatLimit) { saves.change(it => it.terms.limit = limit) }
 
 // A price that was typed for this farm isn't for one that another tab has just put in its place.
-fn change_price(make_change: pure fn(edit Terms)) {
-  shown = copy finder.chosen
-  saves.change(it => if it.shares_a_field(shown) { make_change(edit it.terms) })
-}
+pub fn set_grain_price(price: GrainPrice) { same_farm.change(it => it.terms.grain_price = price) }
 
-pub fn set_grain_price(price: GrainPrice) { change_price(it => it.grain_price = price) }
-
-pub fn set_seed_cost(cost: SeedCost) { change_price(it => it.seed_cost = cost) }
+pub fn set_seed_cost(cost: SeedCost) { same_farm.change(it => it.terms.seed_cost = cost) }
 
 pub fn ask_for_proven(is_asked: Bool) { saves.change(it => it.terms.only_proven = is_asked) }
 
@@ -87,9 +80,7 @@ pub fn pick_leaders() {
 // Makes the linked farm the family's own. Returns false if the browser wouldn't save it.
 pub fn keep_visited_farm() -> Bool {
   own = saves.own_choices()
-
-  // With new ids, another tab can't take one of these fields for one that they replace.
-  kept = if own.looks_like(finder.chosen) { own } else { finder.chosen.with_ids_from(new_id()) }
+  kept = if own.looks_like(finder.chosen) { own } else { same_farm.as_replacement(finder.chosen) }
   if not saves.replace_own(kept) { return false }
 
   if kept.fields.first_where(it => it.name == finder.chosen_field.name) is some(it) {
