@@ -1,7 +1,7 @@
 // What a field gives up when it's sown with something other than its leader.
 import ./comparison { mean_gain, shared_count }
 import ./field { Hectares }
-import ./finalists { head_to_head }
+import ./meeting { head_to_head }
 import ./report { Report }
 import ./varieties { Variety }
 import ./verdict { verdict_of }

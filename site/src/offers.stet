@@ -1,11 +1,11 @@
 // Which wheats qualify on a field, and what each is worth there.
 import ./comparison { mean_gain, shared_count, tie_margin }
+import ./drought { holds_up_in_drought, safe_dry_gain }
 import ./field { Hectares }
 import ./ranking { ranking_gain }
 import ./report { Report }
 import ./terms { Terms }
 import ./varieties { Variety }
-import ./verdict { holds_up_in_drought, safe_dry_gain }
 
 // `place` is the wheat's position in the field's list, which parts those of equal rank. `extra` is
 // the whole field's gain in hundredths of a tonne, and `worth` is in euros.

@@ -1,6 +1,7 @@
 // The short answer that the page leads with.
 import ./comparison { mean_gain, shared_count, tie_margin }
-import ./finalists { head_to_head }
+import ./drought { holds_up_in_drought, safe_dry_gain }
+import ./meeting { head_to_head }
 import ./ranking { Standing, ranking_gain }
 import ./report { Report }
 import ./varieties { Variety }
@@ -105,10 +106,6 @@ spec fn beats_current(report: Report, variety: Variety) -> Bool {
   mean_gain(report.trials, variety, report.current) > 10
 }
 
-pub spec fn holds_up_in_drought(report: Report, variety: Variety) -> Bool {
-  report.has_dry_figure(variety) and mean_gain(report.dry_trials, variety, report.current) >= -10
-}
-
 spec fn could_be_fallback(report: Report, variety: Variety) -> Bool {
   has_met_often(report, variety)
     and beats_current(report, variety)
@@ -153,12 +150,6 @@ pub fn fallback_for(report: Report, leader: Variety) -> Fallback? {
   }
 
   none
-}
-
-// The dry-year figure, if there is one and it's no worse than a tie.
-pub fn safe_dry_gain(report: Report, variety: Variety) -> Int? {
-  gain = try report.dry_gain(variety)
-  if gain < -tie_margin { none } else { gain }
 }
 
 // A variety's average gain over another, and the number of trials that grew both.

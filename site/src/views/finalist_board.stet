@@ -1,5 +1,6 @@
 import ../choices { most_finalists }
-import ../finalists { head_to_head, matchups }
+import ../finalists { matchups }
+import ../meeting { head_to_head }
 import ../state/edits
 import ../state/finder
 import ../state/trial_data

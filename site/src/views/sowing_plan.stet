@@ -1,14 +1,14 @@
 import fields
 import icons { Icon }
 import extra/data_table
-import ../comparison { tie_margin }
+import ../drought { dry_record, least_safe_gain }
 import ../forgone { Forgone }
 import ../needs { Needs }
 import ../offers { Offer }
 import ../plan { Plan, Sowing, plan_for }
 import ../state/finder
 import ../state/trial_data
-import ../wording { euros, tonnes }
+import ../wording { euros, signed_tonnes, tonnes }
 import ./marks { Gain }
 
 live current = finder.chosen.current
@@ -22,7 +22,7 @@ pub view SowingPlan() {
     <p class="muted basis">
       "Gains are in t/ha over {@current.label}. Worth is hectares × (gain × grain price − seed cost). A wheat qualifies on a field if it has a rank there, gains more than a tie and is worth more than €0."
       if finder.chosen.terms.only_proven {
-        " It also needs a dry-year figure there of −{tonnes(tie_margin)} or better."
+        " It also needs a dry-year figure there of {signed_tonnes(least_safe_gain)} or better."
       }
     </p>
   </section>
@@ -141,10 +141,10 @@ view OfferCell(offer: Offer, column: Str) {
   match column {
     "wheat" => {
       <b>{offer.variety.label}</b>
-      if offer.dry_gain is some(gain) {
-        if gain < -tie_margin { <Warning text="It fell behind in the driest years."/> }
-      } else {
-        <Warning text="It has no dry-year figure here."/>
+      match dry_record(offer.dry_gain) {
+        :untried => <Warning text="It has no dry-year figure here."/>
+        :fell_behind(_) => <Warning text="It fell behind in the driest years."/>
+        :held_up(_) => {}
       }
     }
     "rank" => "{offer.rank}"

@@ -139,6 +139,7 @@ test "the plan follows the limit, and whether wheats must be proven in a drought
   tab.click("Only wheats proven in a drought")
   tab.reload()
   tab.click("Sowing plan")
+  expect tab.has_text(css(".basis"), "It also needs a dry-year figure there of −0.10 or better.")
   expect headline(tab) == "This plan is worth €8,220"
   expect sown(tab) == "Fieldfare €920 Drover €2,100 Marlpit €3,760 Fieldfare €1,440"
 }

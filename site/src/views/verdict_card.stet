@@ -1,5 +1,6 @@
 import icons { Icon }
 import ../comparison { tie_margin }
+import ../drought { dry_record }
 import ../needs { Needs }
 import ../ranking { Standing, fewest_to_rank }
 import ../report { fewest_dry_trials }
@@ -62,12 +63,10 @@ view Leader(leader: Standing, gain: Int) {
     if not @equals.is_empty() {
       " It shares first place with {joined(@equals.map(it => copy it.variety.label))}."
     }
-    if finder.report.dry_gain(leader.variety) is some(dry_gain) {
-      if dry_gain < -tie_margin {
-        " But it fell {tonnes(dry_gain)} t/ha behind in the driest years."
-      }
-    } else {
-      " But too few were in dry years to say how it takes a drought."
+    match dry_record(finder.report.dry_gain(leader.variety)) {
+      :untried => " But too few were in dry years to say how it takes a drought."
+      :fell_behind(loss) => " But it fell {tonnes(loss)} t/ha behind in the driest years."
+      :held_up(_) => {}
     }
   </p>
   if fallback_for(finder.report, leader.variety) is some(it) {
