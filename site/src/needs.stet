@@ -11,6 +11,9 @@ pub data Needs {
   ripening: Ripening? = none,
 }
 
+// Whether any filter is set, even one that hides nothing.
+pub fn Needs.has_filters(self) -> Bool { self != Needs {} }
+
 pub fn Needs.least_resistance(self, disease: Disease) -> Resistance? {
   match disease {
     :rust => @rust

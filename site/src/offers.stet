@@ -24,7 +24,7 @@ pub spec fn cents_of(gain: Int, area: Int, terms: Terms) -> Int {
   area * (gain * terms.grain_price - 100 * terms.seed_cost)
 }
 
-fn worth_of(gain: Int, area: Hectares, terms: Terms) -> Int {
+fn worth_of_gain(gain: Int, area: Hectares, terms: Terms) -> Int {
   // It's the nearest euro, with a half rounded up.
   claim 100 * result - 50 <= cents_of(gain, area, terms) < 100 * result + 50
 
@@ -85,7 +85,7 @@ fn offer_at(place: Size, report: Report, area: Hectares, terms: Terms) -> Offer?
 
   standing = report.standings[place]
   gain = try ranking_gain(standing.comparison)
-  worth = worth_of(gain, area, terms)
+  worth = worth_of_gain(gain, area, terms)
   if gain <= tie_margin or worth <= 0 { return none }
   if terms.only_proven and safe_dry_gain(report, standing.variety) is none { return none }
   Offer {

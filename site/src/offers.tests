@@ -1,9 +1,9 @@
 import ./samples { report_on, trials_in }
 
 test "worth goes to the nearest euro, and a half goes up" {
-  expect worth_of(62, 25, Terms { grain_price: 185, seed_cost: 100 }) == 368
-  expect worth_of(11, 1, Terms { grain_price: 59, seed_cost: 6 }) == 0
-  expect worth_of(11, 1, Terms { grain_price: 50, seed_cost: 5 }) == 1
+  expect worth_of_gain(62, 25, Terms { grain_price: 185, seed_cost: 100 }) == 368
+  expect worth_of_gain(11, 1, Terms { grain_price: 59, seed_cost: 6 }) == 0
+  expect worth_of_gain(11, 1, Terms { grain_price: 50, seed_cost: 5 }) == 1
 }
 
 fn offered(report: Report, terms: Terms) -> List<Variety> {

@@ -6,7 +6,7 @@ import ./field { Field }
 import ./forgone { Forgone, forgone_on }
 import ./offers { Offer, offers_on }
 import ./report { Report }
-import ./search { best_picks, is_best, wheat_count, wheats_in, worth_of }
+import ./search { best_picks, is_best, wheat_count, wheats_in, worth_of_pick }
 import ./trials { Archive, Year }
 import ./varieties { Variety }
 import ./verdict { verdict_of }
@@ -95,7 +95,7 @@ pub fn Sowing.reason_to_keep(self) -> Reason {
   }
 }
 
-pub fn Plan.worth(self) -> Int { @sowings.map(it => it.pick).sum(worth_of) }
+pub fn Plan.worth(self) -> Int { @sowings.map(it => it.pick).sum(worth_of_pick) }
 
 // In hundredths of a tonne.
 pub fn Plan.extra(self) -> Int { @sowings.sum(it => it.pick?.extra else 0) }

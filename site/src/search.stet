@@ -7,10 +7,10 @@ import ./terms { WheatLimit }
 import ./varieties { Variety }
 
 // A field's pick is one of the offers on its menu, or none if it keeps the current wheat.
-pub fn worth_of(pick: Offer?) -> Int { pick?.worth else 0 }
+pub fn worth_of_pick(pick: Offer?) -> Int { pick?.worth else 0 }
 
 // Keeping comes after every place in the list.
-fn place_of(pick: Offer?) -> Int {
+fn place_of_pick(pick: Offer?) -> Int {
   if pick is some(offer) { offer.place } else { Int.max_value() }
 }
 
@@ -38,19 +38,20 @@ pub spec fn is_allowed(picks: [Offer?], menus: [List<Offer>], limit: Int) -> Boo
 }
 
 spec fn agree_before(end: Int, one: [Offer?], other: [Offer?]) -> Bool {
-  end <= min(one.size, other.size) and every i in 0..end { place_of(one[i]) == place_of(other[i]) }
+  end <= min(one.size, other.size)
+    and every i in 0..end { place_of_pick(one[i]) == place_of_pick(other[i]) }
 }
 
 // At the first field where the two differ, if any, `one` has the wheat that's higher in the list.
 spec fn is_listed_first(one: [Offer?], other: [Offer?]) -> Bool {
   one.size == other.size and every i in 0..one.size {
-    if agree_before(i, one, other) { place_of(one[i]) <= place_of(other[i]) }
+    if agree_before(i, one, other) { place_of_pick(one[i]) <= place_of_pick(other[i]) }
   }
 }
 
 pub spec fn is_as_good(one: [Offer?], other: [Offer?]) -> Bool {
-  if one.sum(worth_of) != other.sum(worth_of) {
-    one.sum(worth_of) > other.sum(worth_of)
+  if one.sum(worth_of_pick) != other.sum(worth_of_pick) {
+    one.sum(worth_of_pick) > other.sum(worth_of_pick)
   } else if wheat_count(one) != wheat_count(other) {
     wheat_count(one) < wheat_count(other)
   } else {
@@ -90,7 +91,7 @@ pub fn best_picks(menus: [List<Offer>], limit: WheatLimit) -> List<Offer?> {
 }
 
 fn plan_order(picks: List<Offer?>) -> (Int, Int, List<Int>) {
-  (-picks.sum(worth_of), wheats_in(picks).size, picks.map(place_of))
+  (-picks.sum(worth_of_pick), wheats_in(picks).size, picks.map(place_of_pick))
 }
 
 // Every set of up to `limit` wheats.
@@ -141,8 +142,8 @@ fn pick_from(menu: [Offer], basket: [Variety]) -> Offer? {
 }
 
 spec fn is_no_worse(one: Offer?, other: Offer?) -> Bool {
-  worth_of(one) > worth_of(other)
-    or (worth_of(one) == worth_of(other) and place_of(one) <= place_of(other))
+  worth_of_pick(one) > worth_of_pick(other)
+    or (worth_of_pick(one) == worth_of_pick(other) and place_of_pick(one) <= place_of_pick(other))
 }
 
 proof fn the_order_is_the_rule(one: List<Offer?>, other: List<Offer?>) {
@@ -194,10 +195,10 @@ proof fn a_basket_is_used_well(rival: [Offer?], menus: [List<Offer>], limit: Int
 
 proof fn worths_add_up(one: [Offer?], other: [Offer?]) {
   require one.size == other.size
-  require every i in 0..one.size { worth_of(one[i]) >= worth_of(other[i]) }
-  claim one.sum(worth_of) >= other.sum(worth_of)
-  claim if one.sum(worth_of) == other.sum(worth_of) {
-    every i in 0..one.size { worth_of(one[i]) == worth_of(other[i]) }
+  require every i in 0..one.size { worth_of_pick(one[i]) >= worth_of_pick(other[i]) }
+  claim one.sum(worth_of_pick) >= other.sum(worth_of_pick)
+  claim if one.sum(worth_of_pick) == other.sum(worth_of_pick) {
+    every i in 0..one.size { worth_of_pick(one[i]) == worth_of_pick(other[i]) }
   }
 
   if one.size > 0 { worths_add_up(one[..one.size - 1], other[..one.size - 1]) }

@@ -1,4 +1,3 @@
-import ../needs { Needs }
 import ../state/edits
 import ../state/finder
 import ../varieties { Disease, Ripening, Variety }
@@ -29,7 +28,7 @@ pub view Filters() {
     </label>
     <p class="muted">
       "Disease resistance is scored from 1 to 9, and 9 is the best."
-      if @wanted != Needs {} {
+      if @wanted.has_filters() {
         <b class="hidden-count">
           " Your filters hide {@hidden.with_noun("variety", "varieties")}. "
         </b>

@@ -1,6 +1,7 @@
 import json
 import test_tabs { css, open_tab }
 import ../choices { Choices }
+import ../needs { Needs }
 import ../samples { four_fields }
 import ../terms { Terms }
 import ./steps { open_saved, plan_of }

@@ -3,7 +3,6 @@ import icons { Icon }
 import extra/data_table
 import ../drought { dry_record, least_safe_gain }
 import ../forgone { Forgone }
-import ../needs { Needs }
 import ../offers { Offer }
 import ../plan { Plan, Sowing, plan_for }
 import ../state/finder
@@ -40,7 +39,7 @@ view Summary(plan: Plan) {
         <h2>"This plan is worth {euros(plan.worth())}"</h2>
         <p>"That's from {tonnes(plan.extra())} t of extra grain, after paying for the seed."</p>
       }
-      if finder.chosen.needs != Needs {} {
+      if finder.chosen.needs.has_filters() {
         <p class="filtered">
           <Icon name={icons.funnel}/>
           " Filters are set, so a new wheat has to pass them. They're in the Ranking tab."

@@ -1,7 +1,6 @@
 import icons { Icon }
 import ../comparison { tie_margin }
 import ../drought { dry_record }
-import ../needs { Needs }
 import ../ranking { Standing, fewest_to_rank }
 import ../report { fewest_dry_trials }
 import ../state/edits
@@ -21,7 +20,7 @@ pub view VerdictCard() {
   <section class="panel verdict">
     <p class="eyebrow">
       "On fields like {field_naming.name else "yours"}"
-      if finder.chosen.needs != Needs {} { ", with filters" }
+      if finder.chosen.needs.has_filters() { ", with filters" }
     </p>
     <div class="answer" role="status">
       match verdict_of(finder.report) {
