@@ -6,10 +6,12 @@ import ./report { Report }
 import ./varieties { Variety }
 import ./verdict { verdict_of }
 
-// `shared` counts the trials that grew both wheats. `gain` is the leader's margin in them, which
-// may be a loss, and `extra` is that over the whole field, in hundredths of a tonne. Both are none
-// if the two met too seldom to say.
-pub data Forgone { leader: Variety, sown: Variety, shared: Int, gain: Int?, extra: Int? }
+// `gain` is the leader's margin over the field's wheat, which may be a loss. `extra` is that over
+// the whole field, in hundredths of a tonne.
+pub data Difference { gain: Int, extra: Int }
+
+// `shared` counts the trials that grew both wheats. There's no difference if that's too few to say.
+pub data Forgone { leader: Variety, sown: Variety, shared: Int, difference: Difference? }
 
 pub fn forgone_on(report: Report, area: Hectares, sown: Variety) -> Forgone? {
   claim match verdict_of(report) {
@@ -21,16 +23,16 @@ pub fn forgone_on(report: Report, area: Hectares, sown: Variety) -> Forgone? {
     it.sown == sown
       and it.shared == shared_count(report.trials, it.leader, sown)
       and if it.shared < 5 {
-        it.gain is none and it.extra is none
+        it.difference is none
       } else {
-        it.gain == mean_gain(report.trials, it.leader, sown)
-          and it.extra == area * mean_gain(report.trials, it.leader, sown)
+        it.difference?.gain == mean_gain(report.trials, it.leader, sown)
+          and it.difference?.extra == area * mean_gain(report.trials, it.leader, sown)
       }
   }
 
   // A field that keeps its wheat always gets a figure, and it's the one in the verdict.
   claim if sown == report.current and verdict_of(report) is :change(_, gain) {
-    result is some(it) and it.gain == gain
+    result is some(it) and it.difference?.gain == gain
   }
 
   :change(standing, _) = verdict_of(report) else return none
@@ -41,7 +43,6 @@ pub fn forgone_on(report: Report, area: Hectares, sown: Variety) -> Forgone? {
     leader,
     sown,
     shared: meeting.record.shared(),
-    gain: meeting.gain,
-    extra: meeting.gain.map(gain => area * gain),
+    difference: meeting.gain.map(gain => Difference { gain, extra: area * gain }),
   }
 }

@@ -10,8 +10,6 @@ small { display: block; font-size: 0.78rem; font-weight: 400; white-space: norma
 /* A name claims room for its longest word, up to the width of ten Ws, and only breaks a wider one. */
 .field-name { display: inline-block; max-width: 9.5em; height: auto; color: inherit; font-size: 1rem; font-weight: 600; text-align: start; text-decoration: underline dotted var(--input); white-space: normal; overflow-wrap: break-word; }
 .field-name[aria-current="true"] { text-decoration: underline solid var(--straw) 3px; }
-.forgone { max-width: 26rem; margin-block: 0.3rem; padding-inline-start: 0.5rem; border-inline-start: 3px solid var(--straw); font-size: 0.875rem; white-space: normal; }
-.forgone span { font-weight: 600; white-space: nowrap; }
 
 /* On paper the rows never turn into cards, so the table gives up some room instead. */
 @media print {
@@ -30,6 +28,5 @@ small { display: block; font-size: 0.78rem; font-weight: 400; white-space: norma
   .sowings :global(td:nth-child(1)) { grid-area: 1 / 1; }
   .sowings :global(td:nth-child(2)) { display: contents; }
   .wheat { grid-area: 1 / 2 / auto / -1; font-size: 1rem; }
-  .forgone { grid-column: 1 / -1; order: 1; max-width: none; }
   .sowings :global(tr:has(.keeping) td:nth-child(n + 3)) { display: none; }
 }

@@ -2,12 +2,12 @@ import fields
 import icons { Icon }
 import extra/data_table
 import ../drought { dry_record, least_safe_gain }
-import ../forgone { Forgone }
 import ../offers { Offer }
 import ../plan { Plan, Sowing, plan_for }
 import ../state/finder
 import ../state/trial_data
 import ../wording { euros, signed_tonnes, tonnes }
+import ./forgone_line { ForgoneLine }
 import ./marks { Gain }
 
 live current = finder.chosen.current
@@ -109,31 +109,6 @@ view Cell(sowing: Sowing, column: Str) {
   } else if sowing.pick is some(offer) {
     <OfferCell offer={offer} column={column}/>
   }
-}
-
-view ForgoneLine(forgone: Forgone) {
-  live sown = forgone.sown.label
-  live trials = forgone.shared.with_noun("trial", "trials")
-
-  <p class="forgone">
-    "{forgone.leader.label} leads here"
-    if forgone.gain is some(gain) and forgone.extra is some(extra) {
-      if gain > 0 {
-        ", and yields "<span>"{tonnes(gain)} t/ha"</span>" more than {@sown}: "
-      } else if gain < 0 {
-        ", but yields "<span>"{tonnes(gain)} t/ha"</span>" less than {@sown}: "
-      } else {
-        ", but yields the same as {@sown}, with a gap of "<span>"{tonnes(gain)} t/ha"</span>": "
-      }
-      <span>"{tonnes(extra)} t"</span>
-      if gain < 0 { " less on this field." } else { " on this field." }
-
-      // A new wheat's row has its own gain and trials, which this figure doesn't follow from.
-      if forgone.sown != @current { " That's head to head, in {@trials}." }
-    } else {
-      ". It shared {@trials} with {@sown}, which is too few to say how their yields differ."
-    }
-  </p>
 }
 
 view OfferCell(offer: Offer, column: Str) {
