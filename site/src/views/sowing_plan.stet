@@ -2,6 +2,7 @@ import fields
 import icons { Icon }
 import extra/data_table
 import ../drought { dry_record, least_safe_gain }
+import ../field { Field }
 import ../offers { Offer }
 import ../plan { Plan, Sowing, plan_for }
 import ../state/finder
@@ -57,80 +58,87 @@ view Summary(plan: Plan) {
 }
 
 // The table doesn't sort, so a row only has to say which field it is.
-data Row { id: Int, name: Text }
+data Row { id: Int, field: Text }
 
 Row is fields.Fields
 
-view FieldTable(plan: Plan) {
-  fn figure(key: Str, label: Str) -> data_table.Column {
-    data_table.column(key, label, numeric: true, has_data: false)
-  }
+table Column | label: Str {
+  field      | "Field"
+  wheat      | "Wheat"
+  rank       | "Rank"
+  gain       | "Gain"
+  shared     | "Trials"
+  extra      | "Extra grain"
+  worth      | "Worth"
+  dry_gain   | "Driest years"
+}
 
-  live columns = [
-    data_table.column("name", "Field", sortable: false),
-    data_table.column("wheat", "Wheat", has_data: false),
-    figure("rank", "Rank"),
-    figure("gain", "Gain"),
-    figure("shared", "Trials"),
-    figure("extra", "Extra grain"),
-    figure("worth", "Worth"),
-    figure("dry_gain", "Driest years"),
-  ]
-  live rows = plan.sowings.map(it => Row { id: it.field.id, name: it.field.name })
-  live table = data_table.table(@rows, row => "{row.id}", @columns)
+fn table_column(column: Column) -> data_table.Column {
+  match column {
+    :field => data_table.column(column.name, column.label, sortable: false)
+    :wheat => data_table.column(column.name, column.label, has_data: false)
+    :rank | :gain | :shared | :extra | :worth | :dry_gain => {
+      data_table.column(column.name, column.label, numeric: true, has_data: false)
+    }
+  }
+}
+
+view FieldTable(plan: Plan) {
+  live rows = plan.sowings.map(it => Row { id: it.field.id, field: it.field.name })
+  live table = data_table.table(@rows, row => "{row.id}", Column.all.map(table_column))
 
   <data_table.Table table={@table} label="The plan for each field" class="in-pane sowings">
-    view cell(row, column) {
+    view cell(row, name) {
       sowing = plan.sowings.first_where(it => it.field.id == row.id) else return
+      column = Column.from_name(name) else panic("the table has no other columns")
       <Cell sowing={sowing} column={column}/>
     }
   </data_table.Table>
 }
 
-view Cell(sowing: Sowing, column: Str) {
-  if column == "name" {
-    <button
-      class="link field-name"
-      aria-current={finder.has_several_fields and sowing.field.id == finder.chosen_field.id}
-      on.click={finder.choose_field(sowing.field.id)}
-    >
-      {sowing.field.name}
-    </button>
-    <small class="muted">" {sowing.field.area} ha"</small>
-  } else if column == "wheat" {
-    <div class="wheat">
-      if sowing.pick is some(offer) {
-        <OfferCell offer={offer} column={column}/>
-      } else {
-        <Keeping sowing={sowing}/>
-      }
-    </div>
-    if sowing.forgone is some(it) { <ForgoneLine forgone={it}/> }
-  } else if sowing.pick is some(offer) {
-    <OfferCell offer={offer} column={column}/>
-  }
-}
-
-view OfferCell(offer: Offer, column: Str) {
-  match column {
-    "wheat" => {
-      <b>{offer.variety.label}</b>
-      match dry_record(offer.dry_gain) {
-        :untried => <Warning text="It has no dry-year figure here."/>
-        :fell_behind(_) => <Warning text="It fell behind in the driest years."/>
-        :held_up(_) => {}
-      }
-    }
-    "rank" => "{offer.rank}"
-    "gain" => <Gain gain={offer.gain}/>
-    "shared" => "{offer.shared}"
-    "extra" => "{tonnes(offer.extra)} t"
-    "worth" => <b>{euros(offer.worth)}</b>
-    else => if offer.dry_gain is some(gain) {
+view Cell(sowing: Sowing, column: Column) {
+  match (column, sowing.pick) {
+    (:field, _) => <FieldCell field={sowing.field}/>
+    (:wheat, _) => <WheatCell sowing={sowing}/>
+    (:rank, some(offer)) => "{offer.rank}"
+    (:gain, some(offer)) => <Gain gain={offer.gain}/>
+    (:shared, some(offer)) => "{offer.shared}"
+    (:extra, some(offer)) => "{tonnes(offer.extra)} t"
+    (:worth, some(offer)) => <b>{euros(offer.worth)}</b>
+    (:dry_gain, some(offer)) => if offer.dry_gain is some(gain) {
       <Gain gain={gain}/>
     } else {
       <span class="muted">"None"</span>
     }
+    // A field that keeps its wheat has no figures.
+    (_, none) => {}
+  }
+}
+
+view FieldCell(field: Field) {
+  <button
+    class="link field-name"
+    aria-current={finder.has_several_fields and field.id == finder.chosen_field.id}
+    on.click={finder.choose_field(field.id)}
+  >
+    {field.name}
+  </button>
+  <small class="muted">" {field.area} ha"</small>
+}
+
+view WheatCell(sowing: Sowing) {
+  <div class="wheat">
+    if sowing.pick is some(offer) { <NewWheat offer={offer}/> } else { <Keeping sowing={sowing}/> }
+  </div>
+  if sowing.forgone is some(it) { <ForgoneLine forgone={it}/> }
+}
+
+view NewWheat(offer: Offer) {
+  <b>{offer.variety.label}</b>
+  match dry_record(offer.dry_gain) {
+    :untried => <Warning text="It has no dry-year figure here."/>
+    :fell_behind(_) => <Warning text="It fell behind in the driest years."/>
+    :held_up(_) => {}
   }
 }
 
