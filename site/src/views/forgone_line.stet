@@ -25,10 +25,21 @@ view DifferenceSentence(leader: Str, sown: Str, difference: Difference) {
   live total = "{tonnes(difference.extra)} t"
 
   if difference.gain > 0 {
-    "{leader} leads here, and yields "<span>{@gap}</span>" more than {sown}: "<span>{@total}</span>" on this field."
+    "{leader} leads here, and yields "
+    <span>{@gap}</span>
+    " more than {sown}: "
+    <span>{@total}</span>
+    " on this field."
   } else if difference.gain < 0 {
-    "{leader} leads here, but yields "<span>{@gap}</span>" less than {sown}: "<span>{@total}</span>" less on this field."
+    "{leader} leads here, but yields "
+    <span>{@gap}</span>
+    " less than {sown}: "
+    <span>{@total}</span>
+    " less on this field."
   } else {
-    "{leader} leads here, but yields the same as {sown}, with a gap of "<span>{@gap}</span>": "<span>{@total}</span>" on this field."
+    "{leader} leads here, but yields the same as {sown}, with a gap of "
+    <span>{@gap}</span>": "
+    <span>{@total}</span>
+    " on this field."
   }
 }
