@@ -77,14 +77,6 @@ pub ChoicesV1 is Json
 
 pub fn Choices.new() -> Choices { Choices {} }
 
-spec fn has_same_search(one: Choices, other: Choices) -> Bool {
-  one.fields == other.fields
-    and one.rain == other.rain
-    and one.likeness == other.likeness
-    and one.needs == other.needs
-    and one.terms == other.terms
-}
-
 pub fn Choices.conditions_on(self, field: Field) -> Conditions {
   claim result.soil == field.soil and result.sown == field.sown and result.rain == @rain
 
@@ -172,53 +164,13 @@ pub fn Choices.is_same_farm(self, other: Choices) -> Bool {
   @fields.any(it => other.field(it.id) is not none)
 }
 
-// A finalist that has become the current wheat, with the finalists that were ahead of it.
-pub data Displaced { variety: Variety, ahead: List<Variety> }
-
-// A variety can't be a finalist against itself, so this returns it if it was one. If it was only
-// passed on the way to another, hand it to the next call. It then gets its place back, unless
-// another tab has filled the places or changed the wheat.
-pub fn Choices.grow(
-  edit self,
-  variety: Variety,
-  passed: Displaced? = none,
-) -> ignorable Displaced? {
-  claim @current == variety
-  claim if passed is none { @finalists == (old @finalists).filter(it => it != variety) }
-  claim @finalists.filter(it => it != old @current) == (old @finalists).filter(it => it != variety)
-  claim has_same_search(self, old self)
-
-  if passed is some(it) and it.variety == @current and @finalists.size < most_finalists {
-    place = @finalists.find_where(other => not it.ahead.has(other)) else @finalists.size
-    @finalists.insert(place, it.variety)
-  }
-
-  place = @finalists.find(variety)
-  displaced = place.map(it => Displaced { variety, ahead: @finalists[..it] })
-  if place is some(it) { _ = @finalists.remove(it) }
-  @current = variety
-  displaced
-}
-
-spec fn grown(start: Choices, variety: Variety, passed: Displaced?) -> (Choices, Displaced?) {
-  var choices = start
-  displaced = choices.grow(variety, passed: passed)
-  (choices, displaced)
-}
-
-// However many wheats are passed, it's as if the last had been chosen at once.
-pub proof fn passing_a_wheat_leaves_no_trace(start: Choices, passed: Variety, last: Variety) {
-  midway = grown(start, passed, none)
-  claim grown(midway.0, last, midway.1) == grown(start, last, none)
-
-  if start.finalists.find(passed) is some(place) {
-    (ahead, left) = (start.finalists[..place], midway.0.finalists)
-    prove (left.find_where(other => not ahead.has(other)) else left.size) == place
-    prove left[..place] + [passed] + left[place..] == start.finalists
-  }
-
-  prove grown(midway.0, last, midway.1).0.finalists == grown(start, last, none).0.finalists
-  prove grown(midway.0, last, midway.1).1 == grown(start, last, none).1
+// Everything but the current wheat and the finalists is the same.
+spec fn differ_only_in_wheats(one: Choices, other: Choices) -> Bool {
+  one.fields == other.fields
+    and one.rain == other.rain
+    and one.likeness == other.likeness
+    and one.needs == other.needs
+    and one.terms == other.terms
 }
 
 // Does nothing if there's no room, or if the variety is already a finalist or is grown now.
@@ -226,7 +178,7 @@ pub fn Choices.add_finalist(edit self, variety: Variety) {
   spec is_welcome =
     old (@finalists.size < 3 and variety != @current and not @finalists.has(variety))
   claim @finalists == if is_welcome { old @finalists + [variety] } else { old @finalists }
-  claim @current == old @current and has_same_search(self, old self)
+  claim @current == old @current and differ_only_in_wheats(self, old self)
 
   if @finalists.size < most_finalists and variety != @current and not @finalists.has(variety) {
     @finalists.push(variety)
@@ -234,9 +186,77 @@ pub fn Choices.add_finalist(edit self, variety: Variety) {
 }
 
 pub fn Choices.drop_finalist(edit self, variety: Variety) {
-  claim not @finalists.has(variety)
   claim @finalists == (old @finalists).filter(it => it != variety)
-  claim @current == old @current and has_same_search(self, old self)
+  claim @current == old @current and differ_only_in_wheats(self, old self)
 
-  if @finalists.find(variety) is some(position) { _ = @finalists.remove(position) }
+  _ = withdraw(edit @finalists, variety)
+}
+
+// A finalist that has lost its place, with the finalists that were ahead of it.
+pub data Displaced { variety: Variety, ahead: List<Variety> }
+
+fn withdraw(edit finalists: List<Variety>, variety: Variety) -> Displaced? {
+  place = try finalists.find(variety)
+  _ = finalists.remove(place)
+  Displaced { variety, ahead: finalists[..place] }
+}
+
+fn reinstated(finalists: [Variety], displaced: Displaced) -> List<Variety> {
+  place = finalists.find_where(it => not displaced.ahead.has(it)) else finalists.size
+  finalists[..place] + [displaced.variety] + finalists[place..]
+}
+
+// Makes this the current wheat. A variety can't be a finalist against itself, so if it was one,
+// it's withdrawn and returned.
+pub fn Choices.grow(edit self, variety: Variety) -> ignorable Displaced? {
+  claim @current == variety
+  claim @finalists == (old @finalists).filter(it => it != variety)
+  claim differ_only_in_wheats(self, old self)
+
+  @current = variety
+  withdraw(edit @finalists, variety)
+}
+
+// Another tab may have changed the wheat since, or filled the places.
+fn Choices.can_take_back(self, displaced: Displaced) -> Bool {
+  displaced.variety == @current and @finalists.size < most_finalists
+}
+
+// This is `grow` for when the last wheat was only picked on the way to this one. The finalist that
+// it displaced first gets its place back, if it can.
+pub fn Choices.grow_instead(edit self, variety: Variety, displaced: Displaced?) -> Displaced? {
+  claim @current == variety
+  claim if displaced is none { @finalists == (old @finalists).filter(it => it != variety) }
+  claim @finalists.filter(it => it != old @current) == (old @finalists).filter(it => it != variety)
+  claim differ_only_in_wheats(self, old self)
+
+  earlier = displaced else return @grow(variety)
+  if not @can_take_back(earlier) { return @grow(variety) }
+  @finalists = reinstated(@finalists, earlier)
+  @current = variety
+  withdraw(edit @finalists, variety)
+}
+
+spec fn grown(start: Choices, variety: Variety, earlier: Displaced?) -> (Choices, Displaced?) {
+  var choices = start
+  displaced = choices.grow_instead(variety, earlier)
+  (choices, displaced)
+}
+
+// However many wheats are picked on the way, it's as if the last had been picked at once.
+pub proof fn a_wheat_on_the_way_leaves_no_trace(start: Choices, first: Variety, last: Variety) {
+  midway = grown(start, first, none)
+  claim grown(midway.0, last, midway.1) == grown(start, last, none)
+
+  if start.finalists.find(first) is some(place) {
+    (ahead, left) = (start.finalists[..place], midway.0.finalists)
+    prove (left.find_where(other => not ahead.has(other)) else left.size) == place
+    prove left[..place] + [first] + left[place..] == start.finalists
+    prove midway.1 == Displaced { variety: first, ahead }
+    prove midway.0.can_take_back(Displaced { variety: first, ahead })
+    prove reinstated(left, Displaced { variety: first, ahead }) == start.finalists
+  }
+
+  prove grown(midway.0, last, midway.1).0.finalists == grown(start, last, none).0.finalists
+  prove grown(midway.0, last, midway.1).1 == grown(start, last, none).1
 }

@@ -63,8 +63,9 @@ pub fn set_seed_cost(cost: SeedCost) { same_farm.change(it => it.terms.seed_cost
 
 pub fn ask_for_proven(is_asked: Bool) { saves.change(it => it.terms.only_proven = is_asked) }
 
-pub fn grow(variety: Variety, passed: Displaced?) -> Displaced? {
-  saves.change(it => it.grow(variety, passed: passed))
+// `displaced` is what the last call returned, if its wheat was only picked on the way to this one.
+pub fn grow(variety: Variety, displaced: Displaced?) -> Displaced? {
+  saves.change(it => it.grow_instead(variety, displaced))
 }
 
 pub fn set_finalist(variety: Variety, is_picked: Bool) {

@@ -30,6 +30,6 @@ pub fn change(make_change: pure fn(edit Choices)) {
 // Ids are random, so that a new field never gets that of one which another tab still shows.
 pub fn new_field_id() -> Int { Random.below(1_000_000_000_000_000) }
 
-// A farm has to go through this before it's saved over another. Every copied link numbers its fields
-// from 0, so without new ids `is_same_farm` would take the one for the other.
+// A farm has to go through this before it's saved over another. Every copied link numbers its
+// fields from 0, so without new ids `is_same_farm` would take the one for the other.
 pub fn as_replacement(choices: Choices) -> Choices { choices.with_ids_from(new_field_id()) }

@@ -56,15 +56,15 @@ pub view FarmForm() {
   </section>
 }
 
-// A closed list picks each wheat that the keys pass. So a finalist only loses its place for good if
-// the focus leaves the list while it's picked.
+// A closed list picks each wheat that the keys step to. So a finalist only loses its place for good
+// if the focus leaves the list while it's picked.
 view WheatChoice() {
-  var passed: Displaced? = none
+  var displaced: Displaced? = none
 
   task forget_on_another_farm {
     restart on same_farm.switch_count
 
-    @passed = none
+    @displaced = none
   }
 
   <label>
@@ -72,8 +72,8 @@ view WheatChoice() {
     <select
       aria-label="The wheat you grow now"
       value={finder.chosen.current}
-      on.change={@passed = edits.grow(value, @passed)}
-      on.blur={@passed = none}
+      on.change={@displaced = edits.grow(value, @displaced)}
+      on.blur={@displaced = none}
     >
       for variety in Variety.all {
         <option value={variety.name}>{variety.label}</option>

@@ -147,7 +147,7 @@ fn press_in_list(tab: BrowserTab, keys: [Text]) {
 
 fn finalists(tab: BrowserTab) -> List<Text> { tab.texts(css(".finalist h3")) }
 
-test "finalists that the keyboard passes in the list of wheats keep their places" {
+test "finalists that the keyboard steps through in the list of wheats keep their places" {
   tab = open_leaders()
   (keys, ended_on): (List<Text>, Text) =
     each((List.filled(9, "down"), "marlpit"), (["d", "u", "n", "n", "o", "c", "k"], "dunnock"))
@@ -173,7 +173,7 @@ test "after any keys in the list, only the wheat that it's left on has lost its 
   keys: List<Text> = ["down", "down", "down", "down", "up", "up", "home", "c"]
   tab = open_tab("/")
   for _ in 0..10 {
-    // The finalists are near the top of the list, so that the keys often pass them.
+    // The finalists are near the top of the list, so that the keys often reach them.
     var farm = Choices(), near = List.filled_by(5, i => Variety.all[i])
     rng.shuffle(edit near)
     for variety in near { farm.add_finalist(variety) }
@@ -186,7 +186,7 @@ test "after any keys in the list, only the wheat that it's left on has lost its 
   }
 }
 
-test "a finalist that's passed comes back without undoing what another tab has done" {
+test "a finalist that's picked on the way comes back without undoing what another tab has done" {
   set_time_limit(120s)
   (theirs, current, wanted): (List<Variety>, Variety, List<Variety>) = each(
     ([:drover], :fieldfare, [:fieldfare, :drover]),
@@ -204,7 +204,7 @@ test "a finalist that's passed comes back without undoing what another tab has d
   expect saved_choices(tab).current == :amberley and saved_choices(tab).finalists == wanted
 }
 
-test "a finalist that's passed on one farm never joins another" {
+test "a finalist that's displaced on one farm never joins another" {
   tab = open_leaders()
   var linked = Choices()
   linked.grow(:fieldfare)
