@@ -6,7 +6,7 @@ import ./field { Field, FieldName }
 import ./needs { Needs }
 import ./samples { farm_of, four_fields }
 import ./sites { Site, Soil }
-import ./views/steps { open_saved }
+import ./views/steps { click_ground, compare_leaders, open_saved, store_choices }
 
 with test_tabs
 
@@ -50,8 +50,7 @@ test "saved choices that can't be read give way to the example, and the page say
 test "every tab fits a phone, a tablet and a laptop" {
   set_time_limit(120s)
   tab = open_tab("/")
-  tab.click("Finalists")
-  tab.click("Compare the leaders")
+  compare_leaders(tab)
   for width in [340, 390, 700, 820, 1024, 1140, 1200, 1280] {
     tab.resize(width, 800)
     for section in ["Finalists (3)", "Sowing plan", "Why averages mislead", "Ranking"] {
@@ -85,8 +84,7 @@ test "eight of the largest fields, with the widest names, fit a phone, a tablet 
     sown: 25,
   })))
 
-  tab.click("Finalists")
-  tab.click("Compare the leaders")
+  compare_leaders(tab)
   for width in [340, 390, 730, 970, 1200] {
     tab.resize(width, 800)
     for section in ["Finalists (3)", "Why averages mislead", "Ranking", "Sowing plan"] {
@@ -188,10 +186,7 @@ fn operate(tab: BrowserTab, control: Control, edit wanted: Choices) {
       wanted.change_field(0, :sown(5))
     }
     :map => {
-      ground = css(".soil-clay_loam .ground")
-      tab.point_at(ground, tab.bounding_box(ground).width / 2.0, 2.0)
-      tab.pointer_down()
-      tab.pointer_up()
+      click_ground(tab, :clay_loam)
       wanted.change_field(0, :soil(:clay_loam))
       wanted.rain = 700
     }
@@ -228,7 +223,7 @@ test "each control changes its own part of the newest saved choices, and nothing
   for control in Control.all {
     // Another tab has changed everything, and this one still shows the example.
     var wanted = Choices()
-    tab.store(:local, "choices", json.encode(wanted))
+    store_choices(tab, wanted)
     wanted.change_field(0, :soil(:clay))
     wanted.change_field(0, :sown(55))
     wanted.rain = 900
@@ -236,7 +231,7 @@ test "each control changes its own part of the newest saved choices, and nothing
     wanted.likeness = :broad
     wanted.grow(:quern)
     wanted.add_finalist(:marlpit)
-    tab.store(:local, "choices", json.encode(wanted), is_heard: false)
+    store_choices(tab, wanted, is_heard: false)
 
     operate(tab, control, edit wanted)
     expect tab.stored(:local, "choices") == json.encode(wanted)

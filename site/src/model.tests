@@ -1,5 +1,4 @@
 // Checks the figures on the page against a slow, plain model, which shares no code with it.
-import json
 import test_tabs { BrowserTab, css, open_tab }
 import ./choices { Choices }
 import ./conditions { Conditions, Likeness, Rainfall }
@@ -11,6 +10,7 @@ import ./sites { Site, Soil }
 import ./terms { GrainPrice, SeedCost, Terms, WheatLimit }
 import ./trials { SowingDay }
 import ./varieties { Resistance, Variety }
+import ./views/steps { describe_farm, store_choices }
 
 data Plot { site: Site, year: Int, rain: Int, variety: Variety, harvest: Int }
 
@@ -115,11 +115,9 @@ fn Model.rank(self, one: Tried) -> Int {
   1 + @ranked.count(other => mean(other.all) > mean(one.all))
 }
 
-fn describe_farm(tab: BrowserTab, setup: Setup) {
-  tab.click(setup.conditions.soil.label)
-  tab.type("Rain in a usual year", "{setup.conditions.rain}")
-  tab.type("Sowing time", "{setup.conditions.sown}")
-  tab.type("The wheat you grow now", setup.current.label)
+fn enter_setup(tab: BrowserTab, setup: Setup) {
+  Conditions { soil, rain, sown } = setup.conditions
+  describe_farm(tab, soil.label, rain, sown, setup.current.label)
   tab.click(setup.likeness.label)
 }
 
@@ -320,7 +318,7 @@ test "the farms reach each kind of mention" {
 fn try_farms(likeness: Likeness) {
   tab = open_tab("/")
   for setup in farms().filter(it => it.likeness == likeness) {
-    describe_farm(tab, setup)
+    enter_setup(tab, setup)
     for needs in [Needs {}, setup.needs] {
       set_filters(tab, needs)
       model = model_of(Setup { ..setup, needs })
@@ -468,7 +466,7 @@ fn try_finalists_of_farms(likeness: Likeness) {
   tab = open_tab("/")
   for setup in farms().filter(it => it.likeness == likeness) {
     (model, picked) = (model_of(setup), finalists_for(setup))
-    describe_farm(tab, setup)
+    enter_setup(tab, setup)
     for variety in picked { tab.click("Make {variety.label} a finalist") }
     set_filters(tab, setup.needs)
     tab.click("Compare finalists")
@@ -693,7 +691,7 @@ test "the sowing plan agrees with the model" with test_tabs {
   tab = open_tab("/")
   tab.click("Sowing plan")
   for choices in planned_farms() {
-    tab.store(:local, "choices", json.encode(choices))
+    store_choices(tab, choices)
     expect tab.texts(css(".totals :is(h2, p, li), .sowings tbody tr")) == plan_lines(choices)
   }
 }

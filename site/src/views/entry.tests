@@ -1,21 +1,18 @@
-import json
 import test_tabs { BrowserTab, css }
 import ../choices { Choices }
 import ../samples { four_fields }
-import ./steps { open_saved, saved_choices }
+import ./steps { link_to, open_saved, saved_choices, store_choices }
 
 with test_tabs
 
 const boxes = ["Field name", "Hectares", "Grain price, €/t", "Extra seed cost, €/ha"]
-
-fn link_to(farm: Choices) -> Href { "/?farm={json.encode(farm)}" }
 
 // Each way that the page can turn to another farm while the focus stays in a box.
 type Turn = to_own | to_linked | between_links | replaced | replaced_unheard
 
 // Leaves the tab on another farm than `farm`, ready to turn to it.
 fn prepare(tab: BrowserTab, turn: Turn, farm: Choices) {
-  tab.store(:local, "choices", json.encode(if turn == :to_own { farm } else { four_fields() }))
+  store_choices(tab, if turn == :to_own { farm } else { four_fields() })
   match turn {
     :to_own => {
       tab.visit(link_to(four_fields()))
@@ -43,7 +40,7 @@ fn take_turn(tab: BrowserTab, turn: Turn, farm: Choices) {
     :to_linked | :between_links => tab.back()
     :replaced | :replaced_unheard => {
       // This is what "Save it as mine" writes in another tab.
-      tab.store(:local, "choices", json.encode(farm.with_ids_from(7)), is_heard: turn == :replaced)
+      store_choices(tab, farm.with_ids_from(7), is_heard: turn == :replaced)
     }
   }
 }
@@ -83,7 +80,7 @@ test "half-typed text outlasts a change that another tab makes to the same farm"
   tab.type("Grain price, €/t", "300")
   var newer = four_fields()
   newer.remove_field(0)
-  tab.store(:local, "choices", json.encode(newer), is_heard: each(true, false))
+  store_choices(tab, newer, is_heard: each(true, false))
   tab.press("enter")
   newer.terms.grain_price = 300
   expect saved_choices(tab) == newer

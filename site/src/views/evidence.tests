@@ -1,5 +1,6 @@
 import test_tabs { css, open_tab }
-import ./steps { open_farm }
+import ../varieties { Variety }
+import ./steps { link_with, open_farm }
 
 with test_tabs
 
@@ -87,7 +88,7 @@ test "however the wheat changes, open trials follow it, or close for good if the
   cause = each(Cause.other_tab, :other_tab_while_hidden, :back_button)
   (opened, wheat) = each((Variety.drover, Variety.drover), (:quern, :quern), (:quern, :drover))
   choices = `{"current":"` + "{wheat.name}" + `"}`
-  link: Href = "/?farm={choices}"
+  link = link_with(choices)
   tab = open_tab(if cause == :back_button { link } else { "/" })
   if cause == :back_button { tab.click("Back to mine") }
   other = open_tab("/")

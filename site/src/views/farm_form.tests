@@ -1,11 +1,13 @@
-import json
 import random
 import test_tabs { BrowserTab, css, open_tab }
 import ../choices { Choices }
 import ../samples { four_fields }
 import ../varieties { Variety }
 import ../wording { joined }
-import ./steps { four_fields_plan, open_on_phone, plan_of, saved_choices, saved_fields }
+import ./steps {
+  compare_leaders, four_fields_plan, link_to, open_on_phone, plan_of, saved_choices, saved_fields,
+  store_choices,
+}
 
 with test_tabs
 
@@ -16,7 +18,7 @@ fn page_top(tab: BrowserTab) -> F64 { tab.bounding_box(css(".masthead")).y }
 
 test "a swipe up from a slider's track scrolls the page, and leaves the farm alone" {
   set_time_limit(120s)
-  tab = open_on_phone(four_fields())
+  tab = open_on_phone(saved: four_fields())
   slider = each(rain, sowing)
   (x, top) = (300.0 - tab.bounding_box(slider).x, page_top(tab))
   tab.finger_down(slider, x, 12.0)
@@ -46,9 +48,8 @@ const landings: List<(Text, F64)> = [
 
 test "a swipe that scrolls never changes the farm, wherever it begins and however it slants" {
   set_time_limit(300s)
-  tab = open_on_phone(four_fields())
-  link: Href = "/?farm={json.encode(four_fields())}"
-  if each(false, true) { tab.visit(link) }
+  tab = open_on_phone(saved: four_fields())
+  if each(false, true) { tab.visit(link_to(four_fields())) }
   farm = farm_in(tab)
   for (target, across) in landings {
     x = across * tab.bounding_box(target).width
@@ -65,7 +66,7 @@ test "a swipe that scrolls never changes the farm, wherever it begins and howeve
 
 test "nor does a swipe with two fingers, or a touch that's interrupted" {
   set_time_limit(120s)
-  tab = open_on_phone(four_fields())
+  tab = open_on_phone(saved: four_fields())
   (farm, other) = (farm_in(tab), "Clay")
   for is_scrolling in [false, true] {
     tab.finger_down(other, 5.0, 5.0)
@@ -84,7 +85,7 @@ test "nor does a swipe with two fingers, or a touch that's interrupted" {
 
 test "a sideways drag of the handle, or a tap on the track, sets the rain" {
   set_time_limit(120s)
-  tab = open_on_phone(four_fields())
+  tab = open_on_phone(saved: four_fields())
   if each(true, false) {
     tab.finger_down(rain, 103.0, 12.0)
     tab.finger_move(rain, 271.0, 20.0)
@@ -104,7 +105,7 @@ test "a sideways drag of the handle, or a tap on the track, sets the rain" {
 
 test "a drag of the sowing time's handle to its end sets that, and leaves the rain alone" {
   set_time_limit(120s)
-  tab = open_on_phone(Choices())
+  tab = open_on_phone(saved: Choices())
   width = tab.bounding_box(sowing).width
   tab.finger_down(sowing, 0.42 * width, 12.0)
   tab.finger_move(sowing, width, 12.0)
@@ -116,7 +117,7 @@ test "a drag of the sowing time's handle to its end sets that, and leaves the ra
 
 test "a key or the mouse sets a slider at once, even after a swipe on it" {
   set_time_limit(120s)
-  tab = open_on_phone(four_fields())
+  tab = open_on_phone(saved: four_fields())
   tab.finger_down(rain, 271.0, 12.0)
   tab.finger_move(rain, 271.0, -100.0)
   tab.finger_up()
@@ -135,8 +136,7 @@ const wheat = "The wheat you grow now"
 
 fn open_leaders() -> BrowserTab {
   tab = open_tab("/")
-  tab.click("Finalists")
-  tab.click("Compare the leaders")
+  compare_leaders(tab)
   tab
 }
 
@@ -177,8 +177,7 @@ test "after any keys in the list, only the wheat that it's left on has lost its 
     var farm = Choices(), near = List.filled_by(5, i => Variety.all[i])
     rng.shuffle(edit near)
     for variety in near { farm.add_finalist(variety) }
-    link: Href = "/?farm={json.encode(farm)}"
-    if is_linked { tab.visit(link) } else { tab.store(:local, "choices", json.encode(farm)) }
+    if is_linked { tab.visit(link_to(farm)) } else { store_choices(tab, farm) }
 
     press_in_list(tab, List.filled_by(1 + rng.below(8), _ => keys[rng.below(keys.size)]) + ["tab"])
     kept = farm.finalists.filter(it => it.name != tab.value(wheat))
@@ -199,7 +198,7 @@ test "a finalist that's picked on the way comes back without undoing what anothe
   var newer = Choices()
   newer.grow(current)
   for variety in theirs { newer.add_finalist(variety) }
-  tab.store(:local, "choices", json.encode(newer), is_heard: each(true, false))
+  store_choices(tab, newer, is_heard: each(true, false))
   press_in_list(tab, ["home", "tab"])
   expect saved_choices(tab).current == :amberley and saved_choices(tab).finalists == wanted
 }
@@ -208,8 +207,7 @@ test "a finalist that's displaced on one farm never joins another" {
   tab = open_leaders()
   var linked = Choices()
   linked.grow(:fieldfare)
-  link: Href = "/?farm={json.encode(linked)}"
-  tab.visit(link)
+  tab.visit(link_to(linked))
   tab.click("Back to mine")
   press_in_list(tab, ["f"])
   tab.back()

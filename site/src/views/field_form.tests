@@ -1,7 +1,10 @@
 import json
 import test_tabs { BrowserTab, css, open_blank_tab, open_tab }
 import ../samples { four_fields }
-import ./steps { choose, enter, open_saved, plan_of, saved_fields }
+import ./steps {
+  choose, click_ground, compare_leaders, enter, link_with, open_saved, plan_of, saved_fields,
+  store_choices,
+}
 
 with test_tabs
 
@@ -94,7 +97,7 @@ test "a tab that hasn't heard of a removal changes the field that it shows, or n
   choose(tab, name)
   var newer = four_fields()
   newer.remove_field(0)
-  tab.store(:local, "choices", json.encode(newer), is_heard: false)
+  store_choices(tab, newer, is_heard: false)
   tab.click("Clay loam")
   expect saved_fields(tab)
     == ["Heath 25 {soil} Nov 5", "Brook 40 clay Oct 25", "Church 30 loam Oct 20"]
@@ -119,7 +122,7 @@ test "a field that's renamed while the question is open gets a new question" {
   tab.click("Remove Home")
   var newer = four_fields()
   newer.change_field(0, :name("Yard"))
-  tab.store(:local, "choices", json.encode(newer), is_heard: each(true, false))
+  store_choices(tab, newer, is_heard: each(true, false))
   tab.click("Remove it")
   expect tab.is_visible("Remove Yard?") and saved_fields(tab).size == 4
 }
@@ -186,7 +189,7 @@ test "an entry goes to the field that it was typed for, when a click or a tap ch
   tab = open_blank_tab()
   tab.add_touch_screen()
   tab.visit("/")
-  tab.store(:local, "choices", json.encode(four_fields()))
+  store_choices(tab, four_fields())
   tab.type("Hectares", "77")
   if each(true, false) { tab.tap("Heath") } else { tab.click("Heath") }
   expect saved_fields(tab)[..2] == ["Home 77 loam Oct 15", "Heath 25 sand Nov 5"]
@@ -197,7 +200,7 @@ test "half-typed text never reaches the next field, when another tab removes its
   tab = open_saved(four_fields())
   tab.click("Add a field")
   tab.type("Hectares", "77")
-  tab.store(:local, "choices", json.encode(four_fields()))
+  store_choices(tab, four_fields())
   tab.press("enter")
   tab.click("Finalists")
   expect tab.value("Hectares") == "20" and saved_fields(tab)[0] == "Home 20 loam Oct 15"
@@ -205,7 +208,7 @@ test "half-typed text never reaches the next field, when another tab removes its
 
 test "a name that another tab has just used is refused" {
   tab = open_tab("/")
-  tab.store(:local, "choices", json.encode(four_fields()), is_heard: false)
+  store_choices(tab, four_fields(), is_heard: false)
   enter(tab, "Field name", "Church")
   expect names(tab) == ["Home", "Heath", "Brook", "Church"]
 }
@@ -218,9 +221,9 @@ test "GROSSE can't be typed beside Große, but a link may have both" {
   expect tab.is_visible("Another field already has that name.")
   expect names(tab) == ["Große", "Heath", "Brook", "Church"]
 
-  link: Href =
-    "/?farm={json.encode(four_fields()).replace("Home", "Große").replace("Heath", "GROSSE")}"
-  tab.visit(link)
+  tab.visit(
+    link_with(json.encode(four_fields()).replace("Home", "Große").replace("Heath", "GROSSE"))
+  )
   expect names(tab) == ["Große", "GROSSE", "Brook", "Church"]
 }
 
@@ -239,8 +242,7 @@ test "with several fields, each part of the page says which it's about" {
   expect tab.is_visible("Ranked against Bellwether on Brook")
   expect tab.texts(css(".ranked .name"))[0] == "Marlpit"
 
-  tab.click("Finalists")
-  tab.click("Compare the leaders")
+  compare_leaders(tab)
   expect tab.has_text(css(".legend"), "Gains on Brook") and tab.is_visible("Head to head on Brook")
   expect tab.texts(css("[data-variety=marlpit] .figures dd"))[0] == "+0.67"
   tab.click("See Marlpit's trials")
@@ -253,10 +255,7 @@ test "with several fields, each part of the page says which it's about" {
 test "a click on the map's ground sets the chosen field's soil, and the whole farm's rain" {
   tab = open_saved(four_fields())
   choose(tab, "Heath")
-  ground = css(".soil-clay_loam .ground")
-  tab.point_at(ground, tab.bounding_box(ground).width / 2.0, 2.0)
-  tab.pointer_down()
-  tab.pointer_up()
+  click_ground(tab, :clay_loam)
 
   var wanted = four_fields()
   wanted.change_field(1, :soil(:clay_loam))

@@ -1,10 +1,10 @@
-import json
 import test_tabs { css, open_tab }
 import ../choices { Choices }
 import ../needs { Needs }
 import ../samples { four_fields }
 import ../terms { Terms }
-import ./steps { open_saved, plan_of }
+import ../varieties { Disease }
+import ./steps { link_to, link_with, open_saved, plan_of }
 
 with test_tabs
 
@@ -64,8 +64,7 @@ test "clearing the filters keeps the finalists and the plan's settings" {
 }
 
 test "a filter from a link shows its value, even one that the list doesn't usually offer" {
-  link: Href = "/?farm={`{"needs":{"rust":4,"tallest":83}}`}"
-  tab = open_tab(link)
+  tab = open_tab(link_with(`{"needs":{"rust":4,"tallest":83}}`))
   expect tab.texts(css("td .name")) == ["Goldspur", "Larkrise", "Dunnock", "Sunspire"]
   expect tab.value("Height") == "83" and tab.value("Yellow rust") == "4"
 }
@@ -74,8 +73,7 @@ test "the fields show whatever filters are in force" (needs: Needs) {
   set_time_limit(300s)
   var choices = Choices()
   choices.needs = needs
-  link: Href = "/?farm={json.encode(choices)}"
-  tab = open_tab(link)
+  tab = open_tab(link_to(choices))
   for disease in Disease.all {
     expect tab.value(disease.label) == (needs.least_resistance(disease).map(it => "{it}") else "")
   }

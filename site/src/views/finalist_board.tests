@@ -1,6 +1,6 @@
 import test_tabs { BrowserTab, css, open_tab, role }
 import ../samples { four_fields }
-import ./steps { choose, open_farm, open_saved }
+import ./steps { choose, compare_leaders, open_farm, open_saved }
 
 with test_tabs
 
@@ -81,8 +81,7 @@ test "with no finalists, the leaders are offered" {
 test "the finalists stay when another field is chosen, and get its figures" {
   tab = open_saved(four_fields())
   choose(tab, "Brook")
-  tab.click("Finalists")
-  tab.click("Compare the leaders")
+  compare_leaders(tab)
   expect tab.texts(css(".finalist h3")) == ["Marlpit", "Goldspur", "Wainwright"]
   choose(tab, "Heath")
   expect tab.texts(css(".finalist h3")) == ["Marlpit", "Goldspur", "Wainwright"]
@@ -100,8 +99,7 @@ test "the leaders are only those that are ranked and pass the filters" {
   tab = open_tab("/")
   tab.type("Yellow rust", "9 only")
   expect tab.texts(css(".unranked .name")) == ["Nightjar"]
-  tab.click("Finalists")
-  tab.click("Compare the leaders")
+  compare_leaders(tab)
   expect tab.texts(css(".finalist h3")) == ["Larkrise", "Dunnock"]
 }
 

@@ -1,28 +1,31 @@
 import json
 import test_tabs { BrowserTab, css, open_tab, wait }
+import ../choices { Choices }
 import ../field { Field }
 import ../samples { farm_of, four_fields }
 import ./steps {
-  choose, four_fields_plan, open_farm, open_saved, plan_of, saved_choices, saved_fields,
+  choose, copy_link, four_fields_plan, link_to, link_with, open_farm, open_saved, plan_of,
+  saved_choices, saved_fields,
 }
 
 with test_tabs
 
-// The path and query of a link to a sandy farm that grows Drover, and has Quern as a finalist.
+// A link to a sandy farm that grows Drover, and has Quern as a finalist.
 fn sandy_link() -> Text {
   tab = open_farm("Sand", 520, 40, "Drover")
   tab.click("Make Quern a finalist")
-  tab.click("Copy a link to this farm")
-  link = tab.copied() else panic("nothing was copied")
-  (_, query) = link.cut('?')
-  "/?{query else panic("the link has no query")}"
+  copy_link(tab)
 }
 
-test "a link shows the sender's farm, and trying things there leaves the visitor's own alone" {
-  link = sandy_link()
+fn clay_farmer_at(link: Str) -> BrowserTab {
   friend = open_tab("/", browser: "friend")
   friend.click("Clay")
   friend.visit(link)
+  friend
+}
+
+test "a link shows the sender's farm, and trying things there leaves the visitor's own alone" {
+  friend = clay_farmer_at(sandy_link())
   expect friend.is_visible("Ranked against Drover") and friend.is_visible("Finalists (1)")
   expect friend.value("Rain in a usual year") == "520" and friend.is_visible("Oct 30")
 
@@ -76,8 +79,7 @@ test "a link whose choices break the rules is refused" {
     `{"farm":{"soil":"loam","rain":600,"sown":61}}`,
     `{"needs":{"rust":10}}`,
   )
-  link: Href = "/?farm={choices}"
-  friend = open_tab(link)
+  friend = open_tab(link_with(choices))
   expect friend.has_text(css(".notice"), "That link couldn't be read")
   expect friend.is_visible("Goldspur leads") and friend.is_visible("Finalists")
 }
@@ -87,8 +89,7 @@ test "entries in a link that the page doesn't know are ignored" {
     .replace(`"rain":`, `"tractor":"green","rain":`)
     .replace(`"name":"Home"`, `"name":"Home","hedge":true`)
   expect edited.contains("tractor") and edited.contains("hedge")
-  link: Href = "/?farm={edited}"
-  tab = open_tab(link)
+  tab = open_tab(link_with(edited))
   expect tab.is_visible("Save it as mine") and plan_of(tab) == four_fields_plan
 }
 
@@ -126,32 +127,24 @@ fn make(tab: BrowserTab, change: Change) {
   }
 }
 
-// A link holds all of the choices.
-fn choices_in(tab: BrowserTab) -> Text {
-  tab.click("Copy a link to this farm")
-  tab.copied() else panic("nothing was copied")
-}
-
+// A link holds all of the choices, so it stands for them here.
 test "whoever's farm it is, a reload after any change brings back the same choices" {
   set_time_limit(300s)
   (is_linked, is_full) = each((false, false), (true, false), (true, true))
   tab = open_tab(if is_linked { sandy_link() } else { "/" }, browser: "friend")
   tab.set_storage_full(is_full)
   for change in Change.all {
-    earlier = choices_in(tab)
+    earlier = copy_link(tab)
     make(tab, change)
-    made = choices_in(tab)
+    made = copy_link(tab)
     expect (made == earlier) == (change == :saving)
     tab.reload()
-    expect choices_in(tab) == made
+    expect copy_link(tab) == made
   }
 }
 
 test "after a failed save, the visitor's own farm is still there, and Back returns to the link" {
-  link = sandy_link()
-  friend = open_tab("/", browser: "friend")
-  friend.click("Clay")
-  friend.visit(link)
+  friend = clay_farmer_at(sandy_link())
   friend.click("Loam")
   friend.set_storage_full(true)
   friend.click("Save it as mine")
@@ -176,13 +169,6 @@ test "a slider on a linked farm keeps up with a held key, and keeps the focus" {
   wait(2s)
   friend.reload()
   expect friend.is_visible("Sep 25")
-}
-
-fn clay_farmer_at(link: Str) -> BrowserTab {
-  friend = open_tab("/", browser: "friend")
-  friend.click("Clay")
-  friend.visit(link)
-  friend
 }
 
 test "saving a linked farm over one's own asks first, and names what would go" {
@@ -220,7 +206,7 @@ test "Escape and the Back button decline too" {
 test "it asks just when readable choices are saved, and differ in any way" {
   set_time_limit(120s)
   linked = `{"current":"drover"}`
-  link: Href = "/?farm={linked}"
+  link = link_with(linked)
   cases: List<(Text?, Bool)> = [
     (none, false),
     (`{"current":"barley"}`, false),
@@ -275,8 +261,7 @@ test "a failed save doesn't make the example count as a saved farm" {
 
 test "the question names each field that would go" {
   tab = open_saved(four_fields())
-  link: Href = "/?farm={`{}`}"
-  tab.visit(link)
+  tab.visit(link_with(`{}`))
   tab.click("Save it as mine")
   expect tab.has_text(
     css("dialog"),
@@ -285,8 +270,7 @@ test "the question names each field that would go" {
 }
 
 test "a linked farm's fields can be changed without saving them, and then kept" {
-  link: Href = "/?farm={json.encode(four_fields())}"
-  tab = open_tab(link)
+  tab = open_tab(link_to(four_fields()))
   tab.click("Remove Home")
   tab.click("Remove it")
   tab.click("Add a field")
@@ -311,8 +295,7 @@ test "a yes about one's own field never removes one from a farm that has replace
   choose(tab, "Home")
   tab.click("Remove Home")
 
-  link: Href = "/?farm={json.encode(four_fields())}"
-  other = open_tab(link)
+  other = open_tab(link_to(four_fields()))
   other.click("Save it as mine")
   other.click("Replace it")
   tab.click("Remove it")
@@ -326,8 +309,8 @@ test "a link with nine fields, or with none, is said to be unreadable" {
     i => json.fill(`{"id":?,"name":?,"area":5,"soil":"sand","sown":0}`, i, "Strip {i}"),
   )
   choices = `{"stet_version":2,"fields":[` + strips.join(",") + "]}"
-  link: Href = "/?farm={choices}"
-  expect open_tab(link).has_text(css(".notice"), "That link couldn't be read") == (count != 8)
+  expect open_tab(link_with(choices)).has_text(css(".notice"), "That link couldn't be read")
+    == (count != 8)
 }
 
 // The family's own farm is saved, and the tab shows a link to one whose only field is also 20 ha.
@@ -337,8 +320,7 @@ fn open_far_farm() -> BrowserTab {
   tab.click("3")
   var far = farm_of([Field { id: 0, name: "Far", area: 20, soil: :clay, sown: 35 }])
   far.rain = 700
-  link: Href = "/?farm={json.encode(far)}"
-  tab.visit(link)
+  tab.visit(link_to(far))
   tab
 }
 

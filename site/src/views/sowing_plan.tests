@@ -6,7 +6,7 @@ import ../samples { farm_of, four_fields }
 import ../sites { Soil }
 import ../terms { Terms }
 import ../trials { SowingDay }
-import ./steps { choose, enter, open_farm, open_saved }
+import ./steps { choose, copy_link, enter, open_farm, open_saved, store_choices }
 
 with test_tabs
 
@@ -14,12 +14,6 @@ fn open_plan() -> BrowserTab {
   tab = open_saved(four_fields())
   tab.click("Sowing plan")
   tab
-}
-
-fn open_copied_link(tab: BrowserTab) -> BrowserTab {
-  tab.click("Copy a link to this farm")
-  link = tab.copied() else panic("nothing was copied")
-  open_tab("/?{link.cut('?').1 else panic("the link has no query")}", browser: "friend")
 }
 
 fn orders(tab: BrowserTab) -> List<Text> { tab.texts(css(".orders li")) }
@@ -58,7 +52,7 @@ test "the four fields share two wheats, after a reload and by a link too" {
   expect tab.texts(css(".sowings td:nth-child(2) b")) == ["Drover", "Drover", "Marlpit", "Drover"]
   expect tab.texts(css(".sowings td:nth-child(7) b")) == ["€320", "€2,100", "€3,760", "€1,080"]
 
-  friend = open_copied_link(tab)
+  friend = open_tab(copy_link(tab), browser: "friend")
   tab.reload()
   for reader in [tab, friend] {
     reader.click("Sowing plan")
@@ -96,7 +90,7 @@ test "the plan says when any one filter is set, even one that hides nothing or e
   ] {
     var choices = four_fields()
     choices.needs = needs
-    tab.store(:local, "choices", json.encode(choices))
+    store_choices(tab, choices)
     expect tab.has_text(css(".totals"), "Filters are set") == (needs != Needs {})
   }
 }
@@ -265,9 +259,9 @@ test "each setting changes only itself in the newest saved choices, and goes in 
   tab = open_plan()
   for control in ["1", price_box, seed_box, "Only wheats proven in a drought"] {
     var wanted = four_fields()
-    tab.store(:local, "choices", json.encode(wanted))
+    store_choices(tab, wanted)
     wanted.terms = Terms { limit: 3, grain_price: 300, seed_cost: 10, only_proven: true }
-    tab.store(:local, "choices", json.encode(wanted), is_heard: false)
+    store_choices(tab, wanted, is_heard: false)
 
     if control == price_box or control == seed_box {
       enter(tab, control, "99")
@@ -281,7 +275,7 @@ test "each setting changes only itself in the newest saved choices, and goes in 
     expect tab.stored(:local, "choices") == json.encode(wanted)
   }
 
-  friend = open_copied_link(tab)
+  friend = open_tab(copy_link(tab), browser: "friend")
   friend.click("Sowing plan")
   expect friend.value(price_box) == "300" and friend.value(seed_box) == "10"
   expect friend.attribute("3", "aria-pressed") == "true"

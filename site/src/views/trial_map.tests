@@ -1,7 +1,12 @@
 import json
-import test_tabs { BrowserTab, css, open_blank_tab, open_tab, role, wait }
+import test_tabs { BrowserTab, css, open_tab, role, wait }
+import ../conditions { Rainfall }
 import ../samples { four_fields }
-import ./steps { choose, four_fields_plan, open_on_phone, open_saved, plan_of, saved_fields }
+import ../sites { Site, Soil }
+import ./steps {
+  choose, click_at, click_ground, four_fields_plan, open_on_phone, open_saved, plan_of,
+  saved_fields, store_choices,
+}
 
 with test_tabs
 
@@ -27,12 +32,8 @@ test "a site's tip names the years that count" {
 
 test "a click on the ground moves the farm there, and keeps its sowing time" {
   tab = open_tab("/")
-  clay = css(".band.soil-clay")
-  width = tab.bounding_box(clay).width
   for (fraction, rain) in [(0.5, "700"), (0.01, "450"), (0.99, "950")] {
-    tab.point_at(clay, width * fraction, 2.0)
-    tab.pointer_down()
-    tab.pointer_up()
+    click_ground(tab, :clay, across: fraction)
     expect tab.value("Rain in a usual year") == rain
   }
 
@@ -74,13 +75,7 @@ fn wheel_of(site: Site) -> Text { css(`.wheel[data-tip^="` + "{site.label}," + `
 test "every site answers a click or a tap with its own tip, and nothing else" {
   set_time_limit(300s)
   is_phone = each(false, true)
-  tab = open_blank_tab()
-  if is_phone {
-    tab.add_touch_screen()
-    tab.resize(390, 1400)
-  }
-
-  tab.visit("/")
+  tab = if is_phone { open_on_phone(height: 1400) } else { open_tab("/") }
 
   // The list runs backward, so that no tip covers the next site.
   for site in reverse Site.all {
@@ -97,13 +92,12 @@ test "a site reaches to its rim, and the ground begins there" {
   (band, wheel) = (tab.bounding_box(sand), tab.bounding_box(wheel_of(:whin_moor)))
   (across, down, is_ground) =
     each((0.06, 0.5, false), (0.5, 0.94, false), (0.08, 0.08, true), (1.1, 0.5, true))
-  tab.point_at(
+  click_at(
+    tab,
     sand,
     wheel.x - band.x + across * wheel.width,
     wheel.y - band.y + down * wheel.height,
   )
-  tab.pointer_down()
-  tab.pointer_up()
   expect (tab.stored(:local, "choices") is not none) == is_ground
 }
 
@@ -128,10 +122,7 @@ test "a clicked site's tip goes at Escape, or when the mouse moves on" {
 }
 
 test "a tap on a site's tip leaves the farm alone, and a tap elsewhere hides the tip" {
-  tab = open_blank_tab()
-  tab.add_touch_screen()
-  tab.resize(390, 1400)
-  tab.visit("/")
+  tab = open_on_phone(height: 1400)
   tab.tap(wheel_of(:whin_moor))
   tab.tap(role(:tooltip))
   expect tab.count(role(:tooltip)) == 1 and tab.stored(:local, "choices") is none
@@ -148,9 +139,7 @@ fn press_near_house(tab: BrowserTab, right: F64, down: F64, by_finger: Bool = fa
     tab.finger_down(css(".atlas"), x, y)
     tab.finger_up()
   } else {
-    tab.point_at(css(".atlas"), x, y)
-    tab.pointer_down()
-    tab.pointer_up()
+    click_at(tab, css(".atlas"), x, y)
   }
 }
 
@@ -166,17 +155,22 @@ const house_points = [
   (-7.5, -7.5), (7.5, -7.5), (-7.5, 7.5), (7.5, 7.5),
 ]
 
+fn open_brook(by_finger: Bool) -> BrowserTab {
+  farm = four_fields()
+  tab = if by_finger { open_on_phone(saved: farm, height: 1800) } else { open_saved(farm) }
+  choose(tab, "Brook")
+  tab
+}
+
 test "no click or tap on any part of the house changes the farm, wherever it stands" {
   set_time_limit(300s)
   by_finger = each(false, true)
-  tab = if by_finger { open_on_phone(four_fields()) } else { open_saved(four_fields()) }
-  if by_finger { tab.resize(390, 1800) }
-  choose(tab, "Brook")
+  tab = open_brook(by_finger)
   for (soil, rain) in [(Soil.sand, 450), (:loam, 950), (:clay_loam, 730), (:clay, 600)] {
     var farm = four_fields()
     farm.change_field(2, :soil(soil))
     farm.rain = Rainfall(rain)
-    tab.store(:local, "choices", json.encode(farm))
+    store_choices(tab, farm)
     wait(1s)
     for (right, down) in house_points {
       press_near_house(tab, right, down, by_finger: by_finger)
@@ -190,9 +184,7 @@ test "no click or tap on any part of the house changes the farm, wherever it sta
 test "the bare ground above the house still moves the farm" {
   set_time_limit(120s)
   by_finger = each(false, true)
-  tab = if by_finger { open_on_phone(four_fields()) } else { open_saved(four_fields()) }
-  if by_finger { tab.resize(390, 1800) }
-  choose(tab, "Brook")
+  tab = open_brook(by_finger)
   wait(1s)
   press_near_house(tab, 0.0, -36.0, by_finger: by_finger)
   expect saved_fields(tab)[2] == "Brook 40 clay_loam Oct 25"

@@ -1,5 +1,5 @@
 import test_tabs { css, open_tab }
-import ./steps { open_farm }
+import ./steps { compare_leaders, open_farm }
 
 with test_tabs
 
@@ -102,8 +102,7 @@ test "of two equal leaders, the one with more shared trials comes first everywhe
   expect tab.texts(css(".ranked .rank"))[..3] == ["1", "1", "3"]
   expect tab.is_visible("Fieldfare leads")
   expect tab.has_text(css(".answer"), "It shares first place with Drover.")
-  tab.click("Finalists")
-  tab.click("Compare the leaders")
+  compare_leaders(tab)
   expect tab.texts(css(".finalist h3")) == ["Fieldfare", "Drover", "Corncrake"]
 }
 
