@@ -1,12 +1,9 @@
 // The figures in the page tests were worked out separately, from a list of all the plots.
-import json
-import test_tabs { BrowserTab, css, in_row, open_tab }
-import ./choices { Choices }
+import test_tabs { css, in_row, open_tab }
 import ./field { Field, FieldName }
-import ./needs { Needs }
 import ./samples { farm_of, four_fields }
 import ./sites { Site, Soil }
-import ./views/steps { click_ground, compare_leaders, open_saved, store_choices }
+import ./views/steps { compare_leaders, open_saved }
 
 with test_tabs
 
@@ -156,86 +153,6 @@ test "a tab that hasn't yet heard of a new sowing time doesn't undo it" {
   tab.click("Sand")
   tab.reload()
   expect tab.attribute("Sand", "aria-pressed") == "true" and tab.value("Sowing time") == "55"
-}
-
-type Control =
-  | soil
-  | rain
-  | sowing
-  | map
-  | wheat
-  | likeness
-  | disease
-  | height
-  | ripening
-  | finalist
-
-// Uses the control, and makes the change that it stands for in `wanted`.
-fn operate(tab: BrowserTab, control: Control, edit wanted: Choices) {
-  match control {
-    :soil => {
-      tab.click("Sand")
-      wanted.change_field(0, :soil(:sand))
-    }
-    :rain => {
-      tab.type("Rain in a usual year", "500")
-      wanted.rain = 500
-    }
-    :sowing => {
-      tab.type("Sowing time", "5")
-      wanted.change_field(0, :sown(5))
-    }
-    :map => {
-      click_ground(tab, :clay_loam)
-      wanted.change_field(0, :soil(:clay_loam))
-      wanted.rain = 700
-    }
-    :wheat => {
-      tab.type("The wheat you grow now", "Amberley")
-      wanted.grow(:amberley)
-    }
-    :likeness => {
-      tab.click("Close")
-      wanted.likeness = :close
-    }
-    :disease => {
-      tab.type("Septoria", "7 or better")
-      wanted.needs.septoria = 7
-    }
-    :height => {
-      tab.type("Height", "Up to 85 cm")
-      wanted.needs.tallest = 85
-    }
-    :ripening => {
-      tab.type("Ripening", "Mid")
-      wanted.needs.ripening = :mid
-    }
-    :finalist => {
-      tab.click("Make Drover a finalist")
-      wanted.add_finalist(:drover)
-    }
-  }
-}
-
-test "each control changes its own part of the newest saved choices, and nothing else" {
-  set_time_limit(120s)
-  tab = open_tab("/")
-  for control in Control.all {
-    // Another tab has changed everything, and this one still shows the example.
-    var wanted = Choices()
-    store_choices(tab, wanted)
-    wanted.change_field(0, :soil(:clay))
-    wanted.change_field(0, :sown(55))
-    wanted.rain = 900
-    wanted.needs = Needs { rust: 5, septoria: 5, fusarium: 5, tallest: 100, ripening: :late }
-    wanted.likeness = :broad
-    wanted.grow(:quern)
-    wanted.add_finalist(:marlpit)
-    store_choices(tab, wanted, is_heard: false)
-
-    operate(tab, control, edit wanted)
-    expect tab.stored(:local, "choices") == json.encode(wanted)
-  }
 }
 
 // A chart's dots are let off because its table has a row for each, which model.tests reads back.

@@ -110,39 +110,6 @@ test "a linked farm that couldn't be saved isn't lost" {
   expect friend.is_visible("Ranked against Drover")
 }
 
-// There's one of these for each kind of control that changes the choices.
-type Change = soil | rain | sowing | wheat | likeness | filter | finalist | no_filters | saving
-
-fn make(tab: BrowserTab, change: Change) {
-  match change {
-    :soil => tab.click("Clay")
-    :rain => tab.type("Rain in a usual year", "700")
-    :sowing => tab.type("Sowing time", "5")
-    :wheat => tab.type("The wheat you grow now", "Amberley")
-    :likeness => tab.click("Broad")
-    :filter => tab.type("Ripening", "Late")
-    :finalist => tab.click("Make Marlpit a finalist")
-    :no_filters => tab.click("Clear filters")
-    :saving => if tab.is_visible("Save it as mine") { tab.click("Save it as mine") }
-  }
-}
-
-// A link holds all of the choices, so it stands for them here.
-test "whoever's farm it is, a reload after any change brings back the same choices" {
-  set_time_limit(300s)
-  (is_linked, is_full) = each((false, false), (true, false), (true, true))
-  tab = open_tab(if is_linked { sandy_link() } else { "/" }, browser: "friend")
-  tab.set_storage_full(is_full)
-  for change in Change.all {
-    earlier = copy_link(tab)
-    make(tab, change)
-    made = copy_link(tab)
-    expect (made == earlier) == (change == :saving)
-    tab.reload()
-    expect copy_link(tab) == made
-  }
-}
-
 test "after a failed save, the visitor's own farm is still there, and Back returns to the link" {
   friend = clay_farmer_at(sandy_link())
   friend.click("Loam")

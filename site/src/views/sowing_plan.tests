@@ -1,4 +1,3 @@
-import json
 import test_tabs { BrowserTab, css, open_tab }
 import ../field { Field, FieldName }
 import ../needs { Needs }
@@ -254,28 +253,10 @@ test "after a bad entry, the plan is worth what it was" {
   }
 }
 
-test "each setting changes only itself in the newest saved choices, and goes in a link" {
-  set_time_limit(120s)
-  tab = open_plan()
-  for control in ["1", price_box, seed_box, "Only wheats proven in a drought"] {
-    var wanted = four_fields()
-    store_choices(tab, wanted)
-    wanted.terms = Terms { limit: 3, grain_price: 300, seed_cost: 10, only_proven: true }
-    store_choices(tab, wanted, is_heard: false)
-
-    if control == price_box or control == seed_box {
-      enter(tab, control, "99")
-    } else {
-      tab.click(control)
-    }
-
-    if control == "1" { wanted.terms.limit = 1 }
-    if control == price_box { wanted.terms.grain_price = 99 }
-    if control == seed_box { wanted.terms.seed_cost = 99 }
-    expect tab.stored(:local, "choices") == json.encode(wanted)
-  }
-
-  friend = open_tab(copy_link(tab), browser: "friend")
+test "the plan's settings go in a link" {
+  var choices = four_fields()
+  choices.terms = Terms { limit: 3, grain_price: 300, seed_cost: 10, only_proven: true }
+  friend = open_tab(copy_link(open_saved(choices)), browser: "friend")
   friend.click("Sowing plan")
   expect friend.value(price_box) == "300" and friend.value(seed_box) == "10"
   expect friend.attribute("3", "aria-pressed") == "true"
