@@ -1,7 +1,8 @@
-import test_tabs { BrowserTab, css }
+import test_tabs { BrowserTab, css, open_blank_tab, open_tab }
 import ../choices { Choices }
-import ../samples { four_fields }
-import ./steps { link_to, open_saved, saved_choices, store_choices }
+import ../field { Field }
+import ../samples { farm_of, four_fields }
+import ./steps { link_to, open_saved, saved_choices, saved_fields, store_choices }
 
 with test_tabs
 
@@ -92,4 +93,60 @@ test "a box on a linked farm keeps the focus after Enter" {
   tab.type("Hectares", "300")
   tab.press("enter")
   expect tab.is_focused("Hectares") and tab.value("Hectares") == "300"
+}
+
+test "an entry goes to the field that it was typed for, when a click or a tap chooses another" {
+  tab = open_blank_tab()
+  tab.add_touch_screen()
+  tab.visit("/")
+  store_choices(tab, four_fields())
+  tab.type("Hectares", "77")
+  if each(true, false) { tab.tap("Heath") } else { tab.click("Heath") }
+  expect saved_fields(tab)[..2] == ["Home 77 loam Oct 15", "Heath 25 sand Nov 5"]
+  expect tab.value("Hectares") == "25"
+}
+
+test "half-typed text never reaches the next field, when another tab removes its own" {
+  tab = open_saved(four_fields())
+  tab.click("Add a field")
+  tab.type("Hectares", "77")
+  store_choices(tab, four_fields())
+  tab.press("enter")
+  tab.click("Finalists")
+  expect tab.value("Hectares") == "20" and saved_fields(tab)[0] == "Home 20 loam Oct 15"
+}
+
+// The family's own farm is saved, and the tab shows a link to one whose only field is also 20 ha.
+fn open_far_farm() -> BrowserTab {
+  tab = open_tab("/")
+  tab.click("Sowing plan")
+  tab.click("3")
+  var far = farm_of([Field { id: 0, name: "Far", area: 20, soil: :clay, sown: 35 }])
+  far.rain = 700
+  tab.visit(link_to(far))
+  tab
+}
+
+test "an area that's typed for a linked farm doesn't reach one's own by Forward" {
+  tab = open_far_farm()
+  tab.click("Back to mine")
+  tab.back()
+  tab.type("Hectares", "300")
+  tab.forward()
+  tab.click("Sowing plan")
+  expect tab.value("Hectares") == "20"
+  tab.reload()
+  expect saved_fields(tab) == ["Home 20 loam Oct 15"]
+}
+
+test "a price that's typed for one's own farm doesn't reach a linked one by Back" {
+  tab = open_far_farm()
+  link = tab.address()
+  tab.click("Sowing plan")
+  tab.click("Back to mine")
+  tab.type("Grain price, €/t", "300")
+  tab.back()
+  tab.click("Ranking")
+  tab.click("Sowing plan")
+  expect tab.value("Grain price, €/t") == "200" and tab.address() == link
 }

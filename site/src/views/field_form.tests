@@ -1,10 +1,7 @@
 import json
-import test_tabs { BrowserTab, css, open_blank_tab, open_tab }
+import test_tabs { BrowserTab, css, open_tab }
 import ../samples { four_fields }
-import ./steps {
-  choose, click_ground, compare_leaders, enter, link_with, open_saved, plan_of, saved_fields,
-  store_choices,
-}
+import ./steps { choose, enter, link_with, open_saved, plan_of, saved_fields, store_choices }
 
 with test_tabs
 
@@ -185,27 +182,6 @@ test "a bad name or area is refused with a sentence, and the last good one stand
   expect chosen_name(tab) == "HEATH"
 }
 
-test "an entry goes to the field that it was typed for, when a click or a tap chooses another" {
-  tab = open_blank_tab()
-  tab.add_touch_screen()
-  tab.visit("/")
-  store_choices(tab, four_fields())
-  tab.type("Hectares", "77")
-  if each(true, false) { tab.tap("Heath") } else { tab.click("Heath") }
-  expect saved_fields(tab)[..2] == ["Home 77 loam Oct 15", "Heath 25 sand Nov 5"]
-  expect tab.value("Hectares") == "25"
-}
-
-test "half-typed text never reaches the next field, when another tab removes its own" {
-  tab = open_saved(four_fields())
-  tab.click("Add a field")
-  tab.type("Hectares", "77")
-  store_choices(tab, four_fields())
-  tab.press("enter")
-  tab.click("Finalists")
-  expect tab.value("Hectares") == "20" and saved_fields(tab)[0] == "Home 20 loam Oct 15"
-}
-
 test "a name that another tab has just used is refused" {
   tab = open_tab("/")
   store_choices(tab, four_fields(), is_heard: false)
@@ -225,40 +201,4 @@ test "GROSSE can't be typed beside Große, but a link may have both" {
     link_with(json.encode(four_fields()).replace("Home", "Große").replace("Heath", "GROSSE"))
   )
   expect names(tab) == ["Große", "GROSSE", "Brook", "Church"]
-}
-
-// It was 548 pixels high before there were fields.
-test "with one field, the form is nearly as short as it was" {
-  tab = open_tab("/")
-  tab.resize(1280, 800)
-  expect tab.bounding_box(css(".farm")).height < 600.0
-}
-
-test "with several fields, each part of the page says which it's about" {
-  tab = open_saved(four_fields())
-  choose(tab, "Brook")
-  expect tab.texts(css(".atlas h2"))[0].starts_with("Brook resembles ")
-  expect tab.texts(css(".eyebrow"))[0].lower_ascii() == "on fields like brook"
-  expect tab.is_visible("Ranked against Bellwether on Brook")
-  expect tab.texts(css(".ranked .name"))[0] == "Marlpit"
-
-  compare_leaders(tab)
-  expect tab.has_text(css(".legend"), "Gains on Brook") and tab.is_visible("Head to head on Brook")
-  expect tab.texts(css("[data-variety=marlpit] .figures dd"))[0] == "+0.67"
-  tab.click("See Marlpit's trials")
-  expect tab.is_visible("Marlpit beside Bellwether on Brook")
-  tab.click("Close dialog")
-  tab.click("Why averages mislead")
-  expect tab.has_text(css(".key"), "Your ranks are those on Brook.")
-}
-
-test "a click on the map's ground sets the chosen field's soil, and the whole farm's rain" {
-  tab = open_saved(four_fields())
-  choose(tab, "Heath")
-  click_ground(tab, :clay_loam)
-
-  var wanted = four_fields()
-  wanted.change_field(1, :soil(:clay_loam))
-  wanted.rain = 700
-  expect tab.stored(:local, "choices") == json.encode(wanted)
 }

@@ -69,7 +69,7 @@ test "a filter from a link shows its value, even one that the list doesn't usual
   expect tab.value("Height") == "83" and tab.value("Yellow rust") == "4"
 }
 
-test "the fields show whatever filters are in force" (needs: Needs) {
+test "each filter's list shows the value that's in force, whatever it is" (needs: Needs) {
   set_time_limit(300s)
   var choices = Choices()
   choices.needs = needs

@@ -1,8 +1,7 @@
 import json
 import test_tabs { BrowserTab, css, open_tab, wait }
 import ../choices { Choices }
-import ../field { Field }
-import ../samples { farm_of, four_fields }
+import ../samples { four_fields }
 import ./steps {
   choose, copy_link, four_fields_plan, link_to, link_with, open_farm, open_saved, plan_of,
   saved_choices, saved_fields,
@@ -278,39 +277,4 @@ test "a link with nine fields, or with none, is said to be unreadable" {
   choices = `{"stet_version":2,"fields":[` + strips.join(",") + "]}"
   expect open_tab(link_with(choices)).has_text(css(".notice"), "That link couldn't be read")
     == (count != 8)
-}
-
-// The family's own farm is saved, and the tab shows a link to one whose only field is also 20 ha.
-fn open_far_farm() -> BrowserTab {
-  tab = open_tab("/")
-  tab.click("Sowing plan")
-  tab.click("3")
-  var far = farm_of([Field { id: 0, name: "Far", area: 20, soil: :clay, sown: 35 }])
-  far.rain = 700
-  tab.visit(link_to(far))
-  tab
-}
-
-test "an area that's typed for a linked farm doesn't reach one's own by Forward" {
-  tab = open_far_farm()
-  tab.click("Back to mine")
-  tab.back()
-  tab.type("Hectares", "300")
-  tab.forward()
-  tab.click("Sowing plan")
-  expect tab.value("Hectares") == "20"
-  tab.reload()
-  expect saved_fields(tab) == ["Home 20 loam Oct 15"]
-}
-
-test "a price that's typed for one's own farm doesn't reach a linked one by Back" {
-  tab = open_far_farm()
-  link = tab.address()
-  tab.click("Sowing plan")
-  tab.click("Back to mine")
-  tab.type("Grain price, €/t", "300")
-  tab.back()
-  tab.click("Ranking")
-  tab.click("Sowing plan")
-  expect tab.value("Grain price, €/t") == "200" and tab.address() == link
 }

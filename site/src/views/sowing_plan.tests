@@ -1,25 +1,14 @@
-import test_tabs { BrowserTab, css, open_tab }
+import test_tabs { css, open_tab }
 import ../field { Field, FieldName }
 import ../needs { Needs }
 import ../samples { farm_of, four_fields }
 import ../sites { Soil }
 import ../terms { Terms }
 import ../trials { SowingDay }
-import ./steps { choose, copy_link, enter, open_farm, open_saved, store_choices }
+import ./plan_steps { forgone, headline, open_plan, orders, rows }
+import ./steps { copy_link, open_farm, open_saved, store_choices }
 
 with test_tabs
-
-fn open_plan() -> BrowserTab {
-  tab = open_saved(four_fields())
-  tab.click("Sowing plan")
-  tab
-}
-
-fn orders(tab: BrowserTab) -> List<Text> { tab.texts(css(".orders li")) }
-
-fn rows(tab: BrowserTab) -> List<Text> { tab.texts(css(".sowings tbody tr")) }
-
-fn forgone(tab: BrowserTab) -> List<Text> { tab.texts(css(".forgone")) }
 
 test "an older link opens as Home, and its plan warns of a missing dry-year figure" {
   tab = open_tab(
@@ -104,163 +93,6 @@ test "a field where nothing has a rank keeps its wheat" {
     "Brook 40 ha Candlemas It has no dry-year figure here. 1 +0.40 5 16.00 t €1,600 None",
     "Church 30 ha Keep Sunspire Nothing has a rank here.",
   ]
-}
-
-const price_box = "Grain price, €/t"
-const seed_box = "Extra seed cost, €/ha"
-
-fn headline(tab: BrowserTab) -> Text { tab.texts(css(".totals h2"))[0] }
-
-// Each new wheat, and then its worth.
-fn sown(tab: BrowserTab) -> Text {
-  tab.texts(css(".sowings td:nth-child(2) b, .sowings td:nth-child(7) b")).join(" ")
-}
-
-test "the plan follows the limit, and whether wheats must be proven in a drought" {
-  tab = open_plan()
-  tab.click("1")
-  expect headline(tab) == "This plan is worth €4,540" and orders(tab) == ["Order 90 ha of Goldspur"]
-  expect sown(tab) == "Goldspur €1,360 Goldspur €1,440 Goldspur €1,740"
-  expect rows(tab)[1]
-    == "Heath 25 ha Keep Bellwether What qualifies here would go over your limit of 1 new wheat. Drover leads here, and yields 0.62 t/ha more than Bellwether: 15.50 t on this field."
-
-  tab.click("3")
-  expect headline(tab) == "This plan is worth €8,960"
-  expect sown(tab) == "Goldspur €1,360 Drover €2,100 Marlpit €3,760 Goldspur €1,740"
-  expect forgone(tab) == [] and tab.count(css(".filtered")) == 0
-
-  tab.click("Only wheats proven in a drought")
-  tab.reload()
-  tab.click("Sowing plan")
-  expect tab.has_text(css(".basis"), "It also needs a dry-year figure there of −0.10 or better.")
-  expect headline(tab) == "This plan is worth €8,220"
-  expect sown(tab) == "Fieldfare €920 Drover €2,100 Marlpit €3,760 Fieldfare €1,440"
-}
-
-test "the plan follows the prices, and the verdict doesn't" {
-  tab = open_plan()
-  tab.click("3")
-  enter(tab, price_box, "185")
-  enter(tab, seed_box, "100")
-  expect headline(tab) == "This plan is worth €1,326" and sown(tab) == "Drover €368 Marlpit €958"
-  expect rows(tab)[0]
-    == "Home 20 ha Keep Bellwether Nothing qualifies here. Goldspur leads here, and yields 0.54 t/ha more than Bellwether: 10.80 t on this field."
-  expect rows(tab)[3]
-    == "Church 30 ha Keep Bellwether Nothing qualifies here. Goldspur leads here, and yields 0.49 t/ha more than Bellwether: 14.70 t on this field."
-  expect forgone(tab).size == 2
-  for field in ["Church", "Home"] {
-    choose(tab, field)
-    expect tab.is_visible("Goldspur leads")
-  }
-
-  enter(tab, price_box, "100")
-  enter(tab, seed_box, "67")
-  expect headline(tab) == "There's nothing to order" and orders(tab) == []
-  expect tab.texts(css(".keeping")) == List.filled(4, "Keep Bellwether")
-}
-
-test "the line about a leader follows the area and the limit, whichever field is chosen" {
-  tab = open_saved(farm_of(four_fields().fields[1..3]))
-  tab.click("Sowing plan")
-  tab.click("1")
-  expect headline(tab) == "This plan is worth €3,760" and orders(tab) == ["Order 40 ha of Marlpit"]
-  planned = rows(tab)
-  expect planned[0]
-    == "Heath 25 ha Keep Bellwether What qualifies here would go over your limit of 1 new wheat. Drover leads here, and yields 0.62 t/ha more than Bellwether: 15.50 t on this field."
-  expect forgone(tab).size == 1
-  choose(tab, "Brook")
-  expect tab.is_visible("Marlpit leads") and rows(tab) == planned
-
-  choose(tab, "Heath")
-  enter(tab, "Hectares", "30")
-  expect forgone(tab)
-    == ["Drover leads here, and yields 0.62 t/ha more than Bellwether: 18.60 t on this field."]
-  tab.click("2")
-  expect orders(tab) == ["Order 30 ha of Drover", "Order 40 ha of Marlpit"] and forgone(tab) == []
-}
-
-test "a field gives up a leader that isn't proven in a drought" {
-  tab = open_farm("Sand", 850, 51, "Bellwether")
-  tab.click("Sowing plan")
-  expect sown(tab) == "Redshank €2,720" and forgone(tab) == []
-  tab.click("Only wheats proven in a drought")
-  expect sown(tab) == "Candlemas €1,840"
-  expect forgone(tab) == [
-    "Redshank leads here, and yields 0.22 t/ha more than Candlemas: 4.40 t on this field. That's head to head, in 9 trials.",
-  ]
-}
-
-// On Church, Goldspur's gain is 0.49 and Drover's is 0.38, but they're from different trials.
-test "a leader that did worse beside the field's wheat is said to yield less, as it is as a finalist" {
-  tab = open_plan()
-  expect forgone(tab)[1]
-    == "Goldspur leads here, but yields 0.06 t/ha less than Drover: 1.80 t less on this field. That's head to head, in 5 trials."
-  choose(tab, "Church")
-  tab.click("Ranking")
-  for wheat in ["Goldspur", "Drover"] { tab.click("Make {wheat} a finalist") }
-  tab.click("Compare finalists")
-  expect tab.has_text(css(".matchups"), "Goldspur averaged 0.06 t/ha less than Drover in 5 trials.")
-}
-
-test "a leader that seldom met the field's wheat is named, but no difference is made up" {
-  tab = open_plan()
-  tab.type("Rain in a usual year", "500")
-  tab.click("Only wheats proven in a drought")
-  expect forgone(tab).has(
-    "Goldspur leads here. It shared 1 trial with Drover, which is too few to say how their yields differ."
-  )
-}
-
-test "a field that's told to stay has no leader to give up" {
-  tab = open_saved(farm_of(four_fields().fields[2..3]))
-  tab.type("The wheat you grow now", "Marlpit")
-  tab.click("Sowing plan")
-  expect tab.is_visible("Stay with Marlpit")
-  expect rows(tab) == ["Brook 40 ha Keep Marlpit Nothing qualifies here."]
-}
-
-test "on a phone, the line about a leader has the whole width of its row" {
-  set_time_limit(120s)
-  tab = open_plan()
-  tab.resize(340, 800)
-  row = tab.bounding_boxes(css(".sowings tbody tr"))[0]
-  expect tab.bounding_boxes(css(".forgone")).map(box => box.width.round()) == [row.width, row.width]
-  expect not tab.overflows_horizontally(css(".sowings"))
-}
-
-test "after a bad entry, the plan is worth what it was" {
-  set_time_limit(120s)
-  tab = open_plan()
-  choose(tab, "Heath")
-  for (label, typed, words) in [
-    ("Field name", " brook ", "already has that name"),
-    ("Field name", "", "1 to 24 characters"),
-    ("Hectares", "0", "1 to 500"),
-    ("Hectares", "501", "1 to 500"),
-    ("Hectares", "12.5", "whole hectares"),
-    (price_box, "49", "The grain price must be €50 to €500 a tonne, in whole euros."),
-    (price_box, "501", "€50 to €500"),
-    (price_box, "185.5", "whole euros"),
-    (seed_box, "-1", "The extra seed cost must be €0 to €300 a hectare, in whole euros."),
-    (seed_box, "301", "€0 to €300"),
-    (seed_box, "", "€0 to €300"),
-  ] {
-    last_good = tab.value(label)
-    enter(tab, label, typed)
-    expect tab.has_text(css(".toast"), words) and tab.value(label) == last_good
-    expect headline(tab) == "This plan is worth €7,260"
-    tab.click("Dismiss")
-  }
-}
-
-test "the plan's settings go in a link" {
-  var choices = four_fields()
-  choices.terms = Terms { limit: 3, grain_price: 300, seed_cost: 10, only_proven: true }
-  friend = open_tab(copy_link(open_saved(choices)), browser: "friend")
-  friend.click("Sowing plan")
-  expect friend.value(price_box) == "300" and friend.value(seed_box) == "10"
-  expect friend.attribute("3", "aria-pressed") == "true"
-  expect friend.is_checked("Only wheats proven in a drought")
 }
 
 test "the largest plan keeps up with the rain's slider" {

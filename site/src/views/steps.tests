@@ -2,7 +2,7 @@
 import json
 import test_tabs { BrowserTab, css, open_blank_tab, open_tab }
 import ../choices { Choices }
-import ../sites { Soil }
+import ../sites { Site, Soil }
 import ../wording { sowing_date }
 
 pub fn describe_farm(tab: BrowserTab, soil: Str, rain: Int, sown: Int, current: Str) {
@@ -93,3 +93,5 @@ pub fn compare_leaders(tab: BrowserTab) {
   tab.click("Finalists")
   tab.click("Compare the leaders")
 }
+
+pub fn wheel_of(site: Site) -> Text { css(`.wheel[data-tip^="` + "{site.label}," + `"]`) }

@@ -5,7 +5,7 @@ import ../samples { four_fields }
 import ../sites { Site, Soil }
 import ./steps {
   choose, click_at, click_ground, four_fields_plan, open_on_phone, open_saved, plan_of,
-  saved_fields, store_choices,
+  saved_fields, store_choices, wheel_of,
 }
 
 with test_tabs
@@ -40,6 +40,17 @@ test "a click on the ground moves the farm there, and keeps its sowing time" {
   expect tab.attribute("Clay", "aria-pressed") == "true" and tab.value("Sowing time") == "25"
 }
 
+test "a click on the map's ground sets the chosen field's soil, and the whole farm's rain" {
+  tab = open_saved(four_fields())
+  choose(tab, "Heath")
+  click_ground(tab, :clay_loam)
+
+  var wanted = four_fields()
+  wanted.change_field(1, :soil(:clay_loam))
+  wanted.rain = 700
+  expect tab.stored(:local, "choices") == json.encode(wanted)
+}
+
 fn middle(tab: BrowserTab, target: Str) -> F64 {
   box = tab.bounding_box(target)
   box.x + box.width / 2.0
@@ -69,8 +80,6 @@ test "a click on a site shows its tip, and leaves the farm alone" {
   expect tab.value("Rain in a usual year") == "600" and tab.stored(:local, "choices") is none
   expect tab.texts(role(:tooltip)) == ["Whin Moor, 925 mm. None of its trials count."]
 }
-
-fn wheel_of(site: Site) -> Text { css(`.wheel[data-tip^="` + "{site.label}," + `"]`) }
 
 test "every site answers a click or a tap with its own tip, and nothing else" {
   set_time_limit(300s)
