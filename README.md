@@ -157,7 +157,7 @@ Choices that come from storage or a link are checked against the rules for field
 - That the words of a field's name stay whole, which depends on the font. Print is tested from 700 px, about the width of A4.
 - The years and yearly harvests in the published chart, and the made-up data.
 
-`model.tests` compares the page with a separate, plain model, for 26 farms. It reads back the ranking and the verdict, with and without filters, and then three finalists' cards, their head-to-head results and one list of trials. It also gives each farm 1 to 8 fields, and compares the whole plan with one found by trying every way to sow them. Four more farms reach each wording of the line about a leader. Other page tests read back the map and the charts, check eight screen widths, reach the tips by keyboard, click and tap every site, and use the page at random.
+site/src/model/ compares the page with a separate, plain model, for 26 farms. It reads back the ranking and the verdict, with and without filters, and then three finalists' cards, their head-to-head results and one list of trials. It also gives each farm 1 to 8 fields, and compares the whole plan with one found by trying every way to sow them. Four more farms reach each wording of the line about a leader. Other page tests read back the map and the charts, check eight screen widths, reach the tips by keyboard, click and tap every site, and use the page at random.
 
 ## The code
 

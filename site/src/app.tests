@@ -65,7 +65,7 @@ test "random use never breaks a plan for several fields" {
   tab.run_random_steps(80)
 }
 
-// A chart's dots are let off because its table has a row for each, which model.tests reads back.
+// A chart's dots are let off because its table has a row for each, which model/ reads back.
 test "every tip can be focused, or is also written where the keyboard can get to it" {
   set_time_limit(120s)
   tab = open_tab("/")
