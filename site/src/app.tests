@@ -5,9 +5,47 @@ import test_tabs { css, open_tab }
 import ./field { Field, FieldName }
 import ./samples { farm_of, four_fields }
 import ./sites { Site, Soil }
-import ./views/steps { compare_leaders, open_saved, wheel_of }
+import ./views/plan_steps { headline, sown }
+import ./views/steps {
+  choose, compare_leaders, enter, four_fields_plan, open_saved, plan_of, wheel_of,
+}
 
 with test_tabs
+
+test "the example in README.md runs as shown" {
+  set_time_limit(120s)
+  tab = open_tab("/")
+  for (name, area, soil, day, date) in [
+    ("Heath", "25", "Sand", "46", "Nov 5"),
+    ("Brook", "40", "Clay", "35", "Oct 25"),
+    ("Church", "30", "Loam", "30", "Oct 20"),
+  ] {
+    tab.click("Add a field")
+    enter(tab, "Field name", name)
+    enter(tab, "Hectares", area)
+    tab.click(soil)
+    tab.type("Sowing time", day)
+    expect tab.is_visible(date)
+  }
+
+  choose(tab, "Home")
+  expect tab.is_visible("Home resembles 32 of 480 trials")
+  expect tab.texts(css(".answer > *"))[..2] == ["Goldspur leads", "+0.54 t/ha over Bellwether"]
+  expect tab.has_text(css(".answer"), "too few were in dry years")
+  expect tab.has_text(css(".fallback"), "Fieldfare: +0.43 t/ha")
+
+  compare_leaders(tab)
+  expect tab.texts(css("[data-variety=goldspur] dt:has(.best)")).has("Average gain Best")
+  expect tab.texts(css("[data-variety=drover] dt:has(.best)")) == ["Driest years Best"]
+  expect tab.has_text(css("[data-variety=drover] .dry"), "+0.53")
+
+  expect plan_of(tab) == four_fields_plan
+  expect sown(tab) == "Drover €320 Drover €2,100 Marlpit €3,760 Drover €1,080"
+  expect tab.texts(css(".sowings td:nth-child(4)")) == ["+0.28", "+0.62", "+0.67", "+0.38"]
+  tab.click("3")
+  expect headline(tab) == "This plan is worth €8,960"
+  expect sown(tab) == "Goldspur €1,360 Drover €2,100 Marlpit €3,760 Goldspur €1,740"
+}
 
 test "every tab fits a phone, a tablet and a laptop" {
   set_time_limit(120s)
