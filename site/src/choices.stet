@@ -250,13 +250,10 @@ pub proof fn a_wheat_on_the_way_leaves_no_trace(start: Choices, first: Variety, 
 
   if start.finalists.find(first) is some(place) {
     (ahead, left) = (start.finalists[..place], midway.0.finalists)
-    prove (left.find_where(other => not ahead.has(other)) else left.size) == place
     prove left[..place] + [first] + left[place..] == start.finalists
     prove midway.1 == Displaced { variety: first, ahead }
-    prove midway.0.can_take_back(Displaced { variety: first, ahead })
     prove reinstated(left, Displaced { variety: first, ahead }) == start.finalists
   }
 
-  prove grown(midway.0, last, midway.1).0.finalists == grown(start, last, none).0.finalists
   prove grown(midway.0, last, midway.1).1 == grown(start, last, none).1
 }
