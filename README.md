@@ -49,7 +49,7 @@ These three come from the brief, SPEC.md.
 
 - A similar trial has the field's soil, a usual rainfall within 125 mm of yours, and a sowing date within 15 days. A close match allows 75 mm and 10 days. A broad one allows 175 mm, 20 days and the next soil. A site is matched by its usual rain, so that its droughts still count.
 - An average is rounded to 0.01 t/ha, with a half away from zero. A gap of up to 0.10 t/ha is a tie, and so is an average that shows as 0.10.
-- Ranks go by average gain, among the varieties that pass the filters. There's no test of statistical significance.
+- Ranks go by average gain, among the varieties that pass the filters. The ranked ones are listed first, from the best down, and then the rest, by their shared trials and the alphabet. There's no test of statistical significance.
 - Equal gains share a rank. The variety with more shared trials comes first, and then the alphabet decides. That order holds in the list, for the headline and its warnings, and for "Compare the leaders".
 - The driest years are the three with the least rain across all the sites, as a whole percent of what's usual there. Of two equally dry years, the earlier counts. They're the same for every variety.
 - A dry-year figure takes 3 shared trials in those years. A wheat is **proven in a drought** if its figure is −0.10 t/ha or better.
@@ -57,7 +57,7 @@ These three come from the brief, SPEC.md.
 
 ### The verdict
 
-- The verdict is about yield alone. The first ranked variety is the field's **leader** if it gains more than a tie. Otherwise staying is advised, but only if the current wheat passes the filters.
+- The verdict is about yield alone. The first ranked variety is the field's **leader** if it gains more than a tie. If it gains no more than that, staying is advised, but only if the current wheat passes the filters.
 - The verdict says how many different years the leader's shared trials cover, and names the year if there's just one.
 - A wheat that isn't proven in a drought may lead, with a warning. The verdict then names a **fallback**, if there is one: the first ranked variety that gains more than a tie and is proven. It gives the fallback's gain, count of shared trials and dry-year figure.
 - A leader needn't win head to head. But the verdict names each ranked variety that beat it that way by more than a tie, whether or not it's a finalist. They come in the list's order, each with its margin and count of trials.
@@ -112,16 +112,16 @@ These three come from the brief, SPEC.md.
 
 The proofs hold for any trial results, and not just the made-up ones. They're about the functions that work out the figures, whenever those return. It isn't proved that they never panic, and no proof says what the page draws, or what a click or a key does.
 
-- **Comparisons keep the brief's rules.** Both yields in a difference come from one trial, and a site has one trial a year. Each shared trial counts once, in the wins, ties and losses and in the average, and each of their years is listed once. A trial that lacks either variety changes nothing, and swapping the two turns a gain into an equal loss.
+- **Comparisons keep the brief's rules.** Both yields in a difference come from one trial, and a site has one trial a year. Each shared trial counts once, in the wins, ties and losses and in the average, and each of their years is listed once. A trial that lacks either variety changes nothing, and swapping the two turns wins into losses, and a gain into an equal loss.
 - **A field's figures use just the trials that match it.** How a year turned out has no say, and a looser match never loses a trial. Dry-year figures and margins head to head exist just when there are enough trials, and come from just those.
 - **The ranking** lists each other variety that passes the filters once, with the rank and in the order given above.
 - **The verdict's** headline, leader, fallback and newcomer, and the varieties that beat the leader, are just those that the rules give, with the right figures. It never advises a wheat that fails the filters, or a fallback that did worse than the leader in the driest years. The best in dry years are the ranked varieties with the greatest dry-year gain, if that's more than a tie.
 - **The finalists** are at most three, all different, and never the current wheat. A new one is accepted whenever that allows. Adding or dropping one, or changing the wheat, keeps the others in order and the rest of the farm as it was. A wheat that's picked on the way to another leaves no trace, if nothing else changes in between.
-- **"Best"** goes to just the finalists that the rule gives it to, and never to a plainly worse record of wins and losses. Each two finalists meet once.
+- **"Best"** goes to just the finalists that the rule gives it to. For wins and losses, it never overlooks a plainly better record from 5 or more trials: a winning one against a losing one, or one with as large a share of wins and a smaller share of losses. Each two finalists meet once.
 - **A farm** always has 1 to 8 fields, and no two have the same name, even as "Brook" and "BROOK". A new field comes last, copies its original, and is accepted whenever that exists and there's room. Changing or removing a field leaves all else alone. It's refused just when the field is gone, the name is taken or the only field would go, and a refusal changes nothing.
 - **The plan** gives every field a wheat that qualifies there, with the right figures, or keeps the current one. It stays within the limit, no such plan is worth more, and equals are parted as above. The order has just the wheats that some field gets, each with the hectares of those fields.
 - **What a field gives up** is found just when it doesn't get its leader, with the margin and tonnes given above. If it keeps its wheat, that margin is the gain in its verdict.
-- **The driest years** are three different years that had trials, or all if there are fewer, and no other year was drier.
+- **The driest years** are three different years that had trials, or all if there are fewer, and no other year was drier, as a whole percent of the usual rain.
 - **The published table** has each variety that was grown, placed by the average of all its plots.
 
 ## What's only tested
